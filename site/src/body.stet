@@ -1,0 +1,117 @@
+// The cat's outline, and the rules that it keeps. The physics only proposes moves, and this file
+// decides whether they're made.
+import math { tau }
+import ./grid { Line, Spot, fineness, is_clear, never_meets }
+import ./vector { Vector }
+
+pub const point_count = 56
+
+// These two are in the room's units.
+pub const area = 12_000
+pub const longest_link = 24
+
+const grid_area = area * fineness * fineness
+const grid_longest_link = longest_link * fineness
+
+// A closed ring of points, each of which is linked to the next.
+pub type Body { pub readonly ring: List<Spot> }
+  claim @ring.size == point_count
+  // It never tears.
+  claim every i in 0..point_count { is_short(link(@ring, i)) }
+  // It never pinches in two or folds through itself.
+  claim every i in 0..point_count {
+    every j in 0..i {
+      are_neighbors(i, j) or never_meets(link(@ring, i), link(@ring, i), link(@ring, j))
+    }
+  }
+  // Its area is constant, to within 1%.
+  claim 99 * 2 * grid_area <= 100 * twice_area(@ring) <= 101 * 2 * grid_area
+
+fn link(ring: [Spot], i: Int) -> Line {
+  require 0 <= i < ring.size
+
+  Line { from: ring[i], to: ring[if i + 1 == ring.size { 0 } else { i + 1 }] }
+}
+
+fn are_neighbors(later: Size, earlier: Size) -> Bool {
+  later - earlier == 1 or later - earlier == point_count - 1
+}
+
+fn is_short(line: Line) -> Bool {
+  (across, down) = (line.to.x - line.from.x, line.to.y - line.from.y)
+  across * across + down * down <= grid_longest_link * grid_longest_link
+}
+
+// This is the shoelace formula.
+fn twice_area(ring: [Spot]) -> Int {
+  require ring.size == point_count
+
+  var total = 0
+  for i in 0..point_count {
+    Line { from, to } = link(ring, i)
+    total += from.x * to.y - from.y * to.x
+  }
+
+  total
+}
+
+fn is_untangled(ring: [Spot]) -> Bool {
+  require ring.size == point_count
+
+  for i in 0..point_count {
+    line = link(ring, i)
+    for j in 0..i {
+      if not are_neighbors(i, j) and not is_clear(line, line, link(ring, j)) { return false }
+    }
+  }
+
+  true
+}
+
+// Returns none unless the ring makes a whole cat.
+pub fn Body.of(take ring: List<Spot>) -> Body? {
+  claim if result is some(body) { body.ring == old ring }
+
+  if ring.size != point_count { return none }
+  for i in 0..point_count {
+    if not is_short(link(ring, i)) { return none }
+  }
+
+  if 100 * (twice_area(ring) - 2 * grid_area).abs() > 2 * grid_area { return none }
+  if not is_untangled(ring) { return none }
+  Body { ring }
+}
+
+// An oval cat that's sitting with its lowest point at `seat`.
+pub fn Body.sitting(seat: Vector) -> Body {
+  half_height = 56.0
+  half_width = 2.0 * F64(area) / tau / half_height
+  ring = List.filled_by(point_count, i => {
+    way = Vector.at_angle(tau * F64(i) / F64(point_count))
+    (seat + Vector(way.x * half_width, (way.y - 1.0) * half_height)).nearest_spot()
+  })
+
+  Body.of(ring) else panic("an oval is a whole cat")
+}
+
+// Moves each point straight to its new place, unless some of the skin could touch a wall on the
+// way.
+pub fn Body.move_to(edit self, take next: Body, walls: [Line]) -> Bool {
+  claim if result { @ring == old next.ring } else { identical(self, old self) }
+  claim if result {
+    every wall in walls {
+      every i in 0..point_count { never_meets(link(old @ring, i), link(@ring, i), wall) }
+    }
+  }
+
+  for wall in walls {
+    for i in 0..point_count {
+      if not is_clear(link(@ring, i), link(next.ring, i), wall) { return false }
+    }
+  }
+
+  self = next
+  true
+}
+
+pub fn Body.outline(self) -> List<Vector> { @ring.map(Vector.of) }
