@@ -49,7 +49,7 @@ pub fn Container.outline(self) -> List<Vector> {
 pub fn Container.fit(self, cat: [Vector]) -> Percent {
   var inside = 0.0
   for i in 1..@rungs.size {
-    band = Container { rungs: @rungs[i - 1..=i] }
+    band = Container { rungs: copy @rungs[i - 1..=i] }
     inside += polygon.area(polygon.clipped(cat, band.outline()))
   }
 
