@@ -94,15 +94,17 @@ pub fn Body.sitting(seat: Vector) -> Body {
   Body.of(ring) else panic("an oval is a whole cat")
 }
 
+// Either the cat hasn't moved, or no part of its skin has touched the wall on the way.
+pub spec fn stays_clear(before: Body, after: Body, wall: Line) -> Bool {
+  before.ring == after.ring
+    or every i in 0..point_count { never_meets(link(before.ring, i), link(after.ring, i), wall) }
+}
+
 // Moves each point straight to its new place, unless some of the skin could touch a wall on the
 // way.
 pub fn Body.move_to(edit self, take next: Body, walls: [Line]) -> Bool {
   claim if result { @ring == old next.ring } else { identical(self, old self) }
-  claim if result {
-    every wall in walls {
-      every i in 0..point_count { never_meets(link(old @ring, i), link(@ring, i), wall) }
-    }
-  }
+  claim every wall in walls { stays_clear(old self, self, wall) }
 
   for wall in walls {
     for i in 0..point_count {

@@ -1,6 +1,6 @@
 // How the cat moves. It's a drop of liquid whose skin is taut and bouncy while it's alert, and goes
 // slack as it relaxes.
-import ./body { Body, point_count }
+import ./body { Body, point_count, stays_clear }
 import ./polygon
 import ./squeeze { Index, Particle, next, previous }
 import ./vector { Vector }
@@ -65,6 +65,8 @@ fn Cat.muscle(self) -> Muscle { alert + (liquid - alert) * @relaxation().powi(2)
 
 // Returns false if the move would have broken one of the body's rules. The cat then stops dead.
 pub fn Cat.step(edit self, walls: [Wall]) -> Bool {
+  claim every obstacle in walls { stays_clear(old @body, @body, obstacle.line()) }
+
   if @drowsiness() == 1.0 { return true }
   outline = @body.outline()
   @accelerate(outline)

@@ -1,0 +1,68 @@
+import ./aim { Angle, Power }
+import ./cat { steps_a_second }
+import ./level { Level }
+
+// `deepest` is the most that was inside at any time.
+data Outcome { fit: Percent, deepest: Percent }
+
+fn play(chosen: Level, angle: Angle, power: Power) -> Outcome {
+  var leap = Leap(chosen.room(), Aim { angle, power }), deepest: Percent = 0
+  for step in 0..20 * steps_a_second {
+    leap.step()
+    if step % 24 == 0 {
+      deepest = max(deepest, leap.container.fit(leap.cat.body.outline()))
+    }
+
+    if leap.fit is some(fit) { return Outcome { fit, deepest } }
+  }
+
+  panic("the cat didn't settle in 20 seconds")
+}
+
+table solution(chosen: Level) -> (Angle, Power) {
+  :parcel    => (60, 45)
+  :bowl      => (27, 84)
+  :fishbowl  => (42, 99)
+  :mug       => (48, 84)
+  :jar       => (48, 84)
+  :flowerpot => (54, 78)
+  :saucepan  => (3, 21)
+  :boot      => (60, 90)
+  :glass     => (39, 87)
+  :carton    => (39, 12)
+  :decanter  => (78, 75)
+  :vase      => (78, 75)
+}
+
+test "every container's goal can be reached" {
+  set_time_limit(120s)
+  chosen = each(Level.all)
+  (angle, power) = solution(chosen)
+  expect play(chosen, angle, power).fit >= chosen.goal
+}
+
+test "a slow cat only corks the decanter" { expect 20 < play(:decanter, 24, 27).fit < 50 }
+
+test "a cat that goes in and bounces out again scores nothing" {
+  outcome = play(:mug, 78, 90)
+  expect outcome.deepest > 50 and outcome.fit == 0
+}
+
+test "a cat isn't judged at the top of its leap, where it's still for an instant" {
+  var leap = Leap(Level.parcel.room(), Aim { angle: 90, power: 70 })
+  for _ in 0..2 * steps_a_second { leap.step() }
+  expect leap.fit is none
+}
+
+test "the hardest leaps settle, and the physics never proposes a move that's refused" {
+  set_time_limit(120s)
+  scene = each(Level.all).room()
+  var leap = Leap(scene, Aim { angle: each(0, 45, 80), power: 100 })
+  for _ in 0..20 * steps_a_second {
+    expect leap.cat.step(leap.walls)
+    leap.stillness.watch(leap.cat.body)
+    if leap.stillness.steps == steps_to_settle { return }
+  }
+
+  panic("the cat didn't settle in 20 seconds")
+}

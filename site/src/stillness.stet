@@ -1,0 +1,43 @@
+// Decides when a cat has settled.
+import ./body { Body, point_count }
+import ./cat { steps_a_second }
+import ./grid { fineness }
+
+// A cat has settled once none of it has strayed by more than one unit for half a second.
+const leeway = fineness
+pub const steps_to_settle = steps_a_second / 2
+
+// The cat has stayed near `anchor` for this many steps.
+pub type Stillness { anchor: Body, pub readonly steps: Size = 0 }
+
+pub fn Stillness.new(take anchor: Body) -> Stillness {
+  claim result.steps == 0
+
+  Stillness { anchor }
+}
+
+spec fn is_near(one: Body, other: Body) -> Bool {
+  every i in 0..point_count {
+    (one.ring[i].x - other.ring[i].x).abs() <= leeway
+      and (one.ring[i].y - other.ring[i].y).abs() <= leeway
+  }
+}
+
+// Call this once after each step.
+pub fn Stillness.watch(edit self, now: Body) {
+  claim if is_near(old @anchor, now) {
+    @steps == old @steps + 1 and @anchor == old @anchor
+  } else {
+    @steps == 0 and @anchor == now
+  }
+
+  for i, spot in now.ring {
+    was = @anchor.ring[i]
+    if max((spot.x - was.x).abs(), (spot.y - was.y).abs()) > leeway {
+      self = Stillness(now)
+      return
+    }
+  }
+
+  @steps += 1
+}
