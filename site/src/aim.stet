@@ -1,3 +1,4 @@
+import json { Json }
 import ./vector { Vector }
 
 // This is in degrees above the horizontal, toward the container.
@@ -6,6 +7,7 @@ pub type Power = Int where 0 <= it <= 100
 
 // Both are whole numbers, so that a player can repeat a leap exactly.
 pub data Aim { angle: Angle = 60, power: Power = 25 }
+pub Aim is Json
 
 const slowest = 300.0
 const speed_per_power = 10.0

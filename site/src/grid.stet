@@ -1,5 +1,6 @@
 // Exact geometry on a fine grid of whole numbers. The rules about the cat's body are decided here,
 // where nothing is rounded.
+import json { Json }
 
 // How many steps of the grid make one unit of the room, which is about a pixel.
 pub const fineness = 1024
@@ -8,6 +9,8 @@ pub const reach = 4096 * fineness
 
 pub type Coordinate = Int where -reach <= it <= reach
 pub data Spot { x: Coordinate, y: Coordinate }
+pub Spot is Json
+
 pub data Line { from: Spot, to: Spot }
 
 type Offset = Int where -2 * reach <= it <= 2 * reach

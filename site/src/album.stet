@@ -1,0 +1,65 @@
+// The best portrait of the cat in each container.
+import json { Json }
+import ./aim { Aim }
+import ./body { point_count }
+import ./container { Percent }
+import ./grid { Spot }
+import ./level { Level }
+import ./vector { Vector }
+
+// A leap is a success if any of the cat ends up inside.
+pub type Success = Int where 1 <= it <= 100
+
+pub data Portrait { fit: Success, aim: Aim, ring: List<Spot> } where ring.size == point_count
+pub Portrait is Json
+
+pub fn Portrait.outline(self) -> List<Vector> { @ring.map(Vector.of) }
+
+// The keys are the levels' names.
+pub type Album { portraits: Map<Text, Portrait> = Map() }
+pub Album is Json
+
+pub fn Album.new() -> Album { Album {} }
+
+pub fn Album.portrait(self, place: Level) -> read Portrait? { @portraits.get(place.name) }
+
+// This is 0 until there has been a success.
+pub fn Album.best(self, place: Level) -> Percent { @portrait(place)?.fit else 0 }
+
+// How a leap compares with the best before it.
+pub type Standing = first | beats(Percent) | ties | short_of(Percent)
+
+// Keeps the portrait if it's the best so far. On a tie, the earlier one stays.
+pub fn Album.offer(edit self, place: Level, take portrait: Portrait) -> Standing {
+  claim @best(place) == max(old @best(place), old portrait.fit)
+  claim if old portrait.fit > old @best(place) {
+    @portrait(place) == old portrait
+  } else {
+    identical(self, old self)
+  }
+
+  claim every other: Level {
+    other == place or @portrait(other) == (old self).portrait(other)
+  }
+
+  // Nobody ever loses a score.
+  claim every other: Level { @best(other) >= (old self).best(other) }
+
+  best = @best(place)
+  if portrait.fit < best { return :short_of(best) }
+  if portrait.fit == best { return :ties }
+  @portraits[place.name] = portrait
+  if best == 0 { :first } else { :beats(best) }
+}
+
+pub fn Album.has_gold(self, place: Level) -> Bool { @best(place) >= place.goal }
+
+pub fn Album.portrait_count(self) -> Int { Level.all.count(place => @best(place) > 0) }
+pub fn Album.gold_count(self) -> Int { Level.all.count(place => @has_gold(place)) }
+
+// Where to carry on from: the first container with no portrait, or else the first without gold.
+pub fn Album.suggestion(self) -> Level {
+  Level.all.first_where(place => @best(place) == 0)
+    else Level.all.first_where(place => not @has_gold(place))
+    else Level.parcel
+}
