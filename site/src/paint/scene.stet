@@ -1,0 +1,14 @@
+import ../level { Level }
+import ./backdrop
+import ./furniture
+import ./pen { Pen }
+import ./vessel
+
+// Paints a whole room, in the room's own units.
+pub fn paint(pen: Pen, place: Level) {
+  room = place.room()
+  backdrop.paint(pen, place)
+  for piece in room.furniture { furniture.paint(pen, piece) }
+  vessel.paint_back(pen, place, room.container)
+  vessel.paint_front(pen, place, room.container, 1.0)
+}

@@ -1,0 +1,111 @@
+// Paints a container in two layers, so that the cat can go between them.
+import browser
+import ../container { Container }
+import ../level { Level }
+import ../wall
+import ./pen { Pen, ink, through }
+
+data Finish { front: Str, back: Str, edge: Str }
+
+const glass = Finish { front: "#e9fbff40", back: "#f4fdff77", edge: "#e3f6fb" }
+
+table finish(place: Level) -> Finish {
+  :parcel                                  => Finish { front: "#d9ab72", back: "#9a6f43", edge: "#e6bf8b" }
+  :bowl                                    => Finish { front: "#f6efdf", back: "#cdbfa5", edge: "#fffaf0" }
+  :mug                                     => Finish { front: "#d9574e", back: "#8f3a36", edge: "#f0857b" }
+  :flowerpot                               => Finish { front: "#c96f4a", back: "#83452f", edge: "#e08c66" }
+  :saucepan                                => Finish { front: "#aeb8c2", back: "#68727d", edge: "#d9e0e6" }
+  :boot                                    => Finish { front: "#f5cb3d", back: "#a9841e", edge: "#ffe173" }
+  :carton                                  => Finish { front: "#fdfcf7", back: "#b9c3cc", edge: "#ffffff" }
+  :vase                                    => Finish { front: "#f5f7fc", back: "#9fadd0", edge: "#ffffff" }
+  :fishbowl or :jar or :glass or :decanter => glass
+}
+
+pub fn paint_back(pen: Pen, place: Level, shape: Container) {
+  pen.at(shape.bottom().middle(), () => fittings(pen, place))
+  pen.fill(through(shape.outline()), finish(place).back)
+}
+
+// At a low `opacity`, the cat shows through the front.
+pub fn paint_front(pen: Pen, place: Level, shape: Container, opacity: F64) {
+  outline = through(shape.outline())
+  pen.faded(opacity, () => {
+    pen.fill(outline, finish(place).front)
+    pen.inside(outline, () => pen.at(shape.bottom().middle(), () => markings(pen, place)))
+  })
+
+  gleam(pen, shape)
+  pen.tube(outline, finish(place).edge, wall.thickness + 1.0)
+}
+
+fn gleam(pen: Pen, shape: Container) {
+  (rim, bottom) = (shape.rim(), shape.bottom())
+  pen.line("M{rim.left} {rim.y}H{rim.right}", color: "#43302b55", width: 1.5)
+  left_side = shape.outline().filter(corner => corner.x < rim.middle().x)
+  middle = rim.middle().toward(bottom.middle(), 0.5)
+  pen.stroke(through(left_side.map(corner => corner.toward(middle, 0.24))), "#ffffff38", 5.0)
+}
+
+// The handles, stems and feet. These and the markings are drawn from the middle of the bottom.
+fn fittings(pen: Pen, place: Level) {
+  match place {
+    :parcel => pen.mirrored(() => pen.patch("M64-123L100-92L96-86L64-110Z", "#c79a63"))
+    :mug => pen.tube(Path2D("M-44-84C-84-90-84-24-44-28"), finish(place).front, 13.0)
+    :saucepan => pen.tube(Path2D("M74-56L150-64"), "#5b514e", 14.0)
+    :boot => pen.block(-80.0, -2.0, 160.0, 9.0, "#6b5530")
+    :glass => pen.shape("M-4 0V68L-38 76V80H38V76L4 68V0Z", glass.edge)
+    else => return
+  }
+}
+
+fn markings(pen: Pen, place: Level) {
+  match place {
+    :parcel => {
+      pen.rectangle(-11.0, -123.0, 22.0, 34.0, "#f0d9ac")
+      pen.write("FRAGILE", 0.0, -54.0, 17.0, "#b5453c")
+      pen.line("M26-16v-18m-5 5l5-5l5 5M42-16v-18m-5 5l5-5l5 5", color: "#7a5236")
+    }
+    :bowl => pen.line("M-90-60H90M-90-40H90", color: "#6f9cc9", width: 10.0)
+    :mug => {
+      pen.write("MINE", 0.0, -58.0, 19.0, "#fff4e4")
+      pen.patch("M0-22C-24-38-8-54 0-42C8-54 24-38 0-22Z", "#fff4e4")
+    }
+    :fishbowl =>
+      pen.line("M22 0q-10-14 0-26t0-26M36 0q8-10 2-20t4-18", color: "#6fb58a", width: 5.0)
+    :jar => {
+      pen.rectangle(-38.0, -120.0, 76.0, 34.0, "#fbf0d2")
+      pen.write("pasta", 0.0, -98.0, 17.0, ink)
+    }
+    :flowerpot => {
+      pen.rectangle(-70.0, -120.0, 140.0, 26.0, "#dc8660")
+      pen.line(
+        "M-60-50l12-12l12 12l12-12l12 12l12-12l12 12l12-12l12 12l12-12l12 12",
+        color: "#f3d2b0",
+        width: 3.0,
+      )
+    }
+    :saucepan => pen.rectangle(-70.0, -20.0, 140.0, 20.0, "#cf8a5b")
+    :boot => pen.line("M-20-146H100M-80-30Q-44-34-40 0", color: "#4f8a8b", width: 9.0)
+    :glass => {
+      pen.line("M-14-36L40-100", color: "#a9825a")
+      pen.oval(2.0, -55.0, 10.0, 9.0, "#8fa845")
+    }
+    :carton => {
+      pen.patch("M-44 0V-56q11-14 22 0t22 0t22 0t22 0V0ZM-60-173H60V-151H-60Z", "#6fa8dc")
+      pen.write("MILK", 0.0, -96.0, 20.0, "#3d76b0")
+    }
+    :decanter => pen.line(
+      "M-90-14l18-26l18 26l18-26l18 26l18-26l18 26l18-26l18 26l18-26l18 26",
+      color: "#ffffffcc",
+    )
+    :vase => {
+      pen.line("M-60-178H60M-60-130H60M-60-14H60", color: "#3f5fae", width: 6.0)
+      pen.mirrored(
+        () => pen.patch(
+          "M0-52Q22-80 0-108ZM2-50Q14-86 40-88Q36-56 2-50ZM2-46Q26-56 46-48Q26-32 2-46Z",
+          "#3f5fae",
+        )
+      )
+    }
+  }
+}
