@@ -1,7 +1,19 @@
 import browser
+import ./body { Body }
+import ./figure { Figure, Pose }
 import ./level { Level }
+import ./paint/animal { Likeness }
 import ./paint/pen { Pen }
 import ./paint/scene
+
+fn paint(canvas: HTMLCanvasElement, place: Level) {
+  pen = Pen.of(canvas) else return
+  room = place.room()
+  outline = Body.sitting(room.seat()).outline()
+  pose = Pose.best(outline, room.walls(), room.facing())
+  sitting = Figure(outline, pose, room.walls(), room.facing())
+  scene.paint(pen, place, Likeness { figure: sitting, coat: :ginger, mood: :watchful })
+}
 
 view Page() {
   <main>
@@ -12,7 +24,7 @@ view Page() {
         style.width="33%"
         role="img"
         aria-label={place.title}
-        on.mount={if Pen.of(element) is some(pen) { scene.paint(pen, place) }}
+        on.mount={paint(element, place)}
       ></canvas>
     }
   </main>

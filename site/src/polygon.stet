@@ -1,4 +1,4 @@
-// Areas of closed shapes, whose corners go clockwise on the screen.
+// Measurements of closed shapes, whose corners go clockwise on the screen.
 import ./vector { Vector }
 
 pub fn area(corners: [Vector]) -> F64 {
@@ -13,6 +13,38 @@ pub fn average(points: [Vector]) -> Vector {
   for point in points { total += point }
 
   total / F64(points.size)
+}
+
+// The top left and the bottom right of the box around the points.
+pub fn bounds(points: [Vector]) -> (Vector, Vector) {
+  var low = points[0], high = points[0]
+  for point in points {
+    low = Vector(min(low.x, point.x), min(low.y, point.y))
+    high = Vector(max(high.x, point.x), max(high.y, point.y))
+  }
+
+  (low, high)
+}
+
+// How far a point is from the nearest corner.
+pub fn room_at(corners: [Vector], point: Vector) -> F64 {
+  var least = F64.infinity()
+  for corner in corners { least = min(least, (corner - point).dot(corner - point)) }
+
+  least.sqrt()
+}
+
+// Where a ray from `start` first meets the shape's edge, or `start` if it never does.
+pub fn exit(corners: [Vector], start: Vector, way: Vector) -> Vector {
+  var nearest = F64.infinity()
+  for i, corner in corners {
+    edge = corners[(i + 1) % corners.size] - corner
+    along_edge = (corner - start).cross(way) / way.cross(edge)
+    along_ray = (corner - start).cross(edge) / way.cross(edge)
+    if -1e-9 <= along_edge <= 1.0 + 1e-9 and along_ray >= 0.0 { nearest = min(nearest, along_ray) }
+  }
+
+  if nearest.is_finite() { start + way * nearest } else { start }
 }
 
 // The part of a shape that's inside a convex window, by Sutherland and Hodgman's method. If that's

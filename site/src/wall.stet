@@ -1,4 +1,5 @@
 import ./grid { Line }
+import ./polygon
 import ./vector { Vector }
 
 pub const thickness = 6.0
@@ -29,12 +30,7 @@ pub fn Wall.as_met_from(self, middle: Vector) -> Wall {
 
 // The walls that may be within `distance` of some point.
 pub fn near(walls: [Wall], points: [Vector], distance: F64) -> List<Wall> {
-  var low = points[0], high = points[0]
-  for point in points {
-    low = Vector(min(low.x, point.x), min(low.y, point.y))
-    high = Vector(max(high.x, point.x), max(high.y, point.y))
-  }
-
+  (low, high) = polygon.bounds(points)
   walls.filter(wall => wall.overlaps(low - distance, high + distance))
 }
 
