@@ -1,31 +1,26 @@
-import browser
-import ./body { Body }
-import ./figure { Figure, Pose }
-import ./level { Level }
-import ./paint/animal { Likeness }
-import ./paint/pen { Pen }
-import ./paint/scene
-
-fn paint(canvas: HTMLCanvasElement, place: Level) {
-  pen = Pen.of(canvas) else return
-  room = place.room()
-  outline = Body.sitting(room.seat()).outline()
-  pose = Pose.best(outline, room.walls(), room.facing())
-  sitting = Figure(outline, pose, room.walls(), room.facing())
-  scene.paint(pen, place, Likeness { figure: sitting, coat: :ginger, mood: :watchful })
-}
+import ./controls { Controls }
+import ./game
+import ./stage { Stage }
 
 view Page() {
   <main>
-    for place in Level.all {
-      <canvas
-        width="900"
-        height="560"
-        style.width="33%"
-        role="img"
-        aria-label={place.title}
-        on.mount={paint(element, place)}
-      ></canvas>
-    }
+    <header class="masthead">
+      <h1>"Cat Into Box"</h1>
+      <p>"If it fits, it sits. If it doesn't, it pours."</p>
+    </header>
+    <div class="play">
+      <div class="stage">
+        <Stage/>
+        <p class="caption" role="status">{@caption}</p>
+      </div>
+      <Controls/>
+    </div>
   </main>
+}
+
+live caption: Text = match game.stage.fit() {
+  some(0) => "None of the cat is inside. It meant to do that."
+  some(fit) => "Settled, with {fit}% of the cat inside."
+  none if game.is_moving => "Waiting for the cat to settle…"
+  none => "Set the angle and the power, and then leap."
 }

@@ -1,3 +1,45 @@
-import test_tabs { open_tab, role }
+import test_tabs { css, wait }
+import ./player { caption_of, color_in_room, open_game, play, settle, start_leap, waiting }
 
-test "every room is shown" with test_tabs { expect open_tab("/").count(role(:img)) == 12 }
+with test_tabs
+
+const ginger = "#f5a04a"
+
+test "a leap is judged only once the cat has settled" {
+  tab = open_game()
+  start_leap(tab, 60, 45)
+  expect tab.texts(css(".sliders b")) == ["60°", "45"]
+  wait(2s)
+  expect caption_of(tab) == waiting
+  expect tab.is_disabled("Leap") and tab.is_disabled("Angle")
+  settle(tab)
+  expect caption_of(tab) == "Settled, with 100% of the cat inside."
+}
+
+test "a cat on the floor is below the rim, but scores nothing" {
+  tab = open_game()
+  play(tab, 60, 10)
+  expect caption_of(tab) == "None of the cat is inside. It meant to do that."
+}
+
+test "the cat leaves its perch, and is back there when it's called" {
+  tab = open_game()
+  expect color_in_room(tab, 170.0, 460.0) == ginger
+  start_leap(tab, 60, 45)
+  wait(600ms)
+  expect color_in_room(tab, 170.0, 460.0) != ginger
+  tab.click("Call the cat back")
+  wait(400ms)
+  expect color_in_room(tab, 170.0, 460.0) == ginger
+  expect tab.is_enabled("Leap") and tab.is_disabled("Call the cat back")
+}
+
+test "the dotted arc follows the sliders" {
+  tab = open_game()
+
+  // At 60° and a speed of 800, the cat goes 200 across and 221 up in half a second.
+  expect color_in_room(tab, 400.0, 229.0) != "#ffffff"
+  tab.type("Power", "50")
+  wait(400ms)
+  expect color_in_room(tab, 400.0, 229.0) == "#ffffff"
+}

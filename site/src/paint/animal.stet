@@ -1,8 +1,9 @@
 import browser
 import ../coat { Coat }
 import ../figure { Ear, Figure }
+import ../playback { Mood }
 import ../vector { Vector }
-import ./face { Mood, pink }
+import ./face { pink }
 import ./pen { Pen, ink, through }
 
 // All that's needed to paint the cat.

@@ -1,9 +1,8 @@
 // The face is drawn around the origin, and is about 70 across.
 import ../coat { Coat }
+import ../playback { Mood }
 import ../vector { Vector }
 import ./pen { Pen, ink }
-
-pub type Mood = watchful | intent | thrilled | squashed | content | asleep | unimpressed
 
 pub const pink = "#f09aa0"
 

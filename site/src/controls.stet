@@ -1,0 +1,48 @@
+// The panel beside the room.
+import icons { Icon }
+import ./game
+import ./level { Level }
+
+pub view Controls() {
+  <section class="controls" aria-label="This leap">
+    <hgroup>
+      <p class="eyebrow">"Container {Int(game.place) + 1} of {Level.all.size}"</p>
+      <h2>{game.place.title}</h2>
+      <p class="hint">{game.place.hint}</p>
+    </hgroup>
+    <div class="sliders">
+      <label>
+        <span>"Angle" <b>"{game.plan.angle}°"</b></span>
+        <input
+          type="range"
+          aria-label="Angle"
+          min="0"
+          max="90"
+          disabled={game.is_moving}
+          value={game.plan.angle}
+          on.input={game.set_angle(value)}
+        />
+      </label>
+      <label>
+        <span>"Power" <b>"{game.plan.power}"</b></span>
+        <input
+          type="range"
+          aria-label="Power"
+          min="0"
+          max="100"
+          disabled={game.is_moving}
+          value={game.plan.power}
+          on.input={game.set_power(value)}
+        />
+      </label>
+    </div>
+    <div class="actions">
+      <button class="primary leap" disabled={game.is_moving} on.click={game.leap()}>
+        <Icon name={icons.paw_print}/>"Leap"
+      </button>
+      <button disabled={game.stage.leap is none} on.click={game.call_back()}>
+        <Icon name={icons.rotate_ccw}/>"Call the cat back"
+      </button>
+    </div>
+  </section>
+}

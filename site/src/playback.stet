@@ -1,0 +1,111 @@
+// A room as it plays out on the screen, in real time.
+import ./aim { Aim }
+import ./body { Body }
+import ./camera { Camera }
+import ./cat { gravity, step_seconds }
+import ./container { Percent }
+import ./figure { Figure, Pose }
+import ./leap { Leap }
+import ./level { Level }
+import ./polygon
+import ./room { Room }
+import ./vector { Vector }
+import ./wall { Wall }
+
+pub type Mood = watchful | intent | thrilled | squashed | content | asleep | unimpressed
+
+pub type Playback {
+  pub readonly room: Room,
+  // This is none while the cat is on its perch.
+  pub readonly leap: Leap? = none,
+  pub readonly camera: Camera = Camera {},
+  walls: List<Wall>,
+  pose: Pose,
+  seconds: F64 = 0.0,
+  // The time that has passed but is too short for a step of the physics.
+  spare_seconds: F64 = 0.0,
+}
+
+pub fn Playback.new(place: Level) -> Playback {
+  scene = place.room()
+  Playback { walls: scene.walls(), pose: sitting_pose(scene), room: scene }
+}
+
+fn sitting_pose(scene: Room) -> Pose {
+  Pose.best(Body.sitting(scene.seat()).outline(), scene.walls(), scene.facing())
+}
+
+pub fn Playback.return_to_perch(edit self) {
+  @leap = none
+  @pose = sitting_pose(@room)
+}
+
+pub fn Playback.launch(edit self, chosen: Aim) {
+  @return_to_perch()
+  @leap = Leap(@room, chosen)
+}
+
+pub fn Playback.fit(self) -> Percent? { @leap?.fit }
+pub fn Playback.is_moving(self) -> Bool { @leap is not none and @fit() is none }
+
+pub fn Playback.outline(self) -> List<Vector> {
+  if @leap is some(attempt) {
+    attempt.cat.body.outline()
+  } else {
+    Body.sitting(@room.seat()).outline()
+  }
+}
+
+pub fn Playback.advance(edit self, seconds: F64) {
+  @seconds += seconds
+  @spare_seconds += seconds
+  while @spare_seconds >= step_seconds {
+    @spare_seconds -= step_seconds
+    if edit @leap is some(attempt) { attempt.step() }
+  }
+
+  @pose += (Pose.best(@outline(), @walls, @room.facing()) - @pose) * (1.0 - (-14.0 * seconds).exp())
+  @camera += (@best_camera() - @camera) * (1.0 - (-3.5 * seconds).exp())
+}
+
+// The camera moves in once the cat is melting at the container.
+fn Playback.best_camera(self) -> Camera {
+  attempt = @leap else return Camera {}
+  is_close = polygon.room_at(@outline(), @room.container.rim().middle()) < 100.0
+  if attempt.cat.relaxation() < 0.5 or not is_close { return Camera {} }
+  (low, high) = polygon.bounds(@outline() + @room.container.outline())
+  Camera.close_up(low.toward(high, 0.5) - Vector(0.0, 10.0), @room.facing())
+}
+
+pub fn Playback.figure(self) -> Figure {
+  Figure(@outline(), @pose, @walls, @room.facing(), swish: @seconds * 2.4)
+}
+
+pub fn Playback.mood(self) -> Mood {
+  is_blinking = @seconds.floor_mod(4.0) > 3.85
+  attempt = @leap else return if is_blinking { :content } else { :watchful }
+  if attempt.fit is some(fit) {
+    return if fit == 0 { :unimpressed } else { :asleep }
+  }
+
+  relaxation = attempt.cat.relaxation()
+  if relaxation > 0.8 { :content } else if relaxation > 0.03 { :squashed } else { :thrilled }
+}
+
+// Where the cat's middle would be, at even times, until the cat first runs into something.
+pub fn Playback.forecast(self, chosen: Aim) -> List<Vector> {
+  start = polygon.average(Body.sitting(@room.seat()).outline())
+  velocity = chosen.velocity(@room.facing())
+  var path = List<Vector>()
+  for tick in 1..64 {
+    time = F64(tick) / 20.0
+    point = start + velocity * time + Vector(0.0, gravity * time * time / 2.0)
+
+    // A low leap skims its own perch, which doesn't count as running into it.
+    radius = if (point - start).length() < 140.0 { 15.0 } else { 56.0 }
+    if @walls.any(each => each.offset_to(point).length() < radius) { break }
+    path.push(point)
+  }
+
+  path
+}

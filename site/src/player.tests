@@ -1,0 +1,34 @@
+// What the page tests do again and again.
+import test_tabs { BrowserTab, becomes_true, css, open_tab, wait }
+
+pub const waiting = "Waiting for the cat to settle…"
+
+// The physics doesn't depend on the frame rate, so a low one only makes a test quicker.
+pub fn open_game() -> BrowserTab {
+  tab = open_tab("/")
+  tab.set_frame_rate(5)
+  wait(500ms)
+  tab
+}
+
+pub fn caption_of(tab: BrowserTab) -> Text { tab.texts(css(".caption")).join("") }
+
+pub fn start_leap(tab: BrowserTab, angle: Int, power: Int) {
+  tab.type("Angle", "{angle}")
+  tab.type("Power", "{power}")
+  tab.click("Leap")
+}
+
+pub fn settle(tab: BrowserTab) { expect becomes_true(20s, () => caption_of(tab) != waiting) }
+
+pub fn play(tab: BrowserTab, angle: Int, power: Int) {
+  start_leap(tab, angle, power)
+  settle(tab)
+}
+
+// The color that's painted at a point of the room, while the camera shows all of it.
+pub fn color_in_room(tab: BrowserTab, x: F64, y: F64) -> Text {
+  scale = tab.bounding_box(css("#room")).width / 900.0
+  color = tab.color_at(css("#room"), x * scale, y * scale)
+  "#{color.r.hex(2)}{color.g.hex(2)}{color.b.hex(2)}"
+}

@@ -1,0 +1,68 @@
+// The canvas that the game is played on.
+import browser
+import ./camera { Camera }
+import ./game
+import ./paint/animal { Likeness }
+import ./paint/guides
+import ./paint/pen { Pen }
+import ./paint/scene
+import ./room
+
+pub view Stage() {
+  <canvas
+    id="room"
+    tabindex="0"
+    role="img"
+    aria-label="A room with a large cat and a small container: {game.place.title}"
+    on.mount={await animate(element)}
+  ></canvas>
+}
+
+fn animate(canvas: HTMLCanvasElement) {
+  pen = Pen.of(canvas) else return
+  var last_frame = await Window.next_frame()
+  loop {
+    match_screen(canvas)
+    paint(pen, F64(canvas.width) / room.width)
+    now = await Window.next_frame()
+
+    // A hidden tab gets no frames, so a long gap counts as a short one.
+    game.advance(min(now - last_frame, 200.0) / 1000.0)
+    last_frame = now
+  }
+}
+
+// Gives the canvas a pixel for each of the screen's, so that its lines are sharp.
+fn match_screen(canvas: HTMLCanvasElement) {
+  pixels = (F64(canvas.client_width) * window.device_pixel_ratio).to_int_clamped(low: 1, high: 2000)
+  if canvas.width == pixels and canvas.height == height_for(pixels) { return }
+  canvas.width = pixels
+  canvas.height = height_for(pixels)
+}
+
+fn height_for(width: Int) -> Int {
+  (F64(width) * room.height / room.width).to_int_clamped(low: 1, high: 2000)
+}
+
+fn paint(pen: Pen, scale: F64) {
+  is_calm = Window.matches_media("(prefers-reduced-motion: reduce)")
+  lens = if is_calm { Camera {} } else { game.stage.camera }
+  cat = likeness()
+  pen.at(-lens.corner * (lens.zoom * scale), scale: lens.zoom * scale, () => {
+    scene.paint(pen, game.place, cat)
+    guides.overhead_marker(pen, cat.figure.outline, cat.coat)
+    if game.stage.leap is none {
+      guides.arc(pen, game.stage.forecast(game.plan), cat.figure.outline)
+    }
+  })
+}
+
+fn likeness() -> Likeness {
+  heading = game.stage.leap?.cat.velocity() else game.plan.velocity(game.stage.room.facing())
+  Likeness {
+    figure: game.stage.figure(),
+    coat: :ginger,
+    mood: game.stage.mood(),
+    gaze: heading.with_length(1.0),
+  }
+}
