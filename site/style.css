@@ -44,7 +44,7 @@ h1, h2 { font-family: var(--font-heading); font-weight: 700 }
 }
 .stage:has(#room:focus-visible) { outline: 2px solid var(--ring); outline-offset: 2px }
 
-#room { display: block; width: 100%; aspect-ratio: 900 / 560; outline: none }
+#room { display: block; width: 100%; aspect-ratio: 900 / 560; outline: none; touch-action: none; user-select: none; cursor: crosshair }
 
 .caption { padding: 0.45rem 0.75rem 0.35rem; color: var(--paper); text-align: center }
 

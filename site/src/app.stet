@@ -22,5 +22,6 @@ live caption: Text = match game.stage.fit() {
   some(0) => "None of the cat is inside. It meant to do that."
   some(fit) => "Settled, with {fit}% of the cat inside."
   none if game.is_moving => "Waiting for the cat to settle…"
-  none => "Set the angle and the power, and then leap."
+  none if game.pulled_aim is not none => "Let go to leap."
+  none => "Drag back anywhere in the room to aim, and let go to leap."
 }

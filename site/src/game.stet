@@ -1,13 +1,20 @@
 // The state of play, and all that a player can do to it.
 import ./aim { Aim, Angle, Power }
+import ./drag { Drag }
 import ./level { Level }
 import ./playback { Playback }
+import ./vector { Vector }
 
 pub var place = Level.parcel
-pub var plan = Aim {}
 pub var stage = Playback(:parcel)
+pub var pull: Drag? = none
+var set_aim = Aim {}
 
 pub live is_moving = @stage.is_moving()
+
+// A drag only becomes the set aim when it's let go, so one that's canceled changes nothing.
+pub live pulled_aim = @pull?.aim(@place.room().facing())
+pub live plan = @pulled_aim else @set_aim
 
 pub fn set_angle(angle: Angle) { set_plan(Aim { ..@plan, angle }) }
 pub fn set_power(power: Power) { set_plan(Aim { ..@plan, power }) }
@@ -16,15 +23,37 @@ pub fn set_power(power: Power) { set_plan(Aim { ..@plan, power }) }
 fn set_plan(chosen: Aim) {
   if @is_moving { return }
   call_back()
-  @plan = chosen
+  @set_aim = chosen
 }
 
 pub fn leap() {
   if @is_moving { return }
-  @stage.launch(@plan)
+  set_plan(@plan)
+  @stage.launch(@set_aim)
 }
 
 // A leap that hasn't settled is abandoned, and isn't judged.
-pub fn call_back() { @stage.return_to_perch() }
+pub fn call_back() {
+  cancel_pull()
+  @stage.return_to_perch()
+}
+
+pub fn start_pull(pointer_id: Int, point: Vector) {
+  if @is_moving or @pull is not none { return }
+  @pull = Drag { pointer_id, from: point, to: point }
+}
+
+pub fn move_pull(pointer_id: Int, point: Vector) {
+  if @pull?.pointer_id != pointer_id { return }
+  if edit @pull is some(held) { held.to = point }
+  if @pulled_aim is not none { @stage.return_to_perch() }
+}
+
+pub fn release_pull(pointer_id: Int) {
+  if @pull?.pointer_id != pointer_id { return }
+  if @pulled_aim is none { cancel_pull() } else { leap() }
+}
+
+pub fn cancel_pull() { @pull = none }
 
 pub fn advance(seconds: F64) { @stage.advance(seconds) }

@@ -77,8 +77,15 @@ fn Playback.best_camera(self) -> Camera {
   Camera.close_up(low.toward(high, 0.5) - Vector(0.0, 10.0), @room.facing())
 }
 
-pub fn Playback.figure(self) -> Figure {
-  Figure(@outline(), @pose, @walls, @room.facing(), swish: @seconds * 2.4)
+// `crouch` goes from 0 to 1, and flattens a cat that's winding up on its perch.
+pub fn Playback.figure(self, crouch: F64 = 0.0) -> Figure {
+  (seat, stretch) = (@room.seat(), 1.0 + 0.22 * crouch)
+  outline = @outline().map(point => {
+    seat + Vector((point.x - seat.x) * stretch, (point.y - seat.y) / stretch)
+  })
+
+  pose = Pose { ..@pose, head: @pose.head + Vector(0.0, 8.0 * crouch) }
+  Figure(outline, pose, @walls, @room.facing(), swish: @seconds * 2.4)
 }
 
 pub fn Playback.mood(self) -> Mood {

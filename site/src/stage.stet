@@ -7,6 +7,7 @@ import ./paint/guides
 import ./paint/pen { Pen }
 import ./paint/scene
 import ./room
+import ./vector { Vector }
 
 pub view Stage() {
   <canvas
@@ -15,7 +16,22 @@ pub view Stage() {
     role="img"
     aria-label="A room with a large cat and a small container: {game.place.title}"
     on.mount={await animate(element)}
+    on.pointerdown={if event.button == 0 { game.start_pull(event.id, in_room(event)) }}
+    on.pointermove={game.move_pull(event.id, in_room(event))}
+    on.pointerup={game.release_pull(event.id)}
+    on.pointercancel={game.cancel_pull()}
+    on.contextmenu.prevent={}
   ></canvas>
+}
+
+fn in_room(event: PointerEvent) -> Vector { Vector(event.x, event.y) * (room.width / event.width) }
+
+// A button that's let go in another window may never be reported.
+task cancel_pull_on_blur {
+  loop {
+    await Window.wait_for(["blur"])
+    game.cancel_pull()
+  }
 }
 
 fn animate(canvas: HTMLCanvasElement) {
@@ -55,14 +71,18 @@ fn paint(pen: Pen, scale: F64) {
       guides.arc(pen, game.stage.forecast(game.plan), cat.figure.outline)
     }
   })
+
+  if game.pull is some(held) {
+    pen.at(Vector {}, scale: scale, () => guides.band(pen, held))
+  }
 }
 
 fn likeness() -> Likeness {
   heading = game.stage.leap?.cat.velocity() else game.plan.velocity(game.stage.room.facing())
   Likeness {
-    figure: game.stage.figure(),
+    figure: game.stage.figure(crouch: F64(game.pulled_aim?.power else 0) / 100.0),
     coat: :ginger,
-    mood: game.stage.mood(),
+    mood: if game.pulled_aim is none { game.stage.mood() } else { :intent },
     gaze: heading.with_length(1.0),
   }
 }

@@ -1,9 +1,10 @@
 // The marks that help a player to aim, which are drawn over the room.
 import ../coat { Coat }
+import ../drag { Drag }
 import ../polygon
 import ../vector { Vector }
 import ./face
-import ./pen { Pen, ink }
+import ./pen { Pen, ink, through }
 
 // The dots that would be on top of the cat are left out.
 pub fn arc(pen: Pen, path: [Vector], outline: [Vector]) {
@@ -13,6 +14,13 @@ pub fn arc(pen: Pen, path: [Vector], outline: [Vector]) {
     pen.dot(point.x, point.y, 5.0, ink)
     pen.dot(point.x, point.y, 3.4, "#ffffff")
   }
+}
+
+// Letting go inside the pale circle cancels the leap.
+pub fn band(pen: Pen, held: Drag) {
+  pen.dot(held.from.x, held.from.y, drag.shortest_pull, "#ffffff77")
+  pen.stroke(through([held.from, held.to]), "#43302b88", 3.0)
+  pen.dot(held.to.x, held.to.y, 7.0, ink)
 }
 
 // Shows where the cat is while it's above the top of the picture.
