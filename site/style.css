@@ -60,6 +60,45 @@ h1, h2 { font-family: var(--font-heading); font-weight: 700 }
 .sliders input { width: 100% }
 .leap { height: 3.1rem; font-size: 1.15rem; font-weight: 700 }
 
+.scores { display: grid; grid-template-columns: 1fr 1fr; gap: 0.6rem; margin: 0 }
+.scores div { display: block; padding: 0.5rem 0.75rem; border-radius: var(--radius); background-color: light-dark(var(--paper), #372c29) }
+.scores dt { font-size: 0.78rem; color: inherit }
+.scores dd { margin: 0; font: 700 1.5rem/1.2 var(--font-heading) }
+
+/* A portrait */
+
+.picture { display: block; width: 100%; height: auto; outline: 1px solid #43302b55 }
+
+.print { margin: 0; padding: 0.7em; background-color: var(--paper); color: var(--ink); box-shadow: 0 10px 28px #2a171066 }
+.print figcaption { display: grid; padding-top: 0.45em; font-size: 1em; color: inherit; text-align: center }
+.print strong { font: 700 1.65em/1.2 var(--font-heading) }
+.print em { font: italic 1.05em/1.4 var(--font-heading) }
+.print small { font-size: 0.85em; color: inherit }
+
+.gold { background-image: linear-gradient(135deg, #f0c455, #fdeeb0 35%, #e9b945 65%, #f9e192); color: var(--ink) }
+
+.verdict {
+  position: absolute;
+  top: 5%;
+  left: 8%;
+  display: grid;
+  gap: 1.2em;
+  width: 33%;
+  font-size: max(0.75rem, 1.75cqw);
+}
+.verdict.on-right { left: 59% }
+.verdict .print { rotate: -2.5deg }
+.choices { display: flex; gap: 0.5rem }
+.choices button { flex: 1; height: 2.6rem; padding-inline: 0.5rem; font-weight: 700; box-shadow: 0 0 0 2px var(--ink) }
+.choices button:not(.primary) { background: var(--paper); color: var(--ink) }
+
+@media (prefers-reduced-motion: no-preference) {
+  .verdict .print { animation: drop-in 450ms cubic-bezier(0.2, 1.3, 0.5, 1) }
+  .verdict .picture { animation: develop 1s ease-out }
+}
+@keyframes drop-in { from { opacity: 0; scale: 1.25; rotate: 7deg } }
+@keyframes develop { from { filter: brightness(2.2) sepia(1) } }
+
 @media (max-width: 46rem) {
   main { padding-inline: 0.6rem }
   .masthead h1 { font-size: 1.6rem }
@@ -67,5 +106,7 @@ h1, h2 { font-family: var(--font-heading); font-weight: 700 }
   .play { grid-template-columns: minmax(0, 1fr); gap: 1rem }
   .controls { padding-inline: 0.4rem }
   .sliders, .actions { grid-template-columns: 1fr 1fr }
+  .verdict { position: static; grid-template-columns: minmax(0, 15rem) 6rem; justify-content: center; align-items: center; width: auto; padding: 0.5rem 1.2rem 1.2rem }
+  .choices { display: grid; gap: 0.7rem }
   .actions button { height: 3.1rem }
 }

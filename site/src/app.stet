@@ -1,6 +1,7 @@
 import ./controls { Controls }
 import ./game
 import ./stage { Stage }
+import ./verdict { VerdictCard }
 
 view Page() {
   <main>
@@ -12,6 +13,7 @@ view Page() {
       <div class="stage">
         <Stage/>
         <p class="caption" role="status">{@caption}</p>
+        if game.verdict is some(shown) { <VerdictCard shown={shown}/> }
       </div>
       <Controls/>
     </div>

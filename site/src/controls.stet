@@ -10,6 +10,18 @@ pub view Controls() {
       <h2>{game.place.title}</h2>
       <p class="hint">{game.place.hint}</p>
     </hgroup>
+    <dl class="scores">
+      best = game.portraits.best(game.place)
+      <div>
+        <dt>"Your best"</dt>
+        <dd>
+          if best == 0 { "None" } else { "{best}%" }
+        </dd>
+      </div>
+      <div class.gold={game.portraits.has_gold(game.place)}>
+        <dt>"For a gold frame"</dt><dd>"{game.place.goal}%"</dd>
+      </div>
+    </dl>
     <div class="sliders">
       <label>
         <span>"Angle" <b>"{game.plan.angle}°"</b></span>

@@ -1,13 +1,21 @@
 // The state of play, and all that a player can do to it.
+import storage
 import ./aim { Aim, Angle, Power }
+import ./album { Album, Portrait, Standing, Success }
 import ./drag { Drag }
 import ./level { Level }
 import ./playback { Playback }
 import ./vector { Vector }
 
+pub data Verdict { portrait: Portrait, standing: Standing }
+
+live saved = storage.slot("cat-into-box.album", Album())
+pub live portraits = @saved.value
+
 pub var place = Level.parcel
 pub var stage = Playback(:parcel)
 pub var pull: Drag? = none
+pub var verdict: Verdict? = none
 var set_aim = Aim {}
 
 pub live is_moving = @stage.is_moving()
@@ -15,6 +23,16 @@ pub live is_moving = @stage.is_moving()
 // A drag only becomes the set aim when it's let go, so one that's canceled changes nothing.
 pub live pulled_aim = @pull?.aim(@place.room().facing())
 pub live plan = @pulled_aim else @set_aim
+
+// The aim starts from the best leap so far, so that it can be improved on.
+pub fn visit(chosen: Level) {
+  call_back()
+  @place = chosen
+  @stage = Playback(chosen)
+  @set_aim = @portraits.portrait(chosen)?.aim else Aim {}
+}
+
+task carry_on { visit(@portraits.suggestion()) }
 
 pub fn set_angle(angle: Angle) { set_plan(Aim { ..@plan, angle }) }
 pub fn set_power(power: Power) { set_plan(Aim { ..@plan, power }) }
@@ -35,6 +53,11 @@ pub fn leap() {
 // A leap that hasn't settled is abandoned, and isn't judged.
 pub fn call_back() {
   cancel_pull()
+  clear_leap()
+}
+
+fn clear_leap() {
+  @verdict = none
   @stage.return_to_perch()
 }
 
@@ -46,7 +69,7 @@ pub fn start_pull(pointer_id: Int, point: Vector) {
 pub fn move_pull(pointer_id: Int, point: Vector) {
   if @pull?.pointer_id != pointer_id { return }
   if edit @pull is some(held) { held.to = point }
-  if @pulled_aim is not none { @stage.return_to_perch() }
+  if @pulled_aim is not none { clear_leap() }
 }
 
 pub fn release_pull(pointer_id: Int) {
@@ -56,4 +79,16 @@ pub fn release_pull(pointer_id: Int) {
 
 pub fn cancel_pull() { @pull = none }
 
-pub fn advance(seconds: F64) { @stage.advance(seconds) }
+pub fn advance(seconds: F64) {
+  was_moving = @is_moving
+  @stage.advance(seconds)
+  if was_moving and not @is_moving { take_portrait() }
+}
+
+fn take_portrait() {
+  settled = @stage.leap else return
+  fit = Success.of(settled.fit else 0) else return
+  (taken_at, portrait) = (@place, Portrait { fit, aim: @set_aim, ring: settled.cat.body.ring })
+  standing = @saved.change(it => it.offer(taken_at, portrait))
+  @verdict = Verdict { portrait, standing }
+}

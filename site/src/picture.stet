@@ -1,0 +1,21 @@
+import browser
+import ./album { Portrait }
+import ./level { Level }
+import ./paint/pen { Pen }
+import ./paint/photograph
+
+const pixels = 480
+
+pub view Picture(place: Level, portrait: Portrait?) {
+  // The canvas is painted once, so it's replaced whenever it should show something else.
+  <canvas
+    key={(place, portrait?.ring)}
+    class="picture"
+    width={pixels}
+    height={pixels}
+    aria-hidden="true"
+    on.mount={
+      if Pen.of(element) is some(pen) { photograph.paint(pen, place, portrait, F64(pixels)) }
+    }
+  ></canvas>
+}

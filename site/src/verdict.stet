@@ -1,0 +1,45 @@
+// The card that appears after a success.
+import icons { Icon }
+import ./album { Standing, Success }
+import ./game { Verdict }
+import ./picture { Picture }
+
+table remark(fit: Success, is_gold: Bool) -> Str {
+  100     | _    => "Entirely liquid."
+  _       | true => "It fits, so it sits."
+  1..=19  | _    => "Technically in it."
+  20..=49 | _    => "A fine cork."
+  _       | _    => "There's room for more cat."
+}
+
+fn comparison(standing: Standing) -> Text {
+  match standing {
+    :first => "Your first portrait here."
+    :beats(best) => "A new best, up from {best}%."
+    :ties => "That equals your best."
+    :short_of(best) => "Your best is still {best}%."
+  }
+}
+
+pub view VerdictCard(shown: Verdict) {
+  is_gold = shown.portrait.fit >= game.place.goal
+
+  <section class="verdict" class.on-right={game.place.room().facing() < 0.0} aria-label="Portrait">
+    <figure class="print" class.gold={is_gold}>
+      <Picture place={game.place} portrait={shown.portrait}/>
+      <figcaption>
+        <strong>"{shown.portrait.fit}% cat inside"</strong>
+        <em>{remark(shown.portrait.fit, is_gold)}</em>
+        <small>{comparison(shown.standing)}</small>
+      </figcaption>
+    </figure>
+    <div class="choices">
+      <button class.primary={not is_gold} on.click={game.call_back()}>"Again"</button>
+      if game.place.next() is some(following) {
+        <button class.primary={is_gold} on.click={game.visit(following)}>
+          "Next"<Icon name={icons.arrow_right}/>
+        </button>
+      }
+    </div>
+  </section>
+}

@@ -1,0 +1,51 @@
+import test_tabs { BrowserTab, css, wait }
+import ./player { open_game, play, settle, start_leap }
+
+with test_tabs
+
+fn label(tab: BrowserTab) -> List<Text> { tab.texts(css(".print figcaption > *")) }
+fn scores(tab: BrowserTab) -> List<Text> { tab.texts(css(".scores dd")) }
+
+test "a success becomes a labeled portrait, and Next goes on to a fresh room" {
+  tab = open_game()
+  expect scores(tab) == ["None", "100%"]
+  play(tab, 60, 45)
+  expect label(tab) == ["100% cat inside", "Entirely liquid.", "Your first portrait here."]
+  expect scores(tab) == ["100%", "100%"] and tab.count(css(".print.gold")) == 1
+  tab.click("Next")
+  expect tab.texts(css(".controls h2")) == ["Mixing bowl"]
+  expect label(tab) == [] and scores(tab) == ["None", "77%"]
+}
+
+test "there's no portrait for a miss, or for a cat that's called back before it settles" {
+  tab = open_game()
+  play(tab, 60, 10)
+  expect label(tab) == []
+  start_leap(tab, 60, 45)
+  wait(2s)
+  tab.click("Call the cat back")
+  wait(4s)
+  expect label(tab) == [] and scores(tab) == ["None", "100%"]
+}
+
+test "the same leap again is a tie, and a reload carries on at the next container" {
+  tab = open_game()
+  play(tab, 60, 45)
+  tab.click("Again")
+  expect label(tab) == []
+  tab.click("Leap")
+  settle(tab)
+  expect label(tab)[2] == "That equals your best."
+  tab.reload()
+  expect tab.texts(css(".controls h2")) == ["Mixing bowl"]
+}
+
+test "the game still plays if what's saved is damaged and nothing more can be saved" {
+  tab = open_game()
+  tab.store(:local, "cat-into-box.album", `{"portraits":{"parcel":{"fit":900,"aim":{},"ring":[]}}}`)
+  tab.reload()
+  expect scores(tab) == ["None", "100%"]
+  tab.set_storage_full(true)
+  play(tab, 60, 45)
+  expect label(tab)[0] == "100% cat inside"
+}
