@@ -99,6 +99,32 @@ h1, h2 { font-family: var(--font-heading); font-weight: 700 }
 @keyframes drop-in { from { opacity: 0; scale: 1.25; rotate: 7deg } }
 @keyframes develop { from { filter: brightness(2.2) sepia(1) } }
 
+/* The gallery */
+
+.tally { margin-left: auto; font-weight: 600; white-space: nowrap }
+
+.gallery { margin-top: 1.2rem; padding: 1rem 1.5rem 1.5rem; border-radius: 18px; color: var(--paper); background: repeating-linear-gradient(90deg, #35595a 0 28px, #315354 28px 56px) }
+.gallery header { display: flex; flex-wrap: wrap; align-items: baseline; gap: 0.2rem 1rem }
+.gallery h2 { font-size: 1.5rem }
+.gallery .hint { min-height: 0; color: #d5e4de }
+.gallery ul { display: grid; grid-template-columns: repeat(6, minmax(0, 1fr)); gap: 1.5rem; margin: 1rem 0 0; padding: 0; list-style: none }
+.gallery li { margin: 0 }
+.gallery button { display: grid; gap: 0.5rem; width: 100%; color: inherit; text-align: center; outline-color: var(--paper) }
+
+.frame { display: block; padding: 9px; border-radius: 3px; background-color: #96623d; box-shadow: 0 5px 12px #0006; transition: rotate 150ms }
+.frame.vacant { background-color: #557273; box-shadow: none }
+.frame.vacant .picture { opacity: 0.8; filter: saturate(0.6) }
+button:hover .frame { rotate: -2deg }
+
+.plaque { display: grid; padding: 0.25rem; border-radius: 6px; font-size: 0.8rem }
+.plaque small { color: inherit }
+.plaque b { font: 700 1rem/1.25 var(--font-heading) }
+[aria-current="true"] .plaque { background: var(--paper); color: var(--ink) }
+
+@media (max-width: 64rem) {
+  .gallery ul { grid-template-columns: repeat(4, minmax(0, 1fr)) }
+}
+
 @media (max-width: 46rem) {
   main { padding-inline: 0.6rem }
   .masthead h1 { font-size: 1.6rem }
@@ -108,5 +134,10 @@ h1, h2 { font-family: var(--font-heading); font-weight: 700 }
   .sliders, .actions { grid-template-columns: 1fr 1fr }
   .verdict { position: static; grid-template-columns: minmax(0, 15rem) 6rem; justify-content: center; align-items: center; width: auto; padding: 0.5rem 1.2rem 1.2rem }
   .choices { display: grid; gap: 0.7rem }
+  .gallery { padding-inline: 0.8rem }
+  .gallery ul { grid-template-columns: repeat(3, minmax(0, 1fr)); gap: 0.9rem 0.6rem }
+  .frame { padding: 5px }
+  .plaque { padding-inline: 0; font-size: 0.72rem }
+  .plaque b { font-size: 0.85rem }
   .actions button { height: 3.1rem }
 }

@@ -1,4 +1,5 @@
 import ./controls { Controls }
+import ./gallery { Gallery, Tally }
 import ./game
 import ./stage { Stage }
 import ./verdict { VerdictCard }
@@ -8,6 +9,7 @@ view Page() {
     <header class="masthead">
       <h1>"Cat Into Box"</h1>
       <p>"If it fits, it sits. If it doesn't, it pours."</p>
+      <Tally/>
     </header>
     <div class="play">
       <div class="stage">
@@ -17,6 +19,7 @@ view Page() {
       </div>
       <Controls/>
     </div>
+    <Gallery/>
   </main>
 }
 

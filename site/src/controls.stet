@@ -2,6 +2,7 @@
 import icons { Icon }
 import ./game
 import ./level { Level }
+import ./stage { focus_room }
 
 pub view Controls() {
   <section class="controls" aria-label="This leap">
@@ -49,10 +50,10 @@ pub view Controls() {
       </label>
     </div>
     <div class="actions">
-      <button class="primary leap" disabled={game.is_moving} on.click={game.leap()}>
+      <button class="primary leap" disabled={game.is_moving} on.click={game.leap(); focus_room()}>
         <Icon name={icons.paw_print}/>"Leap"
       </button>
-      <button disabled={game.stage.leap is none} on.click={game.call_back()}>
+      <button disabled={game.stage.leap is none} on.click={game.call_back(); focus_room()}>
         <Icon name={icons.rotate_ccw}/>"Call the cat back"
       </button>
     </div>

@@ -32,3 +32,5 @@ pub fn color_in_room(tab: BrowserTab, x: F64, y: F64) -> Text {
   color = tab.color_at(css("#room"), x * scale, y * scale)
   "#{color.r.hex(2)}{color.g.hex(2)}{color.b.hex(2)}"
 }
+
+pub fn pick(tab: BrowserTab, title: Str) { tab.click(css(".gallery button", showing: title)) }

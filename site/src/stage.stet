@@ -2,6 +2,7 @@
 import browser
 import ./camera { Camera }
 import ./game
+import ./level { Level }
 import ./paint/animal { Likeness }
 import ./paint/guides
 import ./paint/pen { Pen }
@@ -22,6 +23,15 @@ pub view Stage() {
     on.pointercancel={game.cancel_pull()}
     on.contextmenu.prevent={}
   ></canvas>
+}
+
+// This brings the room into view too. Buttons call it when they're about to go or be disabled.
+pub fn focus_room() { Window.focus("room") }
+
+pub fn enter(place: Level) {
+  game.visit(place)
+  window.scroll_to(0, 0)
+  focus_room()
 }
 
 fn in_room(event: PointerEvent) -> Vector { Vector(event.x, event.y) * (room.width / event.width) }

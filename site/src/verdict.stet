@@ -3,6 +3,7 @@ import icons { Icon }
 import ./album { Standing, Success }
 import ./game { Verdict }
 import ./picture { Picture }
+import ./stage { enter, focus_room }
 
 table remark(fit: Success, is_gold: Bool) -> Str {
   100     | _    => "Entirely liquid."
@@ -34,9 +35,9 @@ pub view VerdictCard(shown: Verdict) {
       </figcaption>
     </figure>
     <div class="choices">
-      <button class.primary={not is_gold} on.click={game.call_back()}>"Again"</button>
+      <button class.primary={not is_gold} on.click={game.call_back(); focus_room()}>"Again"</button>
       if game.place.next() is some(following) {
-        <button class.primary={is_gold} on.click={game.visit(following)}>
+        <button class.primary={is_gold} on.click={enter(following)}>
           "Next"<Icon name={icons.arrow_right}/>
         </button>
       }

@@ -1,0 +1,75 @@
+import json
+import test_tabs { BrowserTab, css }
+import ./aim { Aim }
+import ./album { Album, Portrait, Success }
+import ./body { Body }
+import ./player { caption_of, open_game, pick, play, start_leap, waiting }
+
+with test_tabs
+
+// Saves an album as another tab would.
+fn hang(tab: BrowserTab, fits: [(Level, Success)], is_heard: Bool = true) {
+  var saved = Album()
+  for (place, fit) in fits {
+    ring = Body.sitting(place.room().container.rim().middle()).ring
+    _ = saved.offer(place, Portrait { fit, aim: Aim { angle: 11, power: 22 }, ring })
+  }
+
+  tab.store(:local, "cat-into-box.album", json.encode(saved), is_heard: is_heard)
+}
+
+fn plaque(tab: BrowserTab, place: Level) -> Text {
+  tab.texts(css("#visit-{place.name} .plaque span")).join("")
+}
+
+// Whether there's ginger fur low down in the middle of the decanter's picture.
+fn is_decanter_full(tab: BrowserTab) -> Bool {
+  picture = css("#visit-decanter canvas")
+  side = tab.bounding_box(picture).width
+  color = tab.color_at(picture, side * 0.36, side * 0.76)
+  color.r > color.b + 100
+}
+
+test "a better leap replaces a portrait, and a worse one leaves it" {
+  set_time_limit(180s)
+  tab = open_game()
+  pick(tab, "Decanter")
+  play(tab, 24, 27)
+  expect plaque(tab, :decanter) == "41% cat inside" and not is_decanter_full(tab)
+  play(tab, 78, 75)
+  expect tab.is_visible("A new best, up from 41%.") and is_decanter_full(tab)
+  play(tab, 24, 27)
+  expect tab.texts(css(".print figcaption > *"))
+    == ["41% cat inside", "A fine cork.", "Your best is still 100%."]
+  tab.reload()
+  expect plaque(tab, :decanter) == "100% cat inside ★" and is_decanter_full(tab)
+}
+
+test "the plaques and the tally show what's saved" {
+  tab = open_game()
+  expect tab.is_visible("0 of 12 portraits · 0 gold")
+  hang(tab, [(:parcel, 99), (:bowl, 77), (:vase, 1)])
+  expect tab.is_visible("3 of 12 portraits · 1 gold")
+  shown = [Level.parcel, Level.bowl, Level.mug, Level.vase].map(place => plaque(tab, place))
+  expect shown == ["99% cat inside", "77% cat inside ★", "No cat yet", "1% cat inside"]
+  hang(tab, Level.all.map(place => (place, Success(100))))
+  expect tab.is_visible("Every frame is gold. The house is now officially full of cat.")
+}
+
+test "a worse leap doesn't replace a best from another tab that this one hasn't heard of" {
+  tab = open_game()
+  pick(tab, "Decanter")
+  hang(tab, [(:decanter, 90)], is_heard: false)
+  play(tab, 24, 27)
+  expect tab.is_visible("Your best is still 90%.") and plaque(tab, :decanter) == "90% cat inside"
+}
+
+test "picking a container abandons a leap, and sets the aim of its best portrait" {
+  tab = open_game()
+  hang(tab, [(:mug, 30)])
+  start_leap(tab, 60, 45)
+  pick(tab, "Your mug")
+  expect caption_of(tab) != waiting and tab.texts(css(".sliders b")) == ["11°", "22"]
+  expect tab.texts(css("[aria-current=true] b")) == ["Your mug"]
+  expect tab.texts(css(".scores dd")) == ["30%", "59%"] and plaque(tab, :parcel) == "No cat yet"
+}
