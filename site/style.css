@@ -46,7 +46,7 @@ h1, h2 { font-family: var(--font-heading); font-weight: 700 }
 
 #room { display: block; width: 100%; aspect-ratio: 900 / 560; outline: none; touch-action: none; user-select: none; cursor: crosshair }
 
-.caption { padding: 0.45rem 0.75rem 0.35rem; color: var(--paper); text-align: center }
+.caption { margin: 0; padding: 0.45rem 0.75rem 0.35rem; color: var(--paper); text-align: center }
 
 /* The panel beside it */
 
@@ -92,6 +92,16 @@ h1, h2 { font-family: var(--font-heading); font-weight: 700 }
 .choices button { flex: 1; height: 2.6rem; padding-inline: 0.5rem; font-weight: 700; box-shadow: 0 0 0 2px var(--ink) }
 .choices button:not(.primary) { background: var(--paper); color: var(--ink) }
 
+@container (max-width: 36rem) {
+  .caption { padding-inline: 0.2rem; font-size: 0.78rem }
+  .verdict { top: 3%; left: 5%; gap: 0.7em; width: 38%; font-size: max(0.7rem, 2.5cqw) }
+  .verdict.on-right { left: 57% }
+  .print { padding: 0.5em }
+  .print strong { font-size: 1.25em }
+  .print em, .choices svg { display: none }
+  .choices button { height: 2.1rem; min-height: 0 }
+}
+
 @media (prefers-reduced-motion: no-preference) {
   .verdict .print { animation: drop-in 450ms cubic-bezier(0.2, 1.3, 0.5, 1) }
   .verdict .picture { animation: develop 1s ease-out }
@@ -132,8 +142,6 @@ button:hover .frame { rotate: -2deg }
   .play { grid-template-columns: minmax(0, 1fr); gap: 1rem }
   .controls { padding-inline: 0.4rem }
   .sliders, .actions { grid-template-columns: 1fr 1fr }
-  .verdict { position: static; grid-template-columns: minmax(0, 15rem) 6rem; justify-content: center; align-items: center; width: auto; padding: 0.5rem 1.2rem 1.2rem }
-  .choices { display: grid; gap: 0.7rem }
   .gallery { padding-inline: 0.8rem }
   .gallery ul { grid-template-columns: repeat(3, minmax(0, 1fr)); gap: 0.9rem 0.6rem }
   .frame { padding: 5px }

@@ -35,7 +35,15 @@ pub view VerdictCard(shown: Verdict) {
       </figcaption>
     </figure>
     <div class="choices">
-      <button class.primary={not is_gold} on.click={game.call_back(); focus_room()}>"Again"</button>
+      <button
+        class.primary={not is_gold}
+        on.click={
+          game.call_back()
+          focus_room()
+        }
+      >
+        "Again"
+      </button>
       if game.place.next() is some(following) {
         <button class.primary={is_gold} on.click={enter(following)}>
           "Next"<Icon name={icons.arrow_right}/>

@@ -49,3 +49,14 @@ test "the game still plays if what's saved is damaged and nothing more can be sa
   play(tab, 60, 45)
   expect label(tab)[0] == "100% cat inside"
 }
+
+test "on a phone, the portrait fits over the room and doesn't move the controls" {
+  tab = open_game()
+  tab.resize(360, 740)
+  controls_before = tab.bounding_box(css(".controls"))
+  play(tab, 60, 45)
+  (card, frame) = (tab.bounding_box(css(".verdict")), tab.bounding_box(css(".stage")))
+  expect card.y + card.height < frame.y + frame.height
+  expect tab.bounding_box(css(".controls")) == controls_before
+  expect not tab.overflows_horizontally(css("html"))
+}

@@ -1,5 +1,4 @@
 import ../level { Level }
-import ../polygon
 import ./animal { Likeness }
 import ./backdrop
 import ./furniture
@@ -12,14 +11,6 @@ pub fn paint(pen: Pen, place: Level, cat: Likeness?) {
   backdrop.paint(pen, place)
   for piece in room.furniture { furniture.paint(pen, piece) }
   vessel.paint_back(pen, place, room.container)
-
-  // The container's front fades as the cat comes near, so that the squeeze can be seen.
-  var opacity = 1.0
-  if cat is some(present) {
-    animal.paint(pen, present)
-    distance = polygon.room_at(present.figure.outline, polygon.average(room.container.outline()))
-    opacity = ((distance - 100.0) / 100.0).clamp(0.14, 1.0)
-  }
-
-  vessel.paint_front(pen, place, room.container, opacity)
+  if cat is some(present) { animal.paint(pen, present) }
+  vessel.paint_front(pen, place, room.container)
 }

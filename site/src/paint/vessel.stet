@@ -5,35 +5,33 @@ import ../level { Level }
 import ../wall
 import ./pen { Pen, ink, through }
 
-data Finish { front: Str, back: Str, edge: Str }
+data Finish { glaze: Str, edge: Str }
 
-const glass = Finish { front: "#e9fbff40", back: "#f4fdff77", edge: "#e3f6fb" }
+const glass = Finish { glaze: "#f1fdff99", edge: "#e3f6fb" }
 
 table finish(place: Level) -> Finish {
-  :parcel                                  => Finish { front: "#d9ab72", back: "#9a6f43", edge: "#e6bf8b" }
-  :bowl                                    => Finish { front: "#f6efdf", back: "#cdbfa5", edge: "#fffaf0" }
-  :mug                                     => Finish { front: "#d9574e", back: "#8f3a36", edge: "#f0857b" }
-  :flowerpot                               => Finish { front: "#c96f4a", back: "#83452f", edge: "#e08c66" }
-  :saucepan                                => Finish { front: "#aeb8c2", back: "#68727d", edge: "#d9e0e6" }
-  :boot                                    => Finish { front: "#f5cb3d", back: "#a9841e", edge: "#ffe173" }
-  :carton                                  => Finish { front: "#fdfcf7", back: "#b9c3cc", edge: "#ffffff" }
-  :vase                                    => Finish { front: "#f5f7fc", back: "#9fadd0", edge: "#ffffff" }
+  :parcel                                  => Finish { glaze: "#d9ab72", edge: "#e6bf8b" }
+  :bowl                                    => Finish { glaze: "#f6efdf", edge: "#fffaf0" }
+  :mug                                     => Finish { glaze: "#d9574e", edge: "#f0857b" }
+  :flowerpot                               => Finish { glaze: "#c96f4a", edge: "#e08c66" }
+  :saucepan                                => Finish { glaze: "#aeb8c2", edge: "#d9e0e6" }
+  :boot                                    => Finish { glaze: "#f5cb3d", edge: "#ffe173" }
+  :carton                                  => Finish { glaze: "#fdfcf7", edge: "#ffffff" }
+  :vase                                    => Finish { glaze: "#f5f7fc", edge: "#ffffff" }
   :fishbowl or :jar or :glass or :decanter => glass
 }
 
 pub fn paint_back(pen: Pen, place: Level, shape: Container) {
   pen.at(shape.bottom().middle(), () => fittings(pen, place))
-  pen.fill(through(shape.outline()), finish(place).back)
+  outline = through(shape.outline())
+  pen.fill(outline, finish(place).glaze)
+  pen.inside(outline, () => pen.at(shape.bottom().middle(), () => markings(pen, place)))
 }
 
-// At a low `opacity`, the cat shows through the front.
-pub fn paint_front(pen: Pen, place: Level, shape: Container, opacity: F64) {
+// The front is only a tint, so that the squeeze can be seen even in cardboard or china.
+pub fn paint_front(pen: Pen, place: Level, shape: Container) {
   outline = through(shape.outline())
-  pen.faded(opacity, () => {
-    pen.fill(outline, finish(place).front)
-    pen.inside(outline, () => pen.at(shape.bottom().middle(), () => markings(pen, place)))
-  })
-
+  pen.faded(0.15, () => pen.fill(outline, finish(place).glaze))
   gleam(pen, shape)
   pen.tube(outline, finish(place).edge, wall.thickness + 1.0)
 }
@@ -50,7 +48,7 @@ fn gleam(pen: Pen, shape: Container) {
 fn fittings(pen: Pen, place: Level) {
   match place {
     :parcel => pen.mirrored(() => pen.patch("M64-123L100-92L96-86L64-110Z", "#c79a63"))
-    :mug => pen.tube(Path2D("M-44-84C-84-90-84-24-44-28"), finish(place).front, 13.0)
+    :mug => pen.tube(Path2D("M-44-84C-84-90-84-24-44-28"), finish(place).glaze, 13.0)
     :saucepan => pen.tube(Path2D("M74-56L150-64"), "#5b514e", 14.0)
     :boot => pen.block(-80.0, -2.0, 160.0, 9.0, "#6b5530")
     :glass => pen.shape("M-4 0V68L-38 76V80H38V76L4 68V0Z", glass.edge)
