@@ -65,6 +65,8 @@ h1, h2 { font-family: var(--font-heading); font-weight: 700 }
 .scores dt { font-size: 0.78rem; color: inherit }
 .scores dd { margin: 0; font: 700 1.5rem/1.2 var(--font-heading) }
 
+.extras { display: flex; flex-wrap: wrap; align-items: center; justify-content: space-between; gap: 0.5rem; margin-top: auto }
+
 /* A portrait */
 
 .picture { display: block; width: 100%; height: auto; outline: 1px solid #43302b55 }

@@ -1,11 +1,12 @@
 import ./controls { Controls }
 import ./gallery { Gallery, Tally }
 import ./game
+import ./keys
 import ./stage { Stage }
 import ./verdict { VerdictCard }
 
 view Page() {
-  <main>
+  <main on.keydown={keys.press(event)}>
     <header class="masthead">
       <h1>"Cat Into Box"</h1>
       <p>"If it fits, it sits. If it doesn't, it pours."</p>

@@ -1,6 +1,7 @@
 // The panel beside the room.
 import icons { Icon }
 import ./game
+import ./help { Help }
 import ./level { Level }
 import ./stage { focus_room }
 
@@ -50,12 +51,28 @@ pub view Controls() {
       </label>
     </div>
     <div class="actions">
-      <button class="primary leap" disabled={game.is_moving} on.click={game.leap(); focus_room()}>
+      <button
+        class="primary leap"
+        disabled={game.is_moving}
+        on.click={
+          game.leap()
+          focus_room()
+        }
+      >
         <Icon name={icons.paw_print}/>"Leap"
       </button>
-      <button disabled={game.stage.leap is none} on.click={game.call_back(); focus_room()}>
+      <button
+        disabled={game.stage.leap is none}
+        on.click={
+          game.call_back()
+          focus_room()
+        }
+      >
         <Icon name={icons.rotate_ccw}/>"Call the cat back"
       </button>
+    </div>
+    <div class="extras">
+      <Help/>
     </div>
   </section>
 }
