@@ -27,7 +27,7 @@ pub view VerdictCard(shown: Verdict) {
 
   <section class="verdict" class.on-right={game.place.room().facing() < 0.0} aria-label="Portrait">
     <figure class="print" class.gold={is_gold}>
-      <Picture place={game.place} portrait={shown.portrait}/>
+      <Picture place={game.place} portrait={copy shown.portrait}/>
       <figcaption>
         <strong>"{shown.portrait.fit}% cat inside"</strong>
         <em>{remark(shown.portrait.fit, is_gold)}</em>

@@ -6,7 +6,7 @@ import ./pen { Pen }
 import ./vessel
 
 // Paints a whole room, in the room's own units.
-pub fn paint(pen: Pen, place: Level, cat: Likeness?) {
+pub fn paint(pen: Pen, place: Level, cat: read Likeness?) {
   room = place.room()
   backdrop.paint(pen, place)
   for piece in room.furniture { furniture.paint(pen, piece) }
