@@ -67,6 +67,12 @@ h1, h2 { font-family: var(--font-heading); font-weight: 700 }
 
 .extras { display: flex; flex-wrap: wrap; align-items: center; justify-content: space-between; gap: 0.5rem; margin-top: auto }
 
+.coats { display: flex; flex-direction: row; gap: 0.7rem; width: 100%; margin: 0 0 0.4rem; padding: 0; border: 0 }
+.coats legend { margin-bottom: 0.5rem; padding: 0; font-weight: 400 }
+.coats input { appearance: none; width: 2rem; height: 2rem; margin: 0; border: 2px solid var(--ink); border-radius: 50%; background-image: none; cursor: pointer }
+.coats input::before, .coats input::after { content: none }
+.coats input:checked { box-shadow: 0 0 0 2px var(--paper), 0 0 0 4px var(--primary) }
+
 /* A portrait */
 
 .picture { display: block; width: 100%; height: auto; outline: 1px solid #43302b55 }

@@ -2,6 +2,7 @@
 import json { Json }
 import ./aim { Aim }
 import ./body { point_count }
+import ./coat { Coat }
 import ./container { Percent }
 import ./grid { Spot }
 import ./level { Level }
@@ -10,7 +11,9 @@ import ./vector { Vector }
 // A leap is a success if any of the cat ends up inside.
 pub type Success = Int where 1 <= it <= 100
 
-pub data Portrait { fit: Success, aim: Aim, ring: List<Spot> } where ring.size == point_count
+pub data Portrait { fit: Success, aim: Aim, ring: List<Spot>, coat: Coat = :ginger }
+  where ring.size == point_count
+
 pub Portrait is Json
 
 pub fn Portrait.outline(self) -> List<Vector> { @ring.map(Vector.of) }

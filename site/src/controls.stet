@@ -3,6 +3,7 @@ import icons { Icon }
 import ./game
 import ./help { Help }
 import ./level { Level }
+import ./preferences { CoatPicker }
 import ./stage { focus_room }
 
 pub view Controls() {
@@ -72,6 +73,7 @@ pub view Controls() {
       </button>
     </div>
     <div class="extras">
+      <CoatPicker/>
       <Help/>
     </div>
   </section>

@@ -5,6 +5,7 @@ import ./album { Album, Portrait, Standing, Success }
 import ./drag { Drag }
 import ./level { Level }
 import ./playback { Playback }
+import ./preferences
 import ./vector { Vector }
 
 pub data Verdict { portrait: Portrait, standing: Standing }
@@ -88,7 +89,14 @@ pub fn advance(seconds: F64) {
 fn take_portrait() {
   settled = @stage.leap else return
   fit = Success.of(settled.fit else 0) else return
-  (taken_at, portrait) = (@place, Portrait { fit, aim: @set_aim, ring: settled.cat.body.ring })
+  portrait = Portrait {
+    fit,
+    aim: @set_aim,
+    ring: settled.cat.body.ring,
+    coat: preferences.chosen_coat,
+  }
+
+  taken_at = @place
   standing = @saved.change(it => it.offer(taken_at, portrait))
   @verdict = Verdict { portrait, standing }
 }

@@ -46,9 +46,10 @@ pub fn press(key: KeyEvent) {
   }
 }
 
-// A button that has the focus keeps Space for itself, and a slider keeps the arrows.
+// A button that has the focus keeps Space for itself, and a slider or a radio button keeps the
+// arrows.
 fn is_for_control(key: KeyEvent) -> Bool {
   focused = document.active_element else return false
-  if key.key == " " { return focused.matches("button, input:not([type=range])") }
+  if key.key == " " { return focused.matches("button") }
   key.key.starts_with("Arrow") and focused.matches("input")
 }

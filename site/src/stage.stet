@@ -7,6 +7,7 @@ import ./paint/animal { Likeness }
 import ./paint/guides
 import ./paint/pen { Pen }
 import ./paint/scene
+import ./preferences
 import ./room
 import ./vector { Vector }
 
@@ -91,7 +92,7 @@ fn likeness() -> Likeness {
   heading = game.stage.leap?.cat.velocity() else game.plan.velocity(game.stage.room.facing())
   Likeness {
     figure: game.stage.figure(crouch: F64(game.pulled_aim?.power else 0) / 100.0),
-    coat: :ginger,
+    coat: preferences.chosen_coat,
     mood: if game.pulled_aim is none { game.stage.mood() } else { :intent },
     gaze: heading.with_length(1.0),
   }

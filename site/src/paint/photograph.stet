@@ -29,7 +29,7 @@ fn likeness(place: Level, portrait: Portrait) -> Likeness {
   resting = Figure(outline, Pose.best(outline, walls, facing), walls, facing, swish: 2.0)
   Likeness {
     figure: resting,
-    coat: :ginger,
+    coat: portrait.coat,
     mood: if portrait.fit >= place.goal { :asleep } else { :watchful },
   }
 }
