@@ -98,6 +98,7 @@ h1, h2 { font-family: var(--font-heading); font-weight: 700 }
 .verdict .print { rotate: -2.5deg }
 .choices { display: flex; gap: 0.5rem }
 .choices button { flex: 1; height: 2.6rem; padding-inline: 0.5rem; font-weight: 700; box-shadow: 0 0 0 2px var(--ink) }
+.choices .save { flex: none; aspect-ratio: 1 }
 .choices button:not(.primary) { background: var(--paper); color: var(--ink) }
 
 @container (max-width: 36rem) {
@@ -106,8 +107,8 @@ h1, h2 { font-family: var(--font-heading); font-weight: 700 }
   .verdict.on-right { left: 57% }
   .print { padding: 0.5em }
   .print strong { font-size: 1.25em }
-  .print em, .choices svg { display: none }
-  .choices button { height: 2.1rem; min-height: 0 }
+  .print em, .choices :not(.save) svg { display: none }
+  .choices button { height: 2.1rem; min-height: 0; padding-inline: 0.2rem; font-size: 0.8rem }
 }
 
 @media (prefers-reduced-motion: no-preference) {

@@ -1,6 +1,7 @@
 // The card that appears after a success.
 import icons { Icon }
 import ./album { Standing, Success }
+import ./download
 import ./game { Verdict }
 import ./picture { Picture }
 import ./stage { enter, focus_room }
@@ -35,6 +36,14 @@ pub view VerdictCard(shown: Verdict) {
       </figcaption>
     </figure>
     <div class="choices">
+      <button
+        class="save"
+        aria-label="Save the picture"
+        title="Save the picture"
+        on.click={download.save_picture(game.place, shown.portrait)}
+      >
+        <Icon name={icons.download}/>
+      </button>
       <button
         class.primary={not is_gold}
         on.click={

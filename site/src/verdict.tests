@@ -1,4 +1,4 @@
-import test_tabs { BrowserTab, css, wait }
+import test_tabs { BrowserTab, becomes_true, css, wait }
 import ./player { open_game, play, settle, start_leap }
 
 with test_tabs
@@ -59,4 +59,16 @@ test "on a phone, the portrait fits over the room and doesn't move the controls"
   expect card.y + card.height < frame.y + frame.height
   expect tab.bounding_box(css(".controls")) == controls_before
   expect not tab.overflows_horizontally(css("html"))
+}
+
+test "a portrait can be saved as a picture" {
+  tab = open_game()
+  play(tab, 60, 45)
+  tab.click("Save the picture")
+  expect becomes_true(5s, () => tab.downloads().size == 1)
+  file = tab.downloads()[0]
+  expect file.name == "cat-in-parcel-100.png" and file.body[1..4] == "PNG".bytes
+
+  // A blank picture of this size would be far smaller.
+  expect file.body.size > 60_000
 }

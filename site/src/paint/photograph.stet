@@ -10,7 +10,7 @@ import ./pen { Pen }
 import ./scene
 
 // With no portrait, the container is shown empty.
-pub fn paint(pen: Pen, place: Level, portrait: Portrait?, pixels: F64) {
+pub fn paint(pen: Pen, place: Level, portrait: read Portrait?, pixels: F64) {
   cat = portrait.map(taken => likeness(place, taken))
   var subject = place.room().container.outline()
   if cat is some(present) { subject += present.figure.outline + present.figure.tail }
