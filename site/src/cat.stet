@@ -24,7 +24,7 @@ const liquid_after_seconds = 1.2
 const asleep_after_seconds = 3.2
 
 // At this speed a cat wakes up again, and bounces off what it hits.
-const startling_speed = 260.0
+pub const startling_speed = 260.0
 
 // How quickly its insides slow to the skin's speed, and how heavy they are beside the skin.
 const surge_rate = 6.0
@@ -41,6 +41,7 @@ pub type Cat {
   rest_seconds: F64 = 0.0,
   // The velocity that it will spring back with, once it has finished squashing.
   rebound: Vector = Vector {},
+  pub readonly is_touching: Bool = false,
   is_supported: Bool = false,
 }
 
@@ -128,6 +129,7 @@ fn Cat.follow(edit self, skin: [Particle]) {
     @velocities[i] = if particle.is_touching() { velocity * slip } else { velocity }
   }
 
+  @is_touching = skin.any(particle => particle.is_touching())
   @is_supported = skin.sum(particle => particle.push.y) < -0.01
   @bounce(skin)
   if @velocity().length() > startling_speed {

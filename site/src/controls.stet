@@ -4,6 +4,7 @@ import ./game
 import ./help { Help }
 import ./level { Level }
 import ./preferences { CoatPicker }
+import ./sound { SoundButton }
 import ./stage { focus_room }
 
 pub view Controls() {
@@ -75,6 +76,7 @@ pub view Controls() {
     <div class="extras">
       <CoatPicker/>
       <Help/>
+      <SoundButton/>
     </div>
   </section>
 }

@@ -6,6 +6,7 @@ import ./drag { Drag }
 import ./level { Level }
 import ./playback { Playback }
 import ./preferences
+import ./sound
 import ./vector { Vector }
 
 pub data Verdict { portrait: Portrait, standing: Standing }
@@ -49,6 +50,7 @@ pub fn leap() {
   if @is_moving { return }
   set_plan(@plan)
   @stage.launch(@set_aim)
+  sound.chirrup()
 }
 
 // A leap that hasn't settled is abandoned, and isn't judged.
@@ -83,12 +85,17 @@ pub fn cancel_pull() { @pull = none }
 pub fn advance(seconds: F64) {
   was_moving = @is_moving
   @stage.advance(seconds)
+  if @stage.impact is some(speed) { sound.thump(speed) }
   if was_moving and not @is_moving { take_portrait() }
 }
 
 fn take_portrait() {
   settled = @stage.leap else return
-  fit = Success.of(settled.fit else 0) else return
+  fit = Success.of(settled.fit else 0) else {
+    sound.grumble()
+    return
+  }
+
   portrait = Portrait {
     fit,
     aim: @set_aim,
@@ -99,4 +106,5 @@ fn take_portrait() {
   taken_at = @place
   standing = @saved.change(it => it.offer(taken_at, portrait))
   @verdict = Verdict { portrait, standing }
+  sound.purr()
 }

@@ -19,6 +19,8 @@ pub type Playback {
   // This is none while the cat is on its perch.
   pub readonly leap: Leap? = none,
   pub readonly camera: Camera = Camera {},
+  // The speed at which the cat ran into something, if it did so in the latest frame.
+  pub readonly impact: F64? = none,
   walls: List<Wall>,
   pose: Pose,
   seconds: F64 = 0.0,
@@ -59,13 +61,24 @@ pub fn Playback.outline(self) -> List<Vector> {
 pub fn Playback.advance(edit self, seconds: F64) {
   @seconds += seconds
   @spare_seconds += seconds
+  @impact = none
   while @spare_seconds >= step_seconds {
     @spare_seconds -= step_seconds
-    if edit @leap is some(attempt) { attempt.step() }
+    @step()
   }
 
   @pose += (Pose.best(@outline(), @walls, @room.facing()) - @pose) * (1.0 - (-14.0 * seconds).exp())
   @camera += (@best_camera() - @camera) * (1.0 - (-3.5 * seconds).exp())
+}
+
+fn Playback.step(edit self) {
+  if edit @leap is some(attempt) {
+    (was_touching, speed) = (attempt.cat.is_touching, attempt.cat.velocity().length())
+    attempt.step()
+    if attempt.cat.is_touching and not was_touching and speed > cat.startling_speed {
+      @impact = speed
+    }
+  }
 }
 
 // The camera moves in once the cat is melting at the container.

@@ -23,3 +23,14 @@ test "the cat flies along the forecast, which ends where it meets the box" {
 
   expect (path[path.size - 1] - Vector(640.0, 384.0)).length() < 70.0
 }
+
+test "a cat that leaps straight up lands with one thump, at the speed that it left" {
+  var playback = Playback(:parcel), impacts = List<F64>()
+  playback.launch(Aim { angle: 90, power: 10 })
+  while playback.is_moving() {
+    playback.advance(1.0 / 60.0)
+    if playback.impact is some(speed) { impacts.push(speed) }
+  }
+
+  expect impacts.size == 1 and impacts[0].is_near(400.0, 20.0)
+}
