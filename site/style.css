@@ -26,6 +26,7 @@ h1, h2 { font-family: var(--font-heading); font-weight: 700 }
   gap: 1rem;
   margin-bottom: 0.8rem;
 }
+.masthead > * { margin-block: 0 }
 .masthead h1 { font-size: 2rem; white-space: nowrap }
 .masthead p, .hint { font: italic 1.05rem/1.35 var(--font-heading); color: var(--muted-foreground) }
 
@@ -44,7 +45,15 @@ h1, h2 { font-family: var(--font-heading); font-weight: 700 }
 }
 .stage:has(#room:focus-visible) { outline: 2px solid var(--ring); outline-offset: 2px }
 
-#room { display: block; width: 100%; aspect-ratio: 900 / 560; outline: none; touch-action: none; user-select: none; cursor: crosshair }
+#room {
+  display: block;
+  width: 100%;
+  aspect-ratio: 900 / 560;
+  outline: none;
+  touch-action: none;
+  user-select: none;
+  cursor: crosshair;
+}
 
 .caption { margin: 0; padding: 0.45rem 0.75rem 0.35rem; color: var(--paper); text-align: center }
 
@@ -52,38 +61,96 @@ h1, h2 { font-family: var(--font-heading); font-weight: 700 }
 
 .controls { display: flex; flex-direction: column; gap: 1.1rem }
 .controls h2 { margin: 0.1rem 0 0.3rem; font-size: 1.8rem }
-.eyebrow { font-size: 0.75rem; font-weight: 700; letter-spacing: 0.08em; text-transform: uppercase; color: var(--primary-text) }
+.eyebrow {
+  font-size: 0.75rem;
+  font-weight: 700;
+  letter-spacing: 0.08em;
+  text-transform: uppercase;
+  color: var(--primary-text);
+}
 .hint { min-height: 2lh }
 
 .sliders, .actions { display: grid; gap: 0.6rem 1rem }
-.sliders span { grid-column: 1 / -1; display: flex; justify-content: space-between; font-variant-numeric: tabular-nums }
+.sliders span {
+  grid-column: 1 / -1;
+  display: flex;
+  justify-content: space-between;
+  font-variant-numeric: tabular-nums;
+}
 .sliders input { width: 100% }
 .leap { height: 3.1rem; font-size: 1.15rem; font-weight: 700 }
 
 .scores { display: grid; grid-template-columns: 1fr 1fr; gap: 0.6rem; margin: 0 }
-.scores div { display: block; padding: 0.5rem 0.75rem; border-radius: var(--radius); background-color: light-dark(var(--paper), #372c29) }
+.scores div {
+  display: block;
+  padding: 0.5rem 0.75rem;
+  border-radius: var(--radius);
+  background-color: light-dark(var(--paper), #372c29);
+}
 .scores dt { font-size: 0.78rem; color: inherit }
 .scores dd { margin: 0; font: 700 1.5rem/1.2 var(--font-heading) }
 
-.extras { display: flex; flex-wrap: wrap; align-items: center; justify-content: space-between; gap: 0.5rem; margin-top: auto }
+.extras {
+  display: flex;
+  flex-wrap: wrap;
+  align-items: center;
+  justify-content: space-between;
+  gap: 0.5rem;
+  margin-top: auto;
+}
 
-.coats { display: flex; flex-direction: row; gap: 0.7rem; width: 100%; margin: 0 0 0.4rem; padding: 0; border: 0 }
+.coats {
+  display: flex;
+  flex-direction: row;
+  gap: 0.7rem;
+  width: 100%;
+  margin: 0 0 0.4rem;
+  padding: 0;
+  border: 0;
+}
 .coats legend { margin-bottom: 0.5rem; padding: 0; font-weight: 400 }
-.coats input { appearance: none; width: 2rem; height: 2rem; margin: 0; border: 2px solid var(--ink); border-radius: 50%; background-image: none; cursor: pointer }
+.coats input {
+  appearance: none;
+  width: 2rem;
+  height: 2rem;
+  margin: 0;
+  border: 2px solid var(--ink);
+  border-radius: 50%;
+  background-image: none;
+  cursor: pointer;
+}
 .coats input::before, .coats input::after { content: none }
 .coats input:checked { box-shadow: 0 0 0 2px var(--paper), 0 0 0 4px var(--primary) }
+
+.help p { color: inherit }
+.help kbd { font-size: 0.95rem; color: var(--foreground) }
 
 /* A portrait */
 
 .picture { display: block; width: 100%; height: auto; outline: 1px solid #43302b55 }
 
-.print { margin: 0; padding: 0.7em; background-color: var(--paper); color: var(--ink); box-shadow: 0 10px 28px #2a171066 }
-.print figcaption { display: grid; padding-top: 0.45em; font-size: 1em; color: inherit; text-align: center }
+.print {
+  margin: 0;
+  padding: 0.7em;
+  background-color: var(--paper);
+  color: var(--ink);
+  box-shadow: 0 10px 28px #2a171066;
+}
+.print figcaption {
+  display: grid;
+  padding-top: 0.45em;
+  font-size: 1em;
+  color: inherit;
+  text-align: center;
+}
 .print strong { font: 700 1.65em/1.2 var(--font-heading) }
 .print em { font: italic 1.05em/1.4 var(--font-heading) }
 .print small { font-size: 0.85em; color: inherit }
 
-.gold { background-image: linear-gradient(135deg, #f0c455, #fdeeb0 35%, #e9b945 65%, #f9e192); color: var(--ink) }
+.gold {
+  background-image: linear-gradient(135deg, #f0c455, #fdeeb0 35%, #e9b945 65%, #f9e192);
+  color: var(--ink);
+}
 
 .verdict {
   position: absolute;
@@ -97,7 +164,13 @@ h1, h2 { font-family: var(--font-heading); font-weight: 700 }
 .verdict.on-right { left: 59% }
 .verdict .print { rotate: -2.5deg }
 .choices { display: flex; gap: 0.5rem }
-.choices button { flex: 1; height: 2.6rem; padding-inline: 0.5rem; font-weight: 700; box-shadow: 0 0 0 2px var(--ink) }
+.choices button {
+  flex: 1;
+  height: 2.6rem;
+  padding-inline: 0.5rem;
+  font-weight: 700;
+  box-shadow: 0 0 0 2px var(--ink);
+}
 .choices .save { flex: none; aspect-ratio: 1 }
 .choices button:not(.primary) { background: var(--paper); color: var(--ink) }
 
@@ -122,15 +195,42 @@ h1, h2 { font-family: var(--font-heading); font-weight: 700 }
 
 .tally { margin-left: auto; font-weight: 600; white-space: nowrap }
 
-.gallery { margin-top: 1.2rem; padding: 1rem 1.5rem 1.5rem; border-radius: 18px; color: var(--paper); background: repeating-linear-gradient(90deg, #35595a 0 28px, #315354 28px 56px) }
+.gallery {
+  margin-top: 1.2rem;
+  padding: 1rem 1.5rem 1.5rem;
+  border-radius: 18px;
+  color: var(--paper);
+  background: repeating-linear-gradient(90deg, #35595a 0 28px, #315354 28px 56px);
+}
 .gallery header { display: flex; flex-wrap: wrap; align-items: baseline; gap: 0.2rem 1rem }
 .gallery h2 { font-size: 1.5rem }
 .gallery .hint { min-height: 0; color: #d5e4de }
-.gallery ul { display: grid; grid-template-columns: repeat(6, minmax(0, 1fr)); gap: 1.5rem; margin: 1rem 0 0; padding: 0; list-style: none }
+.gallery ul {
+  display: grid;
+  grid-template-columns: repeat(6, minmax(0, 1fr));
+  gap: 1.5rem;
+  margin: 1rem 0 0;
+  padding: 0;
+  list-style: none;
+}
 .gallery li { margin: 0 }
-.gallery button { display: grid; gap: 0.5rem; width: 100%; color: inherit; text-align: center; outline-color: var(--paper) }
+.gallery button {
+  display: grid;
+  gap: 0.5rem;
+  width: 100%;
+  color: inherit;
+  text-align: center;
+  outline-color: var(--paper);
+}
 
-.frame { display: block; padding: 9px; border-radius: 3px; background-color: #96623d; box-shadow: 0 5px 12px #0006; transition: rotate 150ms }
+.frame {
+  display: block;
+  padding: 9px;
+  border-radius: 3px;
+  background-color: #96623d;
+  box-shadow: 0 5px 12px #0006;
+  transition: rotate 150ms;
+}
 .frame.vacant { background-color: #557273; box-shadow: none }
 .frame.vacant .picture { opacity: 0.8; filter: saturate(0.6) }
 button:hover .frame { rotate: -2deg }
@@ -157,4 +257,11 @@ button:hover .frame { rotate: -2deg }
   .plaque { padding-inline: 0; font-size: 0.72rem }
   .plaque b { font-size: 0.85rem }
   .actions button { height: 3.1rem }
+}
+
+/* A phone on its side needs nearly all of its height for the room. */
+@media (max-height: 30rem) {
+  main { padding-top: 0.2rem }
+  .masthead { margin-bottom: 0.2rem }
+  .masthead h1 { font-size: 1.2rem }
 }
