@@ -17,18 +17,42 @@ const grid_longest_link = longest_link * fineness
 pub type Body { pub readonly ring: List<Spot> }
   claim @ring.size == point_count
   // It never tears.
-  claim every i in 0..point_count { is_short(link(@ring, i)) }
-  // It never pinches in two or folds through itself.
+  claim every i in 0..point_count {
+    squared_length(edge(@ring, i)) <= grid_longest_link * grid_longest_link
+  }
+  // It never pinches in two or folds through itself: only edges that share a point may meet.
   claim every i in 0..point_count {
     every j in 0..i {
-      are_neighbors(i, j) or never_meets(link(@ring, i), link(@ring, i), link(@ring, j))
+      j + 1 == i
+        or (i + 1) % point_count == j
+        or never_meets(edge(@ring, i), edge(@ring, i), edge(@ring, j))
     }
   }
   // Its area is constant, to within 1%.
-  claim 99 * 2 * grid_area <= 100 * twice_area(@ring) <= 101 * 2 * grid_area
+  claim 99 * 2 * grid_area <= 100 * shoelace(@ring) <= 101 * 2 * grid_area
+
+// The claims have their own definitions, so that they share no helper with the code that they
+// check.
+spec fn edge(ring: [Spot], i: Int) -> Line {
+  require 0 <= i < ring.size
+
+  Line { from: ring[i], to: ring[(i + 1) % ring.size] }
+}
+
+spec fn squared_length(line: Line) -> Int {
+  (line.to.x - line.from.x) * (line.to.x - line.from.x)
+    + (line.to.y - line.from.y) * (line.to.y - line.from.y)
+}
+
+spec fn shoelace(ring: [Spot]) -> Int {
+  range_list(0, ring.size).sum(i => if 0 <= i < ring.size { cross(edge(ring, i)) } else { 0 })
+}
+
+spec fn cross(line: Line) -> Int { line.from.x * line.to.y - line.from.y * line.to.x }
 
 fn link(ring: [Spot], i: Int) -> Line {
   require 0 <= i < ring.size
+  claim result == edge(ring, i)
 
   Line { from: ring[i], to: ring[if i + 1 == ring.size { 0 } else { i + 1 }] }
 }
@@ -42,9 +66,9 @@ fn is_short(line: Line) -> Bool {
   across * across + down * down <= grid_longest_link * grid_longest_link
 }
 
-// This is the shoelace formula.
 fn twice_area(ring: [Spot]) -> Int {
   require ring.size == point_count
+  claim result == shoelace(ring)
 
   var total = 0
   for i in 0..point_count {
@@ -97,7 +121,7 @@ pub fn Body.sitting(seat: Vector) -> Body {
 // Either the cat hasn't moved, or no part of its skin has touched the wall on the way.
 pub spec fn stays_clear(before: Body, after: Body, wall: Line) -> Bool {
   before.ring == after.ring
-    or every i in 0..point_count { never_meets(link(before.ring, i), link(after.ring, i), wall) }
+    or every i in 0..point_count { never_meets(edge(before.ring, i), edge(after.ring, i), wall) }
 }
 
 // Moves each point straight to its new place, unless some of the skin could touch a wall on the
@@ -106,13 +130,18 @@ pub fn Body.move_to(edit self, take next: Body, walls: [Line]) -> Bool {
   claim if result { @ring == old next.ring } else { identical(self, old self) }
   claim every wall in walls { stays_clear(old self, self, wall) }
 
-  for wall in walls {
-    for i in 0..point_count {
-      if not is_clear(link(@ring, i), link(next.ring, i), wall) { return false }
-    }
+  if not walls.all(wall => @can_reach(next, wall)) { return false }
+  self = next
+  true
+}
+
+fn Body.can_reach(self, next: Body, wall: Line) -> Bool {
+  claim if result { stays_clear(self, next, wall) }
+
+  for i in 0..point_count {
+    if not is_clear(link(@ring, i), link(next.ring, i), wall) { return false }
   }
 
-  self = next
   true
 }
 

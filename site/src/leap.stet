@@ -4,7 +4,7 @@ import ./body { stays_clear }
 import ./cat { Cat }
 import ./container { Container, Percent }
 import ./room { Room }
-import ./stillness { Stillness, steps_to_settle }
+import ./stillness { Stillness, is_near, steps_to_settle }
 import ./wall { Wall }
 
 pub type Leap {
@@ -32,6 +32,12 @@ pub fn Leap.new(scene: Room, chosen: Aim) -> Leap {
 pub fn Leap.step(edit self) {
   claim every obstacle in old @walls { stays_clear(old @cat.body, @cat.body, obstacle.line()) }
   claim identical(@walls, old @walls)
+
+  // A step only counts toward settling if the cat is still where it was when the count began.
+  claim @stillness.steps <= old @stillness.steps + 1
+  claim if old @fit is none and @stillness.steps > 0 {
+    @stillness.anchor == old @stillness.anchor and is_near(@stillness.anchor, @cat.body)
+  }
 
   // A verdict is final.
   claim if old @fit is not none { identical(self, old self) }

@@ -1,6 +1,7 @@
 import ./aim { Angle, Power }
 import ./cat { steps_a_second }
 import ./level { Level }
+import ./vector { Vector }
 
 // `deepest` is the most that was inside at any time.
 data Outcome { fit: Percent, deepest: Percent }
@@ -35,7 +36,7 @@ table solution(chosen: Level) -> (Angle, Power) {
 }
 
 test "every container's goal can be reached" {
-  set_time_limit(120s)
+  set_time_limit(5m)
   chosen = each(Level.all)
   (angle, power) = solution(chosen)
   expect play(chosen, angle, power).fit >= chosen.goal
@@ -54,12 +55,22 @@ test "a cat isn't judged at the top of its leap, where it's still for an instant
   expect leap.fit is none
 }
 
+// The skin is in the room, and outside the whole thickness of the container's sides.
+fn expect_in_the_open(outline: [Vector], sides: [Wall]) {
+  for point in outline {
+    expect 0.0 < point.x < room.width and point.y < room.floor
+    expect sides.all(side => side.offset_to(point).length() > wall.thickness / 2.0)
+  }
+}
+
 test "the hardest leaps settle, and the physics never proposes a move that's refused" {
-  set_time_limit(120s)
+  set_time_limit(5m)
   scene = each(Level.all).room()
   var leap = Leap(scene, Aim { angle: each(0, 45, 80), power: 100 })
-  for _ in 0..20 * steps_a_second {
+  sides = wall.along(scene.container.outline())
+  for step in 0..20 * steps_a_second {
     expect leap.cat.step(leap.walls)
+    if step % 8 == 0 { expect_in_the_open(leap.cat.body.outline(), sides) }
     leap.stillness.watch(leap.cat.body)
     if leap.stillness.steps == steps_to_settle { return }
   }

@@ -8,7 +8,7 @@ const leeway = fineness
 pub const steps_to_settle = steps_a_second / 2
 
 // The cat has stayed near `anchor` for this many steps.
-pub type Stillness { anchor: Body, pub readonly steps: Size = 0 }
+pub type Stillness { pub readonly anchor: Body, pub readonly steps: Size = 0 }
 
 pub fn Stillness.new(take anchor: Body) -> Stillness {
   claim result.steps == 0
@@ -16,7 +16,7 @@ pub fn Stillness.new(take anchor: Body) -> Stillness {
   Stillness { anchor }
 }
 
-spec fn is_near(one: Body, other: Body) -> Bool {
+pub spec fn is_near(one: Body, other: Body) -> Bool {
   every i in 0..point_count {
     (one.ring[i].x - other.ring[i].x).abs() <= leeway
       and (one.ring[i].y - other.ring[i].y).abs() <= leeway
