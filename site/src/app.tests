@@ -43,3 +43,29 @@ test "the dotted arc follows the sliders" {
   wait(400ms)
   expect color_in_room(tab, 400.0, 229.0) == "#ffffff"
 }
+
+test "the camera moves in on a success, unless less motion is asked for" {
+  is_reduced = each(false, true)
+  tab = open_game()
+  tab.set_reduced_motion(is_reduced)
+  sky = color_in_room(tab, 380.0, 95.0)
+  play(tab, 60, 45)
+  expect (color_in_room(tab, 380.0, 95.0) == sky) == is_reduced
+}
+
+test "a leap pauses while the tab is hidden, and ends as it would have" {
+  tab = open_game()
+  start_leap(tab, 60, 45)
+  tab.hide()
+  wait(5m)
+  tab.show()
+  wait(1s)
+  expect caption_of(tab) == waiting
+  settle(tab)
+  expect caption_of(tab) == "Settled, with 100% of the cat inside."
+}
+
+test "the page survives a cat walking on the keyboard" {
+  set_time_limit(5m)
+  open_game().run_random_steps(40)
+}

@@ -43,6 +43,8 @@ test "a better leap replaces a portrait, and a worse one leaves it" {
     == ["41% cat inside", "A fine cork.", "Your best is still 100%."]
   tab.reload()
   expect plaque(tab, :decanter) == "100% cat inside ★" and is_decanter_full(tab)
+  pick(tab, "Decanter")
+  expect tab.texts(css(".sliders b")) == ["78°", "75"]
 }
 
 test "the plaques and the tally show what's saved" {

@@ -1,5 +1,5 @@
 import test_tabs { BrowserTab, css }
-import ./player { caption_of, open_game, play, settle, start_leap, waiting }
+import ./player { caption_of, open_game, pick, play, settle, start_leap, waiting }
 
 with test_tabs
 
@@ -23,6 +23,15 @@ test "a drag sets the aim, and letting go leaps" {
   expect shown_aim(tab) == ["53°", "50"] and caption_of(tab) == "Let go to leap."
   tab.pointer_up()
   expect shown_aim(tab) == ["53°", "50"] and caption_of(tab) == waiting
+}
+
+test "a cat that faces left is pulled back to the right" {
+  tab = open_game()
+  pick(tab, "Your mug")
+  point(tab, 300.0, 200.0)
+  tab.pointer_down()
+  point(tab, 378.0, 304.0)
+  expect shown_aim(tab) == ["53°", "50"]
 }
 
 test "a drag that goes back to where it began changes nothing" {
