@@ -10,6 +10,9 @@ test "a success becomes a labeled portrait, and Next goes on to a fresh room" {
   tab = open_game()
   expect scores(tab) == ["None", "100%"]
   play(tab, 60, 45)
+
+  // If a later frame judged the leap again, it would tie with itself.
+  wait(1s)
   expect label(tab) == ["100% cat inside", "Entirely liquid.", "Your first portrait here."]
   expect scores(tab) == ["100%", "100%"] and tab.count(css(".print.gold")) == 1
   tab.click("Next")
