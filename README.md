@@ -33,7 +33,7 @@ The cat is a ring of 56 points. The physics proposes each step, and an exact che
 | Fit is the share of its area below the rim. | | The measurement, against shapes worked out by hand. |
 | A worse leap never replaces the best. | Offering a portrait to the album leaves the higher of the two fits, with its own portrait, and changes no other container. | Saving it across reloads and tabs, and what the gallery shows. |
 
-The physics itself is only tested: that the cat bounces and oozes, that every gold frame can be won, that a leap ends the same way at any frame rate, and that 36 leaps at full power all settle with no step refused. Nothing tests what the sounds are like.
+The physics itself is only tested: that the cat bounces and oozes, that every gold frame can be won, that a leap ends the same way at any frame rate, and that 36 leaps at full power all settle with no step refused. Once, by hand, all 110,292 leaps that a player can set were run in a native build of the physics. Each settled within 15 seconds, and no step was refused. Nothing tests what the sounds are like.
 
 ## The code
 
