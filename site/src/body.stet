@@ -1,7 +1,7 @@
 // The cat's outline, and the rules that it keeps. The physics only proposes moves, and this file
 // decides whether they're made.
 import math { tau }
-import ./grid { Line, Spot, fineness, is_clear, never_meets }
+import ./grid { Line, Spot, fineness, is_clear, never_meets, square_units, units }
 import ./vector { Vector }
 
 pub const point_count = 56
@@ -13,13 +13,12 @@ pub const longest_link = 24
 const grid_area = area * fineness * fineness
 const grid_longest_link = longest_link * fineness
 
-// A closed ring of points, each of which is linked to the next.
+// A closed ring of points, each of which is linked to the next. The claims spell out their limits,
+// so that loosening a constant above breaks a proof.
 pub type Body { pub readonly ring: List<Spot> }
   claim @ring.size == point_count
   // It never tears.
-  claim every i in 0..point_count {
-    squared_length(edge(@ring, i)) <= grid_longest_link * grid_longest_link
-  }
+  claim every i in 0..point_count { squared_length(edge(@ring, i)) <= units(24) * units(24) }
   // It never pinches in two or folds through itself: only edges that share a point may meet.
   claim every i in 0..point_count {
     every j in 0..i {
@@ -28,8 +27,8 @@ pub type Body { pub readonly ring: List<Spot> }
         or never_meets(edge(@ring, i), edge(@ring, i), edge(@ring, j))
     }
   }
-  // Its area is constant, to within 1%.
-  claim 99 * 2 * grid_area <= 100 * shoelace(@ring) <= 101 * 2 * grid_area
+  // Its area is 12,000, to within 1%.
+  claim 2 * square_units(11_880) <= shoelace(@ring) <= 2 * square_units(12_120)
 
 // The claims have their own definitions, so that they share no helper with the code that they
 // check.

@@ -18,6 +18,24 @@ test "a cat can't be stretched until it tears" {
   expect of_outline(outline.map(point => Vector(point.x * 4.0, point.y / 4.0))) is none
 }
 
+// A rectangle that has 14 equal links on each side.
+fn brick(width: F64, height: F64) -> Body? {
+  corners = [Vector {}, Vector(width, 0.0), Vector(width, height), Vector(0.0, height), Vector {}]
+  of_outline(
+    List.filled_by(56, i => corners[i / 14].toward(corners[i / 14 + 1], F64(i % 14) / 14.0))
+  )
+}
+
+test "a link may be 24 units long, and no longer" {
+  expect brick(14.0 * 24.0, 35.7) is not none
+  expect brick(14.0 * 24.001, 35.7) is none
+}
+
+test "the area may be out by 1%, and no more" {
+  expect brick(120.0, 99.0) is not none and brick(120.0, 101.0) is not none
+  expect brick(120.0, 98.999) is none and brick(120.0, 101.001) is none
+}
+
 test "a cat can't be knotted, turned inside out or left with a piece missing" {
   var outline = Body.sitting(seat).outline()
   expect of_outline(outline.reversed()) is none

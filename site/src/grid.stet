@@ -5,6 +5,12 @@ import json { Json }
 // How many steps of the grid make one unit of the room, which is about a pixel.
 pub const fineness = 1024
 
+// The room's lengths and areas on the grid, for claims that mustn't rely on the code's constants.
+pub spec fn units(count: Int) -> Int { count * 1024 }
+pub spec fn square_units(count: Int) -> Int { units(count) * units(1) }
+
+claim fineness == units(1)
+
 pub const reach = 4096 * fineness
 
 pub type Coordinate = Int where -reach <= it <= reach

@@ -4,7 +4,7 @@ import ./body { stays_clear }
 import ./cat { Cat }
 import ./container { Container, Percent }
 import ./room { Room }
-import ./stillness { Stillness, is_near, steps_to_settle }
+import ./stillness { Stillness, is_half_a_second, is_near, steps_to_settle }
 import ./wall { Wall }
 
 pub type Leap {
@@ -15,7 +15,7 @@ pub type Leap {
   stillness: Stillness,
 }
   // The fit is judged when the cat has settled, and no sooner.
-  claim (@fit is not none) == (@stillness.steps >= steps_to_settle)
+  claim (@fit is not none) == is_half_a_second(@stillness.steps)
 
 pub fn Leap.new(scene: Room, chosen: Aim) -> Leap {
   claim result.fit is none

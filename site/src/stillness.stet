@@ -1,7 +1,7 @@
 // Decides when a cat has settled.
 import ./body { Body, point_count }
-import ./cat { steps_a_second }
-import ./grid { fineness }
+import ./cat { step_seconds, steps_a_second }
+import ./grid { fineness, units }
 
 // A cat has settled once none of it has strayed by more than one unit for half a second.
 const leeway = fineness
@@ -16,10 +16,15 @@ pub fn Stillness.new(take anchor: Body) -> Stillness {
   Stillness { anchor }
 }
 
+// The claims spell out their limits, so that changing a constant above breaks a proof.
+pub spec fn is_half_a_second(steps: Int) -> Bool { steps >= 240 }
+
+claim steps_a_second == 480 and step_seconds == 1.0 / 480.0
+
 pub spec fn is_near(one: Body, other: Body) -> Bool {
   every i in 0..point_count {
-    (one.ring[i].x - other.ring[i].x).abs() <= leeway
-      and (one.ring[i].y - other.ring[i].y).abs() <= leeway
+    (one.ring[i].x - other.ring[i].x).abs() <= units(1)
+      and (one.ring[i].y - other.ring[i].y).abs() <= units(1)
   }
 }
 
