@@ -67,6 +67,8 @@ fn Cat.muscle(self) -> Muscle { alert + (liquid - alert) * @relaxation().powi(2)
 // Returns false if the move would have broken one of the body's rules. The cat then stops dead.
 pub fn Cat.step(edit self, walls: [Wall]) -> Bool {
   claim every obstacle in walls { stays_clear(old @body, @body, obstacle.line()) }
+  claim result == (old @drowsiness() == 1.0 or Body.move_to returned true)
+  claim result or @body == old @body
 
   if @drowsiness() == 1.0 { return true }
   outline = @body.outline()

@@ -18,7 +18,7 @@ test "the ears and the tail stay on the cat's side of a container" {
   (walls, facing) = (scene.walls(), scene.facing())
   var attempt = Leap(scene, Aim { angle: 78, power: 75 })
   while attempt.fit is none {
-    for _ in 0..48 { attempt.step() }
+    for _ in 0..48 { expect attempt.step() }
     outline = attempt.cat.body.outline()
     figure = Figure(outline, Pose.best(outline, walls, facing), walls, facing)
     ears = figure.ears.map(one => Wall { from: one.base, to: one.base + one.way * one.length })

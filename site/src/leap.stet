@@ -19,6 +19,7 @@ pub type Leap {
 
 pub fn Leap.new(scene: Room, chosen: Aim) -> Leap {
   claim result.fit is none
+  claim result.stillness.steps == 0 and result.stillness.anchor == result.cat.body
 
   leaper = Cat(scene.seat(), chosen.velocity(scene.facing()))
   Leap {
@@ -29,21 +30,38 @@ pub fn Leap.new(scene: Room, chosen: Aim) -> Leap {
   }
 }
 
-pub fn Leap.step(edit self) {
+// Returns false if the cat's move was refused.
+pub fn Leap.step(edit self) -> Bool {
   claim every obstacle in old @walls { stays_clear(old @cat.body, @cat.body, obstacle.line()) }
   claim identical(@walls, old @walls)
 
   // A step only counts toward settling if the cat is still where it was when the count began.
   claim @stillness.steps <= old @stillness.steps + 1
+  claim if @stillness.steps == 0 { @stillness.anchor == @cat.body }
   claim if old @fit is none and @stillness.steps > 0 {
     @stillness.anchor == old @stillness.anchor and is_near(@stillness.anchor, @cat.body)
+  }
+
+  // A cat that's stuck hasn't settled, so a refused move starts the count again.
+  claim Cat.step.calls.size == if old @fit is none { 1 } else { 0 }
+  claim result == not Cat.step returned false
+  claim result or @stillness.steps == 0
+
+  // Any other step that leaves the cat near does count, so a cat at rest gets its verdict.
+  claim if old @fit is none and result and is_near(old @stillness.anchor, @cat.body) {
+    @stillness.steps == old @stillness.steps + 1
   }
 
   // A verdict is final.
   claim if old @fit is not none { identical(self, old self) }
 
-  if @fit is not none { return }
-  _ = @cat.step(@walls)
+  if @fit is not none { return true }
+  if not @cat.step(@walls) {
+    @stillness = Stillness(@cat.body)
+    return false
+  }
+
   @stillness.watch(@cat.body)
   if @stillness.steps >= steps_to_settle { @fit = @container.fit(@cat.body.outline()) }
+  true
 }

@@ -9,7 +9,7 @@ data Outcome { fit: Percent, deepest: Percent }
 fn play(chosen: Level, angle: Angle, power: Power) -> Outcome {
   var leap = Leap(chosen.room(), Aim { angle, power }), deepest: Percent = 0
   for step in 0..20 * steps_a_second {
-    leap.step()
+    expect leap.step()
     if step % 24 == 0 {
       deepest = max(deepest, leap.container.fit(leap.cat.body.outline()))
     }
@@ -51,7 +51,16 @@ test "a cat that goes in and bounces out again scores nothing" {
 
 test "a cat isn't judged at the top of its leap, where it's still for an instant" {
   var leap = Leap(Level.parcel.room(), Aim { angle: 90, power: 70 })
-  for _ in 0..2 * steps_a_second { leap.step() }
+  for _ in 0..2 * steps_a_second { expect leap.step() }
+  expect leap.fit is none
+}
+
+test "a cat that's stuck in midair is never judged" {
+  // No real room is like this. The cat starts skewered on the rim, so every move is refused.
+  scene = Room { ..Level.parcel.room(), perch: Vector(590.0, 440.0) }
+  var leap = Leap(scene, Aim {})
+  expect scene.container.fit(leap.cat.body.outline()) > 0
+  for _ in 0..2 * steps_a_second { expect not leap.step() }
   expect leap.fit is none
 }
 
@@ -69,10 +78,9 @@ test "the hardest leaps settle, and the physics never proposes a move that's ref
   var leap = Leap(scene, Aim { angle: each(0, 45, 80), power: 100 })
   sides = wall.along(scene.container.outline())
   for step in 0..20 * steps_a_second {
-    expect leap.cat.step(leap.walls)
+    expect leap.step()
     if step % 8 == 0 { expect_in_the_open(leap.cat.body.outline(), sides) }
-    leap.stillness.watch(leap.cat.body)
-    if leap.stillness.steps == steps_to_settle { return }
+    if leap.fit is not none { return }
   }
 
   panic("the cat didn't settle in 20 seconds")

@@ -74,7 +74,7 @@ pub fn Playback.advance(edit self, seconds: F64) {
 fn Playback.step(edit self) {
   if edit @leap is some(attempt) {
     (was_touching, speed) = (attempt.cat.is_touching, attempt.cat.velocity().length())
-    attempt.step()
+    _ = attempt.step()
     if attempt.cat.is_touching and not was_touching and speed > cat.startling_speed {
       @impact = speed
     }
