@@ -1,4 +1,5 @@
 // The shape of a container, and how much of a cat is in it.
+import ./grid { Line }
 import ./polygon
 import ./vector { Vector }
 
@@ -43,6 +44,26 @@ pub fn Rung.middle(self) -> Vector { Vector((@left + @right) / 2.0, @y) }
 pub fn Container.outline(self) -> List<Vector> {
   @rungs.map(rung => Vector(rung.right, rung.y))
     + @rungs.reversed().map(rung => Vector(rung.left, rung.y))
+}
+
+// Every straight piece of the container's wall. This is for claims, so it's taken from the rungs
+// that a fit is measured by, and not from `outline`.
+pub type Side = right(Size) | left(Size) | bottom
+
+// A right or left side is the piece below the rung that it names. The lowest rung has none.
+pub spec fn Container.line_of(self, side: Side) -> Line? {
+  last = @rungs.size - 1
+  match side {
+    :right(i) if i < last =>
+      line(@rungs[i].right, @rungs[i].y, @rungs[i + 1].right, @rungs[i + 1].y)
+    :left(i) if i < last => line(@rungs[i + 1].left, @rungs[i + 1].y, @rungs[i].left, @rungs[i].y)
+    :bottom => line(@rungs[last].right, @rungs[last].y, @rungs[last].left, @rungs[last].y)
+    else => none
+  }
+}
+
+spec fn line(from_x: F64, from_y: F64, to_x: F64, to_y: F64) -> Line {
+  Line { from: Vector(from_x, from_y).nearest_spot(), to: Vector(to_x, to_y).nearest_spot() }
 }
 
 // The share of the cat that's below the rim. What hangs down outside the walls doesn't count.

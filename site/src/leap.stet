@@ -2,23 +2,37 @@
 import ./aim { Aim }
 import ./body { stays_clear }
 import ./cat { Cat }
-import ./container { Container, Percent }
-import ./room { Room }
+import ./container { Container, Percent, Side }
+import ./room { Room, has_every_side }
 import ./stillness { Stillness, is_half_a_second, is_near, steps_to_settle }
 import ./wall { Wall }
 
 pub type Leap {
   pub readonly cat: Cat,
   pub readonly fit: Percent? = none,
-  container: Container,
+  pub readonly container: Container,
   walls: List<Wall>,
   stillness: Stillness,
 }
   // The fit is judged when the cat has settled, and no sooner.
   claim (@fit is not none) == is_half_a_second(@stillness.steps)
+  claim has_every_side(@walls, @container)
+  claim every method {
+    identical(@walls, old @walls) and identical(@container, old @container)
+  }
+  // The cat never passes through a wall, or through a side of the container that it's measured in.
+  claim every method {
+    every obstacle in @walls { stays_clear(old @cat.body, @cat.body, obstacle.line()) }
+  }
+  claim every method {
+    every side: Side {
+      if @container.line_of(side) is some(line) { stays_clear(old @cat.body, @cat.body, line) }
+    }
+  }
 
 pub fn Leap.new(scene: Room, chosen: Aim) -> Leap {
   claim result.fit is none
+  claim identical(result.container, scene.container) and identical(result.walls, scene.walls())
   claim result.stillness.steps == 0 and result.stillness.anchor == result.cat.body
 
   leaper = Cat(scene.seat(), chosen.velocity(scene.facing()))
@@ -32,9 +46,6 @@ pub fn Leap.new(scene: Room, chosen: Aim) -> Leap {
 
 // Returns false if the cat's move was refused.
 pub fn Leap.step(edit self) -> Bool {
-  claim every obstacle in old @walls { stays_clear(old @cat.body, @cat.body, obstacle.line()) }
-  claim identical(@walls, old @walls)
-
   // A step only counts toward settling if the cat is still where it was when the count began.
   claim @stillness.steps <= old @stillness.steps + 1
   claim if @stillness.steps == 0 { @stillness.anchor == @cat.body }

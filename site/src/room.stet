@@ -1,5 +1,5 @@
 // What's in a room, and the walls that it makes.
-import ./container { Container }
+import ./container { Container, Side }
 import ./vector { Vector }
 import ./wall { Wall }
 
@@ -49,7 +49,17 @@ fn around_box(left: F64, top: F64, right: F64, bottom: F64) -> List<Vector> {
 // `perch` is the spot on the floor or the furniture that the cat leaps from.
 pub data Room { perch: Vector, container: Container, furniture: List<Furniture> = [] }
 
+pub spec fn has_every_side(walls: [Wall], vessel: Container) -> Bool {
+  every side: Side {
+    if vessel.line_of(side) is some(line) {
+      any each in walls { each.line() == line }
+    }
+  }
+}
+
 pub fn Room.walls(self) -> List<Wall> {
+  claim has_every_side(result, @container)
+
   outset = wall.thickness / 2.0
   wall.along(around_box(-outset, ceiling, width + outset, floor + outset), springiness: hard_bounce)
     + wall.along(@container.outline())
