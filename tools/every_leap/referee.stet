@@ -1,0 +1,81 @@
+// Plays one leap just as the page does, and checks what the proofs leave to the physics. Its limits
+// are README.md's, and not the game's constants.
+import /site/src/aim { Aim }
+import /site/src/container { Percent }
+import /site/src/leap { Leap }
+import /site/src/room { Room }
+import /site/src/vector { Vector }
+import /site/src/wall { Wall }
+import ./slices
+
+const steps_a_second = 480
+const most_steps = 15 * steps_a_second
+
+pub data Outcome { fit: Percent, seconds: F64 }
+
+pub type Foul =
+  | refused_step
+  | out_of_room
+  | inside_wall
+  | never_settled
+  | judged_while_moving
+  | judged_in_midair
+  | wrong_fit
+
+pub fn play(scene: Room, chosen: Aim) -> Outcome fails Foul {
+  walls = scene.walls()
+  var attempt = Leap(scene, chosen), film = List<List<Vector>>()
+  film.push(attempt.cat.body.outline())
+  for step in 1..=most_steps {
+    if not attempt.step() { fail Foul.refused_step }
+    film.push(attempt.cat.body.outline())
+    check_place(film[step], walls)
+    if attempt.fit is some(fit) {
+      check_stillness(film)
+      check_support(film[step], walls)
+      check_fit(fit, slices.percent_inside(film[step], scene.container.rungs))
+      return Outcome { fit, seconds: F64(step) / F64(steps_a_second) }
+    }
+  }
+
+  fail Foul.never_settled
+}
+
+// The skin is in the room, and outside the whole thickness of every wall.
+fn check_place(outline: [Vector], walls: [Wall]) {
+  nearby = wall.near(walls, outline, 3.0)
+  for point in outline {
+    if not (0.0 < point.x < room.width and point.y < room.floor) { fail Foul.out_of_room }
+    if nearby.any(side => is_within(3.0, point, side)) { fail Foul.inside_wall }
+  }
+}
+
+fn is_within(distance: F64, point: Vector, side: Wall) -> Bool {
+  side.overlaps(point - distance, point + distance) and side.offset_to(point).length() <= distance
+}
+
+// For the last half second, every point has been within one unit of where it began it.
+fn check_stillness(film: [List<Vector>]) {
+  start = film.size - 1 - steps_a_second / 2
+  if start < 0 { fail Foul.judged_while_moving }
+  for outline in film[start..] {
+    for i, point in outline {
+      drift = point - film[start][i]
+      if max(drift.x.abs(), drift.y.abs()) > 1.0 { fail Foul.judged_while_moving }
+    }
+  }
+}
+
+// Some of the skin has a wall under it, with no more than fur between them.
+fn check_support(outline: [Vector], walls: [Wall]) {
+  for point in outline {
+    if walls.any(side => is_within(7.0, point, side) and side.offset_to(point).y < 0.0) { return }
+  }
+
+  fail Foul.judged_in_midair
+}
+
+// The margin is for rounding errors, and is about a thousandth of a square unit of cat.
+fn check_fit(fit: Percent, exact: F64) {
+  if not (F64(fit) - 1e-5 <= exact < F64(fit) + 1.0 - 1e-7) { fail Foul.wrong_fit }
+}

@@ -1,0 +1,35 @@
+import /site/src/aim { Angle, Power }
+import /site/src/body { Body }
+import /site/src/level { Level }
+
+test "any leap that a player can set is fair" (place: Level, angle: Angle, power: Power) {
+  set_time_limit(5m)
+  expect play(place.room(), Aim { angle, power }) succeeds
+}
+
+test "gentle and middling leaps are fair in every room" {
+  set_time_limit(5m)
+  (angle, power) = each((0, 0), (25, 30), (55, 60))
+  expect play(each(Level.all).room(), Aim { angle: Angle(angle), power: Power(power) }) succeeds
+}
+
+const parcel = Level.parcel.room()
+
+fn sitting_at(x: F64, y: F64) -> List<Vector> { Body.sitting(Vector(x, y)).outline() }
+
+test "the referee sees a cat that's stuck, in a wall, out of the room or in midair" {
+  expect play(Room { ..parcel, perch: Vector(590.0, 440.0) }, Aim {}) fails :refused_step
+  expect check_place(sitting_at(576.0, 382.0), parcel.walls()) fails :inside_wall
+  expect check_place(sitting_at(200.0, 700.0), parcel.walls()) fails :out_of_room
+  expect check_support(sitting_at(200.0, 500.0), parcel.walls()) fails :judged_in_midair
+}
+
+test "the referee sees a verdict that's early or wrong" {
+  var film = List.filled(241, sitting_at(0.0, 0.0))
+  expect check_stillness(film) succeeds
+  expect check_stillness(film[1..]) fails :judged_while_moving
+  film[100] = sitting_at(0.0, 1.01)
+  expect check_stillness(film) fails :judged_while_moving
+  expect check_fit(41, 40.999) fails :wrong_fit
+  expect check_fit(99, 100.0 - 1e-12) fails :wrong_fit
+}
