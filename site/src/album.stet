@@ -18,6 +18,11 @@ pub Portrait is Json
 
 pub fn Portrait.outline(self) -> List<Vector> { @ring.map(Vector.of) }
 
+// The label is the measure of the cat that's pictured, in this level's container.
+pub spec fn Portrait.is_true_of(self, place: Level) -> Bool {
+  @fit == place.room().container.fit(@outline())
+}
+
 // The keys are the levels' names.
 pub type Album { portraits: Map<Text, Portrait> = Map() }
 pub Album is Json

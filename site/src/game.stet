@@ -1,7 +1,7 @@
 // The state of play, and all that a player can do to it.
 import storage
 import ./aim { Aim, Angle, Power }
-import ./album { Album, Portrait, Standing, Success }
+import ./album { Album, Portrait, Standing }
 import ./drag { Drag }
 import ./level { Level }
 import ./playback { Playback }
@@ -14,12 +14,12 @@ pub data Verdict { portrait: Portrait, standing: Standing }
 live saved = storage.slot("cat-into-box.album", Album())
 pub live portraits = @saved.value
 
-pub var place = Level.parcel
 pub var stage = Playback(:parcel)
 pub var pull: Drag? = none
 pub var verdict: Verdict? = none
 var set_aim = Aim {}
 
+pub live place = @stage.place
 pub live is_moving = @stage.is_moving()
 
 // A drag only becomes the set aim when it's let go, so one that's canceled changes nothing.
@@ -29,7 +29,6 @@ pub live plan = @pulled_aim else @set_aim
 // The aim starts from the best leap so far, so that it can be improved on.
 pub fn visit(chosen: Level) {
   call_back()
-  @place = chosen
   @stage = Playback(chosen)
   @set_aim = @portraits.portrait(chosen)?.aim else Aim {}
 }
@@ -90,20 +89,12 @@ pub fn advance(seconds: F64) {
 }
 
 fn take_portrait() {
-  settled = @stage.leap else return
-  fit = Success.of(settled.fit else 0) else {
+  portrait = @stage.portrait(@set_aim, preferences.chosen_coat) else {
     sound.grumble()
     return
   }
 
-  portrait = Portrait {
-    fit,
-    aim: @set_aim,
-    ring: settled.cat.body.ring,
-    coat: preferences.chosen_coat,
-  }
-
-  taken_at = @place
+  taken_at = @stage.place
   standing = @saved.change(it => it.offer(taken_at, portrait))
   @verdict = Verdict { portrait, standing }
   sound.purr()

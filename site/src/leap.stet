@@ -11,11 +11,13 @@ pub type Leap {
   pub readonly cat: Cat,
   pub readonly fit: Percent? = none,
   pub readonly container: Container,
-  walls: List<Wall>,
+  pub readonly walls: List<Wall>,
   stillness: Stillness,
 }
   // The fit is judged when the cat has settled, and no sooner.
   claim (@fit is not none) == is_half_a_second(@stillness.steps)
+  // It's the measure of the cat as it lies, in the container whose sides are among the walls.
+  claim if @fit is some(fit) { fit == @container.fit(@cat.body.outline()) }
   claim has_every_side(@walls, @container)
   claim every method {
     identical(@walls, old @walls) and identical(@container, old @container)

@@ -1,8 +1,10 @@
 // A room as it plays out on the screen, in real time.
 import ./aim { Aim }
+import ./album { Portrait, Success }
 import ./body { Body }
 import ./camera { Camera }
 import ./cat { gravity, step_seconds }
+import ./coat { Coat }
 import ./container { Percent }
 import ./figure { Figure, Pose }
 import ./leap { Leap }
@@ -15,6 +17,7 @@ import ./wall { Wall }
 pub type Mood = watchful | intent | thrilled | squashed | content | asleep | unimpressed
 
 pub type Playback {
+  pub readonly place: Level,
   pub readonly room: Room,
   // This is none while the cat is on its perch.
   pub readonly leap: Leap? = none,
@@ -27,10 +30,17 @@ pub type Playback {
   // The time that has passed but is too short for a step of the physics.
   spare_seconds: F64 = 0.0,
 }
+  // A leap is always made among its own level's walls, and measured in its own level's container.
+  claim identical(@room, @place.room())
+  claim if @leap is some(attempt) {
+    identical(attempt.container, @room.container) and identical(attempt.walls, @room.walls())
+  }
 
 pub fn Playback.new(place: Level) -> Playback {
+  claim result.place == place and result.leap is none
+
   scene = place.room()
-  Playback { walls: scene.walls(), pose: sitting_pose(scene), room: scene }
+  Playback { place, walls: scene.walls(), pose: sitting_pose(scene), room: scene }
 }
 
 fn sitting_pose(scene: Room) -> Pose {
@@ -49,6 +59,22 @@ pub fn Playback.launch(edit self, chosen: Aim) {
 
 pub fn Playback.fit(self) -> Percent? { @leap?.fit }
 pub fn Playback.is_moving(self) -> Bool { @leap is not none and @fit() is none }
+
+// There's a portrait just when the cat has settled with some of it inside.
+pub fn Playback.portrait(self, chosen: Aim, fur: Coat) -> Portrait? {
+  claim (result is not none) == ((@fit() else 0) >= 1)
+  claim if result is some(taken) {
+    taken.ring == @leap?.cat.body.ring and taken.is_true_of(@place)
+  }
+
+  attempt = try @leap
+  Portrait {
+    fit: try Success.of(try attempt.fit),
+    aim: chosen,
+    ring: attempt.cat.body.ring,
+    coat: fur,
+  }
+}
 
 pub fn Playback.outline(self) -> List<Vector> {
   if @leap is some(attempt) {

@@ -34,3 +34,17 @@ test "a cat that leaps straight up lands with one thump, at the speed that it le
 
   expect impacts.size == 1 and impacts[0].is_near(400.0, 20.0)
 }
+
+test "there's no portrait until the cat settles, and then it's of that cat, with its fit" {
+  var playback = Playback(:fishbowl)
+  chosen = Aim { angle: 43, power: 56 }
+  playback.launch(chosen)
+  while playback.is_moving() {
+    expect playback.portrait(chosen, :soot) is none
+    playback.advance(0.1)
+  }
+
+  taken = playback.portrait(chosen, :soot) else panic("a quarter of a cat is a success")
+  expect (taken.fit, taken.aim, taken.coat) == (25, chosen, :soot)
+  expect taken.outline() == playback.outline()
+}
