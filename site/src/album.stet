@@ -25,6 +25,8 @@ pub spec fn Portrait.is_true_of(self, place: Level) -> Bool {
 
 // The keys are the levels' names.
 pub type Album { portraits: Map<Text, Portrait> = Map() }
+  claim every method { @keeps_the_bests_of(old self) }
+
 pub Album is Json
 
 pub fn Album.new() -> Album { Album {} }
@@ -33,6 +35,13 @@ pub fn Album.portrait(self, place: Level) -> read Portrait? { @portraits.get(pla
 
 // This is 0 until there has been a success.
 pub fn Album.best(self, place: Level) -> Percent { @portrait(place)?.fit else 0 }
+
+// Nobody ever loses a portrait, except to a better one.
+pub spec fn Album.keeps_the_bests_of(self, earlier: Album) -> Bool {
+  every name, was in earlier.portraits {
+    @portraits.get(name) is some(now) and (now == was or now.fit > was.fit)
+  }
+}
 
 // How a leap compares with the best before it.
 pub type Standing = first | beats(Percent) | ties | short_of(Percent)
@@ -49,9 +58,6 @@ pub fn Album.offer(edit self, place: Level, take portrait: Portrait) -> Standing
   claim every other: Level {
     other == place or @portrait(other) == (old self).portrait(other)
   }
-
-  // Nobody ever loses a score.
-  claim every other: Level { @best(other) >= (old self).best(other) }
 
   best = @best(place)
   if portrait.fit < best { return :short_of(best) }

@@ -1,9 +1,16 @@
+import ./archive
 import ./controls { Controls }
 import ./gallery { Gallery, Tally }
 import ./game
 import ./keys
+import ./preferences
+import ./sound
 import ./stage { Stage }
 import ./verdict { VerdictCard }
+
+// No handler, now or later, saves anything except through these. The last two each set one
+// preference, so the album is only ever changed by offering it a portrait.
+claim never uses Storage.set except [archive.offer, preferences.choose_coat, sound.toggle]
 
 view Page() {
   <main on.keydown={keys.press(event)}>

@@ -3,7 +3,7 @@ import test_tabs { BrowserTab, css }
 import ./aim { Aim }
 import ./album { Album, Portrait, Success }
 import ./body { Body }
-import ./player { caption_of, open_game, pick, play, start_leap, waiting }
+import ./player { caption_of, open_game, pick, play, settle, start_leap, waiting }
 
 with test_tabs
 
@@ -74,4 +74,29 @@ test "picking a container abandons a leap, and sets the aim of its best portrait
   expect caption_of(tab) != waiting and tab.texts(css(".sliders b")) == ["11°", "22"]
   expect tab.texts(css("[aria-current=true] b")) == ["Your mug"]
   expect tab.texts(css(".scores dd")) == ["30%", "59%"] and plaque(tab, :parcel) == "No cat yet"
+}
+
+test "three tabs that leap at the same time keep each other's bests" {
+  set_time_limit(5m)
+  (one, two, three) = (open_game(), open_game(), open_game())
+  pick(two, "Decanter")
+  pick(three, "Decanter")
+  start_leap(one, 60, 45)
+  start_leap(two, 78, 75)
+  start_leap(three, 24, 27)
+  for tab in [one, two, three] { settle(tab) }
+  for tab in [one, two, three] {
+    expect plaque(tab, :parcel) == "100% cat inside ★"
+    expect plaque(tab, :decanter) == "100% cat inside ★"
+  }
+}
+
+// These two may save without going through the archive, and no claim can see which key they use.
+test "choosing a coat or turning the sound off leaves the saved album alone" {
+  tab = open_game()
+  hang(tab, [(:mug, 30)])
+  saved = tab.stored(:local, "cat-into-box.album")
+  tab.click("Silver")
+  tab.click("Sound is on")
+  expect saved is not none and tab.stored(:local, "cat-into-box.album") == saved
 }

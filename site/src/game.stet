@@ -1,7 +1,7 @@
 // The state of play, and all that a player can do to it.
-import storage
 import ./aim { Aim, Angle, Power }
-import ./album { Album, Portrait, Standing }
+import ./album { Portrait, Standing }
+import ./archive
 import ./drag { Drag }
 import ./level { Level }
 import ./playback { Playback }
@@ -11,8 +11,7 @@ import ./vector { Vector }
 
 pub data Verdict { portrait: Portrait, standing: Standing }
 
-live saved = storage.slot("cat-into-box.album", Album())
-pub live portraits = @saved.value
+pub live portraits = archive.portraits
 
 pub var stage = Playback(:parcel)
 pub var pull: Drag? = none
@@ -94,8 +93,6 @@ fn take_portrait() {
     return
   }
 
-  taken_at = @stage.place
-  standing = @saved.change(it => it.offer(taken_at, portrait))
-  @verdict = Verdict { portrait, standing }
+  @verdict = Verdict { portrait, standing: archive.offer(@stage.place, portrait) }
   sound.purr()
 }

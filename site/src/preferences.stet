@@ -4,6 +4,8 @@ import ./coat { Coat }
 live saved_coat = storage.slot("cat-into-box.coat", Coat.ginger)
 pub live chosen_coat = @saved_coat.value
 
+pub fn choose_coat(choice: Coat) { @saved_coat.set(choice) }
+
 pub view CoatPicker() {
   <fieldset class="coats">
     <legend>"Your cat: {@chosen_coat.title}"</legend>
@@ -14,7 +16,7 @@ pub view CoatPicker() {
         aria-label={choice.title}
         style.background-color={choice.fur}
         checked={choice == @chosen_coat}
-        on.change={@saved_coat.set(choice)}
+        on.change={choose_coat(choice)}
       />
     }
   </fieldset>

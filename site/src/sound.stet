@@ -49,8 +49,10 @@ pub fn purr() {
   }
 }
 
+pub fn toggle() { @is_on.set(not @is_on.value) }
+
 pub view SoundButton() {
-  <button class="ghost" on.click={@is_on.set(not @is_on.value)}>
+  <button class="ghost" on.click={toggle()}>
     if @is_on.value {
       <Icon name={icons.volume_2}/>"Sound is on"
     } else {
