@@ -194,6 +194,7 @@ h1, h2 { font-family: var(--font-heading); font-weight: 700 }
 /* The gallery */
 
 .tally { margin-left: auto; font-weight: 600; white-space: nowrap }
+.damage { margin-block: 0 1rem }
 
 .gallery {
   margin-top: 1.2rem;

@@ -23,13 +23,62 @@ pub spec fn Portrait.is_true_of(self, place: Level) -> Bool {
   @fit == place.room().container.fit(@outline())
 }
 
+// What was wrong with a saved album. `lost` can only list the containers that it still named.
+pub data Damage { lost: List<Level> }
+
+// There's nothing left to report once the last lost portrait has been replaced.
+fn Damage.after_replacing(self, place: Level) -> Damage? {
+  if @lost == [place] { none } else { Damage { lost: @lost.filter(other => other != place) } }
+}
+
 // The keys are the levels' names.
-pub type Album { portraits: Map<Text, Portrait> = Map() }
+pub type Album { portraits: Map<Text, Portrait> = Map(), pub readonly damage: Damage? = none }
   claim every method { @keeps_the_bests_of(old self) }
 
-pub Album is Json
+pub Album is Json { skip damage }
 
 pub fn Album.new() -> Album { Album {} }
+
+// Reads all that can be read of a saved album, so that damage to one portrait costs no other.
+pub fn Album.recover(saved: Str) -> Album {
+  claim if json.try_decode<Album>(saved) is some(whole) {
+    result.keeps_the_bests_of(whole)
+  } else {
+    result.damage is not none
+  }
+
+  whole = json.try_decode<Album>(saved)
+  var portraits = copy whole?.portraits else Map(), lost = List<Level>()
+  for place in Level.all {
+    if portraits.has(place.name) { continue }
+    entry = entry_for(place, saved) else continue
+    if json.try_decode<Portrait>(entry) is some(portrait) {
+      portraits[place.name] = portrait
+    } else {
+      lost.push(place)
+    }
+  }
+
+  is_damaged = whole is none or not lost.is_empty()
+  Album { portraits, damage: if is_damaged { Damage { lost } } else { none } }
+}
+
+// The text that's filed under a level's name. A parser wouldn't do, since the text around it may
+// no longer be JSON. No string in a portrait has a brace.
+fn entry_for(place: Level, saved: Str) -> Str? {
+  after_name = try saved.cut_text("\"{place.name}\"").1
+  entry = after_name.cut(':').1 else ""
+  var depth = 0
+  for i, byte in entry.bytes {
+    if byte == '{' { depth += 1 }
+    if byte == '}' {
+      depth -= 1
+      if depth <= 0 { return entry[..=i] }
+    }
+  }
+
+  entry
+}
 
 pub fn Album.portrait(self, place: Level) -> read Portrait? { @portraits.get(place.name) }
 
@@ -63,6 +112,7 @@ pub fn Album.offer(edit self, place: Level, take portrait: Portrait) -> Standing
   if portrait.fit < best { return :short_of(best) }
   if portrait.fit == best { return :ties }
   @portraits[place.name] = portrait
+  @damage = @damage?.after_replacing(place)
   if best == 0 { :first } else { :beats(best) }
 }
 

@@ -32,3 +32,84 @@ test "once every container has a portrait, the first without gold is suggested" 
   expect album.suggestion() == :boot
   expect json.decode<Album>(json.encode(album)) == album
 }
+
+// "bowl" is part of "fishbowl", so this has both.
+const hung = [Level.parcel, Level.fishbowl, Level.bowl, Level.decanter]
+
+fn four_portraits() -> Album {
+  var album = Album()
+  for i, place in hung { _ = album.offer(place, portrait_of(75 + i)) }
+  album
+}
+
+fn bests(album: Album) -> List<Int> { hung.map(place => Int(album.best(place))) }
+
+test "a sound album reads back as it was saved" (offers: List<(Level, Success)>) {
+  var album = Album()
+  for (place, fit) in offers { _ = album.offer(place, portrait_of(fit)) }
+  expect Album.recover(json.encode(album)) == album
+}
+
+test "a damaged portrait is named, and the sound ones beside it are kept" {
+  saved = json.encode(four_portraits()).replace(
+    `"fit":77`,
+    each(
+      `"fit":770`,
+      `"fit":0`,
+      `"fit":"77"`,
+      `"fat":77`,
+      `"fit":7x`,
+      `"fit":{{`,
+      `"fit":}}`,
+      `"fit:77`,
+    ),
+  )
+
+  album = Album.recover(saved)
+  expect bests(album) == [75, 76, 0, 78] and album.damage == Damage { lost: [:bowl] }
+}
+
+test "damage is reported until each lost portrait has been replaced" {
+  saved = json.encode(four_portraits()).replace(`"fit":75`, "").replace(`"fit":77`, "")
+  var album = Album.recover(saved)
+  _ = album.offer(:jar, portrait_of(5))
+  expect album.damage == Damage { lost: [:parcel, :bowl] }
+  _ = album.offer(:bowl, portrait_of(5))
+  expect album.damage == Damage { lost: [:parcel] }
+  _ = album.offer(:parcel, portrait_of(5))
+  expect album.damage is none
+}
+
+test "an album that was laid out by hand is recovered too" {
+  saved = json.pretty(json.encode(four_portraits()).replace(`"fit":75`, `"fit":750`))
+  expect bests(Album.recover(saved)) == [0, 76, 77, 78]
+}
+
+test "damage outside the portraits costs none of them" {
+  saved = json.encode(four_portraits()).replace(`"portraits"`, each(`"portrait"`, `portraits`))
+  expect bests(Album.recover(saved)) == [75, 76, 77, 78]
+}
+
+type Ascii = u8 where it < 128
+
+test "one wrong character anywhere costs at most one portrait" (position: u16, wrong: Ascii) {
+  album = four_portraits()
+  var saved = json.encode(album).into_bytes()
+  saved[Int(position) % saved.size] = wrong
+  recovered = Album.recover(saved.utf8_lossy())
+  expect hung.count(place => recovered.portrait(place) != album.portrait(place)) <= 1
+}
+
+test "an album that's cut short keeps each whole portrait, and says it's damaged" (length: u16) {
+  saved = json.encode(four_portraits())
+  stump = saved[..Int(length) % saved.size]
+  album = Album.recover(stump)
+  expect album.portrait_count() == stump.split_text(`"ginger"}`).size - 1
+  expect album.damage is not none
+}
+
+test "a newer page's container is kept through a save" {
+  var album = Album.recover(json.encode(four_portraits()).replace(`"bowl"`, `"teapot"`))
+  _ = album.offer(:jar, portrait_of(5))
+  expect album.damage is none and json.encode(album).contains(`"teapot":{"fit":77`)
+}

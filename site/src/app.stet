@@ -1,6 +1,6 @@
 import ./archive
 import ./controls { Controls }
-import ./gallery { Gallery, Tally }
+import ./gallery { DamageNotice, Gallery, Tally }
 import ./game
 import ./keys
 import ./preferences
@@ -19,6 +19,7 @@ view Page() {
       <p>"If it fits, it sits. If it doesn't, it pours."</p>
       <Tally/>
     </header>
+    <DamageNotice/>
     <div class="play">
       <div class="stage">
         <Stage/>

@@ -3,10 +3,10 @@ import storage
 import ./album { Album, Portrait, Standing }
 import ./level { Level }
 
-pub const key = "cat-into-box.album"
-
-live saved = storage.slot(key, Album())
+live saved = storage.slot("cat-into-box.album", Album(), from_text: recover)
 pub live portraits = @saved.value
+
+fn recover(text: Str) -> Album? { Album.recover(text) }
 
 // This starts from the newest album that's saved, even if another tab saved it.
 pub fn offer(place: Level, portrait: Portrait) -> Standing {

@@ -45,6 +45,17 @@ view Frame(place: Level) {
   </button>
 }
 
+pub view DamageNotice() {
+  damage = game.portraits.damage else return
+  titles = damage.lost.map(place => place.title).join(", ")
+
+  <p class="alert warning damage" role="alert">
+    "The gallery that was saved in this browser was damaged. "
+    if not damage.lost.is_empty() { "Couldn't be read: {titles}. " }
+    "Any portrait that could be read is still there."
+  </p>
+}
+
 pub view Tally() {
   <a class="tally" href="#gallery">
     "{game.portraits.portrait_count()} of {Level.all.size} portraits · {game.portraits.gold_count()} gold"

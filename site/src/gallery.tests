@@ -7,6 +7,8 @@ import ./player { caption_of, open_game, pick, play, settle, start_leap, waiting
 
 with test_tabs
 
+const album_key = "cat-into-box.album"
+
 // Saves an album as another tab would.
 fn hang(tab: BrowserTab, fits: [(Level, Success)], is_heard: Bool = true) {
   var saved = Album()
@@ -15,7 +17,7 @@ fn hang(tab: BrowserTab, fits: [(Level, Success)], is_heard: Bool = true) {
     _ = saved.offer(place, Portrait { fit, aim: Aim { angle: 11, power: 22 }, ring })
   }
 
-  tab.store(:local, "cat-into-box.album", json.encode(saved), is_heard: is_heard)
+  tab.store(:local, album_key, json.encode(saved), is_heard: is_heard)
 }
 
 fn plaque(tab: BrowserTab, place: Level) -> Text {
@@ -95,8 +97,64 @@ test "three tabs that leap at the same time keep each other's bests" {
 test "choosing a coat or turning the sound off leaves the saved album alone" {
   tab = open_game()
   hang(tab, [(:mug, 30)])
-  saved = tab.stored(:local, "cat-into-box.album")
+  saved = tab.stored(:local, album_key)
   tab.click("Silver")
   tab.click("Sound is on")
-  expect saved is not none and tab.stored(:local, "cat-into-box.album") == saved
+  expect saved is not none and tab.stored(:local, album_key) == saved
+}
+
+fn damage_the_bowl(tab: BrowserTab) {
+  hang(tab, [(:parcel, 100), (:bowl, 77), (:decanter, 100)])
+  saved = tab.stored(:local, album_key) else panic("an album was just saved")
+  tab.store(:local, album_key, saved.replace(`"fit":77`, `"fit":770`), is_heard: false)
+}
+
+const bowl_notice = "The gallery that was saved in this browser was damaged. "
+  + "Couldn't be read: Mixing bowl. Any portrait that could be read is still there."
+
+test "one damaged portrait loses no other best, and the player is told" {
+  set_time_limit(180s)
+  tab = open_game()
+  damage_the_bowl(tab)
+  expect tab.texts(css(".damage")) == []
+
+  // Without a reload, the page first meets the damage as it saves.
+  if each(true, false) {
+    tab.reload()
+    expect tab.texts(css(".damage")) == [bowl_notice]
+  }
+
+  pick(tab, "Decanter")
+  play(tab, 24, 27)
+  expect tab.is_visible("Your best is still 100%.") and tab.texts(css(".damage")) == [bowl_notice]
+  tab.reload()
+  shown = [Level.parcel, Level.bowl, Level.decanter].map(place => plaque(tab, place))
+  expect shown == ["100% cat inside ★", "No cat yet", "100% cat inside ★"]
+}
+
+test "a new portrait takes a damaged one's place, and the damaged text is kept aside" {
+  tab = open_game()
+  damage_the_bowl(tab)
+  damaged = tab.stored(:local, album_key)
+  tab.reload()
+  play(tab, 27, 84)
+  expect tab.texts(css(".damage")) == []
+  tab.reload()
+  expect tab.is_visible("3 of 12 portraits · 3 gold") and tab.texts(css(".damage")) == []
+  expect tab.stored(:local, "{album_key}.replaced") == damaged
+}
+
+test "the player is told of damage that's first met while saving a new best" {
+  tab = open_game()
+  pick(tab, "Your mug")
+  damage_the_bowl(tab)
+  play(tab, 48, 84)
+  expect tab.texts(css(".damage")) == [bowl_notice] and tab.is_visible("3 of 12 portraits · 3 gold")
+}
+
+test "the player is told if nothing at all can be read" {
+  tab = open_game()
+  tab.store(:local, album_key, "hairball")
+  tab.reload()
+  expect tab.count(css(".damage")) == 1 and tab.is_visible("0 of 12 portraits · 0 gold")
 }
