@@ -83,7 +83,11 @@ fn entry_for(place: Level, saved: Str) -> Str? {
 pub fn Album.portrait(self, place: Level) -> read Portrait? { @portraits.get(place.name) }
 
 // This is 0 until there has been a success.
-pub fn Album.best(self, place: Level) -> Percent { @portrait(place)?.fit else 0 }
+pub fn Album.best(self, place: Level) -> Percent {
+  claim result == (@portraits.get(place.name)?.fit else 0)
+
+  @portrait(place)?.fit else 0
+}
 
 // Nobody ever loses a portrait, except to a better one.
 pub spec fn Album.keeps_the_bests_of(self, earlier: Album) -> Bool {
@@ -106,6 +110,14 @@ pub fn Album.offer(edit self, place: Level, take portrait: Portrait) -> Standing
 
   claim every other: Level {
     other == place or @portrait(other) == (old self).portrait(other)
+  }
+
+  // The player is told truly how the leap compares.
+  claim match result {
+    :first => old @best(place) == 0
+    :beats(was) => was == old @best(place) and 0 < was < old portrait.fit
+    :ties => old @best(place) == old portrait.fit
+    :short_of(was) => was == old @best(place) and was > old portrait.fit
   }
 
   best = @best(place)

@@ -129,6 +129,11 @@ pub fn Body.move_to(edit self, take next: Body, walls: [Line]) -> Bool {
   claim if result { @ring == old next.ring } else { identical(self, old self) }
   claim every wall in walls { stays_clear(old self, self, wall) }
 
+  // It's only refused if some link isn't clear of some wall.
+  claim result or any wall in walls {
+    any i in 0..point_count { not is_clear(edge(@ring, i), edge(old next.ring, i), wall) }
+  }
+
   if not walls.all(wall => @can_reach(next, wall)) { return false }
   self = next
   true

@@ -16,6 +16,13 @@ pub type Leap {
 }
   // The fit is judged when the cat has settled, and no sooner.
   claim (@fit is not none) == is_half_a_second(@stillness.steps)
+  // A step only counts toward settling if the cat is still where it was when the count began.
+  claim is_near(@stillness.anchor, @cat.body)
+  claim if @stillness.steps == 0 { @stillness.anchor == @cat.body }
+  claim every method { @stillness.steps <= old @stillness.steps + 1 }
+  claim every method { @stillness.steps == 0 or @stillness.anchor == old @stillness.anchor }
+  // A verdict is final.
+  claim every method { old @fit is none or identical(self, old self) }
   // It's the measure of the cat as it lies, in the container whose sides are among the walls.
   claim if @fit is some(fit) { fit == @container.fit(@cat.body.outline()) }
   claim has_every_side(@walls, @container)
@@ -35,7 +42,7 @@ pub type Leap {
 pub fn Leap.new(scene: Room, chosen: Aim) -> Leap {
   claim result.fit is none
   claim identical(result.container, scene.container) and identical(result.walls, scene.walls())
-  claim result.stillness.steps == 0 and result.stillness.anchor == result.cat.body
+  claim result.stillness.steps == 0
 
   leaper = Cat(scene.seat(), chosen.velocity(scene.facing()))
   Leap {
@@ -48,13 +55,6 @@ pub fn Leap.new(scene: Room, chosen: Aim) -> Leap {
 
 // Returns false if the cat's move was refused.
 pub fn Leap.step(edit self) -> Bool {
-  // A step only counts toward settling if the cat is still where it was when the count began.
-  claim @stillness.steps <= old @stillness.steps + 1
-  claim if @stillness.steps == 0 { @stillness.anchor == @cat.body }
-  claim if old @fit is none and @stillness.steps > 0 {
-    @stillness.anchor == old @stillness.anchor and is_near(@stillness.anchor, @cat.body)
-  }
-
   // A cat that's stuck hasn't settled, so a refused move starts the count again.
   claim Cat.step.calls.size == if old @fit is none { 1 } else { 0 }
   claim result == not Cat.step returned false
@@ -64,9 +64,6 @@ pub fn Leap.step(edit self) -> Bool {
   claim if old @fit is none and result and is_near(old @stillness.anchor, @cat.body) {
     @stillness.steps == old @stillness.steps + 1
   }
-
-  // A verdict is final.
-  claim if old @fit is not none { identical(self, old self) }
 
   if @fit is not none { return true }
   if not @cat.step(@walls) {

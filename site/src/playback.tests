@@ -48,3 +48,19 @@ test "there's no portrait until the cat settles, and then it's of that cat, with
   expect (taken.fit, taken.aim, taken.coat) == (25, chosen, :soot)
   expect taken.outline() == playback.outline()
 }
+
+test "a cat looks still for half a second of the player's time before it's judged" {
+  var playback = Playback(:parcel), frames = List<List<Vector>>()
+  playback.launch(Aim { angle: 60, power: 45 })
+  while playback.is_moving() {
+    playback.advance(1.0 / 60.0)
+    frames.push(playback.outline())
+  }
+
+  // Two places that are each within one unit of a third may be two apart.
+  for outline in frames[frames.size - 30..] {
+    for i, point in playback.outline() {
+      expect (outline[i].x - point.x).abs() <= 2.0 and (outline[i].y - point.y).abs() <= 2.0
+    }
+  }
+}

@@ -18,6 +18,10 @@ pub fn along(corners: [Vector], springiness: F64 = 0.0) -> List<Wall> {
 
 pub fn Wall.line(self) -> Line { Line { from: @from.nearest_spot(), to: @to.nearest_spot() } }
 
+// The claims about walls rely on this conversion, so they wouldn't notice a slip in it.
+expect Wall { from: Vector(1.0, -1500.0), to: Vector(903.0004, 0.0006) }.line()
+  == Line { from: grid.Spot { x: 1024, y: -1_536_000 }, to: grid.Spot { x: 924_672, y: 1 } }
+
 // The way to a point from the nearest part of the wall.
 pub fn Wall.offset_to(self, point: Vector) -> Vector {
   point - @from.toward(@to, point.share_along(@from, @to))
