@@ -3,6 +3,7 @@
 import /site/src/aim { Aim }
 import /site/src/container { Percent }
 import /site/src/leap { Leap }
+import /site/src/polygon
 import /site/src/room { Room }
 import /site/src/vector { Vector }
 import /site/src/wall { Wall }
@@ -43,15 +44,30 @@ pub fn play(scene: Room, chosen: Aim) -> Outcome fails Foul {
 
 // The skin is in the room, and outside the whole thickness of every wall.
 fn check_place(outline: [Vector], walls: [Wall]) {
-  nearby = wall.near(walls, outline, 3.0)
   for point in outline {
     if not (0.0 < point.x < room.width and point.y < room.floor) { fail Foul.out_of_room }
-    if nearby.any(side => is_within(3.0, point, side)) { fail Foul.inside_wall }
   }
+
+  if not gaps_within(3.0, outline, walls).is_empty() { fail Foul.inside_wall }
 }
 
-fn is_within(distance: F64, point: Vector, side: Wall) -> Bool {
-  side.overlaps(point - distance, point + distance) and side.offset_to(point).length() <= distance
+// The short ways from a wall's center line to the skin. A rim's tip can be near the middle of a
+// link and far from both of its ends.
+fn gaps_within(distance: F64, outline: [Vector], walls: [Wall]) -> List<Vector> {
+  nearby = wall.near(walls, outline, distance)
+  var gaps = List<Vector>()
+  for i, point in outline {
+    link = Wall { from: point, to: outline[(i + 1) % outline.size] }
+    (low, high) = polygon.bounds([link.from, link.to])
+    for side in nearby {
+      if not side.overlaps(low - distance, high + distance) { continue }
+      for gap in [side.offset_to(point), -link.offset_to(side.from), -link.offset_to(side.to)] {
+        if gap.length() <= distance { gaps.push(gap) }
+      }
+    }
+  }
+
+  gaps
 }
 
 // For the last half second, every point has been within one unit of where it began it.
@@ -68,11 +84,7 @@ fn check_stillness(film: [List<Vector>]) {
 
 // Some of the skin has a wall under it, with no more than fur between them.
 fn check_support(outline: [Vector], walls: [Wall]) {
-  for point in outline {
-    if walls.any(side => is_within(7.0, point, side) and side.offset_to(point).y < 0.0) { return }
-  }
-
-  fail Foul.judged_in_midair
+  if not gaps_within(7.0, outline, walls).any(gap => gap.y < 0.0) { fail Foul.judged_in_midair }
 }
 
 // The margin is for rounding errors, and is about a thousandth of a square unit of cat.

@@ -13,6 +13,10 @@ test "gentle and middling leaps are fair in every room" {
   expect play(each(Level.all).room(), Aim { angle: Angle(angle), power: Power(power) }) succeeds
 }
 
+test "a cat that hangs on a rim's tip, between two of its points, isn't in midair" {
+  expect play(Level.mug.room(), Aim { angle: 34, power: 65 }).fit == 44
+}
+
 const parcel = Level.parcel.room()
 
 fn sitting_at(x: F64, y: F64) -> List<Vector> { Body.sitting(Vector(x, y)).outline() }
