@@ -20,7 +20,9 @@ pub type Leap {
   claim is_near(@stillness.anchor, @cat.body)
   claim if @stillness.steps == 0 { @stillness.anchor == @cat.body }
   claim every method { @stillness.steps <= old @stillness.steps + 1 }
-  claim every method { @stillness.steps == 0 or @stillness.anchor == old @stillness.anchor }
+  claim every method {
+    @stillness.steps == 0 or @stillness.anchor == old @stillness.anchor
+  }
   // A verdict is final.
   claim every method { old @fit is none or identical(self, old self) }
   // It's the measure of the cat as it lies, in the container whose sides are among the walls.

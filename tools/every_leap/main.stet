@@ -43,6 +43,7 @@ fn survey(place: Level, tried: [Aim]) -> Int {
   Console.print(
     "{place.title}: {tried.size} leaps, {fouls} fouls, best {best}%, longest {longest.to_fixed(1)} s"
   )
+  _ = Stdout.flush()
   fouls
 }
 
