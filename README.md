@@ -18,7 +18,8 @@ It's a web page that draws on a 2D canvas, written in Stet. Stet's pages are exp
 - Every success is shown as a portrait, but only each container's best is kept, in this browser.
 - The cat oozes for about three seconds and then sleeps where it is, even if that's halfway over a rim.
 - Ears, tail and fur are only drawn, and aren't part of its area. It passes in front of table legs, handles, flaps and the glass's stem.
-- A leap that's abandoned before the cat settles isn't judged.
+- A leap that's abandoned before the cat settles isn't judged. Nor is a cat that's stuck because its moves are refused, which waits to be called back. No leap is known to do that.
+- If the saved album is damaged, every portrait that can still be read is kept. A notice says so, and names the containers whose portraits couldn't be read, which start again with no best. When that text is saved over, it's copied to `cat-into-box.album.replaced`. Damage that leaves a valid album, such as 77 changed to 97, isn't noticed.
 
 ## The rules, and how they're kept
 
@@ -28,16 +29,28 @@ The cat is a ring of 56 points. The physics proposes each step, and an exact che
 |-|-|-|
 | The cat never tears. | Its outline is always one closed ring that doesn't cross itself, with no link over 24 units long. The cat is about 124 across. | That it's drawn from that outline. |
 | Its area is constant. | It's always within 1% of 12,000. | |
-| It never passes through a wall. | When it moves, no part of its outline touches the center line of any wall that the leap was given, even partway through a step. | That a room gives the right walls, that the cat starts clear of them and keeps out of their thickness, and that its ears and tail stay on its side. |
-| Fit is judged only after it settles. | A fit is given only once no point has strayed more than one unit, across or down, for 240 steps in a row, which is half a second. After that nothing changes. | That the page shows nothing sooner. |
-| Fit is the share of its area below the rim. | | The measurement, against shapes worked out by hand. |
-| A worse leap never replaces the best. | Offering a portrait to the album leaves the higher of the two fits, with its own portrait, and changes no other container. | Saving it across reloads and tabs, and what the gallery shows. |
+| It never passes through a wall. | A leap has its own room's walls, and they include every side and the bottom of the container that it's measured in. When the cat moves, no part of its outline touches the center line of any of them, even partway through a step. | That the room's edges and furniture give the right walls, and that walls are rounded to the grid correctly. That the cat starts clear of them and keeps out of their thickness, and that its ears and tail stay on its side. |
+| Fit is judged only after it settles. | A fit is given just when 240 steps in a row, at 480 a second, have left every point within one unit, across and down, of where it was before them. A refused step starts the count again. After the verdict, the leap never changes. | That the page plays those steps in real time and shows nothing sooner, and that a settled cat is lying on something. |
+| Fit is the share of its area below the rim. | A leap's fit is what `Container.fit` measures for the settled outline, in this room's container. A fit of 1% or more gives a portrait of that outline. Every portrait that's offered for saving is labeled with that measure of its own cat, in the container that it's offered for. | That `Container.fit` measures the right share. It's compared with shapes worked out by hand, and with a second way of measuring on real cats. |
+| A worse leap never replaces the best. | Offering a portrait to the album leaves the higher of the two fits, with its own portrait, says truly how they compare, and changes no other container. None of the album's methods loses a portrait, except to a better one. Nothing on the page writes to storage except through `archive.offer` and the two functions that save the coat and the sound. | The one line in each of those three functions. Saving across reloads and tabs, what's recovered from a damaged album, and what the gallery shows. |
 
-The physics itself is only tested: that the cat bounces and oozes, that every gold frame can be won, that a leap ends the same way at any frame rate, and that 36 leaps at full power all settle with no step refused. Once, by hand, all 110,292 leaps that a player can set were run in a native build of the physics. Each settled within 15 seconds, and no step was refused. Nothing tests what the sounds are like.
+The claims spell out the 24 units, the area, the one unit and the half second, so loosening a constant in the code breaks a proof. They say nothing of a call that panics, and those about the whole page rest on Stet's experimental model of one. A browser has no lock on its storage, so if two tabs save within a few milliseconds of each other, one's new best can be lost.
+
+### The physics is only tested
+
+Nothing proves that a step is ever accepted, or that a cat ever settles. So a referee, in tools/every_leap, plays whole leaps through the page's own `Leap.step`. It checks that:
+
+- no step is refused, and the skin stays in the room and out of every wall's thickness;
+- the verdict comes within 15 seconds, for a cat that has been still for half a second and has a wall under it;
+- the fit agrees with a separate measurement, by horizontal slices.
+
+`stet test` referees a sample of leaps in every room. `slow/every-leap.sh` referees all 110,292 that a player can set, and they all pass. It takes about 20 minutes on four cores, so run it by hand after changing the physics or a room. It runs a native build, and a browser may round a sine differently. To referee the sample as JavaScript, run `stet test --js tools/every_leap/referee.tests`.
+
+Other tests check that the cat bounces and oozes, that every gold frame can be won, and that a leap ends the same way at any frame rate. Nothing tests what the sounds are like.
 
 ## The code
 
-It's all in site/src.
+The page is all in site/src.
 
 | Part | Files |
 |-|-|
@@ -45,7 +58,7 @@ It's all in site/src.
 | The physics | cat, squeeze, wall, polygon, vector |
 | The house | level, room, rooms |
 | Aiming, and what's shown | aim, drag, playback, camera, figure, coat, and paint/ |
-| The page's state | game, keys, preferences, sound, download |
+| The page's state | game, archive, keys, preferences, sound, download |
 | Its views | app, stage, controls, verdict, gallery, picture, help |
 
 The page uses Stet's look, icons, dialog and shortcuts. It leaves out toasts, since a result should stay until the next leap. The portrait isn't in a dialog, since that would block the drag that starts the next leap.
