@@ -152,9 +152,11 @@ test "the player is told of damage that's first met while saving a new best" {
   expect tab.texts(css(".damage")) == [bowl_notice] and tab.is_visible("3 of 12 portraits · 3 gold")
 }
 
-test "the player is told if nothing at all can be read" {
+test "the player is told if nothing at all can be read, and that text is kept aside too" {
   tab = open_game()
   tab.store(:local, album_key, "hairball")
   tab.reload()
   expect tab.count(css(".damage")) == 1 and tab.is_visible("0 of 12 portraits · 0 gold")
+  play(tab, 60, 45)
+  expect tab.stored(:local, "{album_key}.replaced") == "hairball"
 }
