@@ -64,6 +64,10 @@ test "a cat that's stuck in midair is never judged" {
   expect leap.fit is none
 }
 
+test "a cat that slides off the shelf over the flowerpot is judged once it has dropped in" {
+  expect play(:flowerpot, 42, 93).fit > 50
+}
+
 // The skin is in the room, and outside the whole thickness of the container's sides.
 fn expect_in_the_open(outline: [Vector], sides: [Wall]) {
   for point in outline {
