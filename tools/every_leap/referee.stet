@@ -21,6 +21,7 @@ pub type Foul =
   | never_settled
   | judged_while_moving
   | judged_in_midair
+  | judged_while_toppling
   | wrong_fit
 
 pub fn play(scene: Room, chosen: Aim) -> Outcome fails Foul {
@@ -51,23 +52,31 @@ fn check_place(outline: [Vector], walls: [Wall]) {
   if not gaps_within(3.0, outline, walls).is_empty() { fail Foul.inside_wall }
 }
 
-// The short ways from a wall's center line to the skin. A rim's tip can be near the middle of a
-// link and far from both of its ends.
-fn gaps_within(distance: F64, outline: [Vector], walls: [Wall]) -> List<Vector> {
+// The short way from a wall's center line to a place on the skin.
+data Gap { way: Vector, skin: Vector }
+
+// A rim's tip can be near the middle of a link and far from both of its ends.
+fn gaps_within(distance: F64, outline: [Vector], walls: [Wall]) -> List<Gap> {
   nearby = wall.near(walls, outline, distance)
-  var gaps = List<Vector>()
+  var gaps = List<Gap>()
   for i, point in outline {
     link = Wall { from: point, to: outline[(i + 1) % outline.size] }
     (low, high) = polygon.bounds([link.from, link.to])
     for side in nearby {
       if not side.overlaps(low - distance, high + distance) { continue }
-      for gap in [side.offset_to(point), -link.offset_to(side.from), -link.offset_to(side.to)] {
-        if gap.length() <= distance { gaps.push(gap) }
+      to_point = Gap { way: side.offset_to(point), skin: point }
+      for gap in [to_point, gap_from(side.from, link), gap_from(side.to, link)] {
+        if gap.way.length() <= distance { gaps.push(gap) }
       }
     }
   }
 
   gaps
+}
+
+fn gap_from(tip: Vector, link: Wall) -> Gap {
+  way = -link.offset_to(tip)
+  Gap { way, skin: tip + way }
 }
 
 // For the last half second, every point has been within one unit of where it began it.
@@ -82,9 +91,20 @@ fn check_stillness(film: [List<Vector>]) {
   }
 }
 
-// Some of the skin has a wall under it, with no more than fur between them.
+// Some of the skin has a wall under it, with no more than fur between them. The cat may droop, but
+// no more than three quarters of it is out to one side of all that it touches.
 fn check_support(outline: [Vector], walls: [Wall]) {
-  if not gaps_within(7.0, outline, walls).any(gap => gap.y < 0.0) { fail Foul.judged_in_midair }
+  contacts = gaps_within(7.0, outline, walls)
+  if not contacts.any(gap => gap.way.y < 0.0) { fail Foul.judged_in_midair }
+  (low, high) = polygon.bounds(contacts.map(gap => gap.skin))
+  overhang = max(share_between(0.0, low.x, outline), share_between(high.x, room.width, outline))
+  if overhang > 0.75 { fail Foul.judged_while_toppling }
+}
+
+fn share_between(left: F64, right: F64, outline: [Vector]) -> F64 {
+  (top, bottom) = (room.ceiling, room.floor)
+  column = [Vector(left, top), Vector(right, top), Vector(right, bottom), Vector(left, bottom)]
+  polygon.area(polygon.clipped(outline, column)) / polygon.area(outline)
 }
 
 // The margin is for rounding errors, and is about a thousandth of a square unit of cat.

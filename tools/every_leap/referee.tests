@@ -13,6 +13,14 @@ test "gentle and middling leaps are fair in every room" {
   expect play(each(Level.all).room(), Aim { angle: Angle(angle), power: Power(power) }) succeeds
 }
 
+// Few leaps end on an edge, so a random sample may have none. These sweep across edges.
+test "leaps that land on a ledge, at its edge and past it are all fair" {
+  set_time_limit(5m)
+  (place, angle, power) = each((Level.mug, 51, 38), (Level.carton, 33, 92), (Level.glass, 48, 59))
+  chosen = Aim { angle: Angle(angle), power: Power(power + each(0..8)) }
+  expect play(place.room(), chosen) succeeds
+}
+
 test "a cat that hangs on a rim's tip, between two of its points, isn't in midair" {
   expect play(Level.mug.room(), Aim { angle: 34, power: 65 }).fit == 44
 }
@@ -26,6 +34,13 @@ test "the referee sees a cat that's stuck, in a wall, out of the room or in mida
   expect check_place(sitting_at(576.0, 382.0), parcel.walls()) fails :inside_wall
   expect check_place(sitting_at(200.0, 700.0), parcel.walls()) fails :out_of_room
   expect check_support(sitting_at(200.0, 500.0), parcel.walls()) fails :judged_in_midair
+}
+
+test "the referee sees a cat that's only just touching a ledge, on either side" {
+  way = each(1.0, -1.0)
+  ledge = [Wall { from: Vector(450.0 - 200.0 * way, 300.0), to: Vector(450.0, 300.0) }]
+  expect check_support(sitting_at(450.0, 294.0), ledge) succeeds
+  expect check_support(sitting_at(450.0 + 45.0 * way, 307.0), ledge) fails :judged_while_toppling
 }
 
 test "the referee sees a verdict that's early or wrong" {
