@@ -16,7 +16,7 @@ It's a web page that draws on a 2D canvas, written in Stet. Stet's pages are exp
 - "Below the rim" means below the rim **and between the walls**. A cat on the floor beside a vase scores nothing.
 - The percentage is rounded down, and a success is 1% or more. On a tie, the earlier portrait stays.
 - Every success is shown as a portrait, but only each container's best is kept, in this browser.
-- The cat oozes for about three seconds and then sleeps where it is, even if that's halfway over a rim.
+- The cat oozes for about three seconds and then sleeps where it is, even if that's halfway over a rim. It stays awake while it's toppling, with its weight out beyond all that it touches.
 - Ears, tail and fur are only drawn, and aren't part of its area. It passes in front of table legs, handles, flaps and the glass's stem.
 - A leap that's abandoned before the cat settles isn't judged. Nor is a cat that's stuck because its moves are refused, which waits to be called back. No leap is known to do that.
 - If the saved album is damaged, every portrait that can still be read is kept. A notice says so, and names the containers whose portraits couldn't be read, which start again with no best. When that text is saved over, it's copied to `cat-into-box.album.replaced`. Damage that leaves a valid album, such as 77 changed to 97, isn't noticed.
@@ -41,7 +41,8 @@ The claims spell out the 24 units, the area, the one unit and the half second, s
 Nothing proves that a step is ever accepted, or that a cat ever settles. So a referee, in tools/every_leap, plays whole leaps through the page's own `Leap.step`. It checks that:
 
 - no step is refused, and the skin stays in the room and out of every wall's thickness;
-- the verdict comes within 15 seconds, for a cat that has been still for half a second and has a wall under it;
+- the verdict comes within 15 seconds, for a cat that has been still for half a second;
+- that cat has a wall under it, and no more than three quarters of it is out to one side of all that it touches;
 - the fit agrees with a separate measurement, by horizontal slices.
 
 `stet test` referees a sample of leaps in every room. `slow/every-leap.sh` referees all 110,292 that a player can set, and they all pass. It takes about 20 minutes on four cores, so run it by hand after changing the physics or a room. It runs a native build, and a browser may round a sine differently. To referee the sample as JavaScript, run `stet test --js tools/every_leap/referee.tests`.

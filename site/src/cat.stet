@@ -23,6 +23,9 @@ const liquid = Muscle { tension: 1400.0, viscosity: 50.0, drag: 60.0 }
 const liquid_after_seconds = 1.2
 const asleep_after_seconds = 3.2
 
+// Skin that lies on a wall may lift a little off it from one step to the next.
+const lying_range = wall.clearance + 1.0
+
 // At this speed a cat wakes up again, and bounces off what it hits.
 pub const startling_speed = 260.0
 
@@ -85,11 +88,31 @@ pub fn Cat.step(edit self, walls: [Wall]) -> Bool {
   proposal = Body.of(skin.map(particle => particle.place.nearest_spot()))
   if proposal is some(moved) and @body.move_to(moved, walls.map(each => each.line())) {
     @follow(skin)
+
+    // Sleep would leave a toppling cat hanging in the air, so it stays awake until it has landed.
+    if @drowsiness() > 0.0 and is_toppling(@body.outline(), nearby) {
+      @rest_seconds = liquid_after_seconds
+    }
+
     return true
   }
 
   @velocities.fill(Vector {})
   false
+}
+
+// Whether the skin that lies on a wall is all to one side of the cat's center of weight.
+fn is_toppling(outline: [Vector], walls: [Wall]) -> Bool {
+  center = polygon.centroid(outline)
+  var is_held_left = false, is_held_right = false
+  for link in wall.along(outline + [outline[0]]) {
+    nearby = wall.near(walls, [link.from, link.to], lying_range)
+    if not nearby.any(each => each.is_near(link, lying_range)) { continue }
+    if min(link.from.x, link.to.x) <= center.x { is_held_left = true }
+    if max(link.from.x, link.to.x) >= center.x { is_held_right = true }
+  }
+
+  is_held_left != is_held_right
 }
 
 fn Cat.accelerate(edit self, outline: [Vector]) {

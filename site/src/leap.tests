@@ -68,6 +68,10 @@ test "a cat that slides off the shelf over the flowerpot is judged once it has d
   expect play(:flowerpot, 42, 93).fit > 50
 }
 
+test "a cat that topples off the outside of a rim scores nothing" {
+  expect play(:decanter, 60, 80).fit == 0
+}
+
 // The skin is in the room, and outside the whole thickness of the container's sides.
 fn expect_in_the_open(outline: [Vector], sides: [Wall]) {
   for point in outline {

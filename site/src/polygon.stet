@@ -15,6 +15,20 @@ pub fn average(points: [Vector]) -> Vector {
   total / F64(points.size)
 }
 
+// The center of the shape's area. Unlike the average, it isn't drawn to where corners are crowded.
+pub fn centroid(corners: [Vector]) -> Vector {
+  var total = Vector {}
+  for i, corner in corners {
+    next = corners[(i + 1) % corners.size]
+    total += (corner + next) * corner.cross(next)
+  }
+
+  total / (6.0 * area(corners))
+}
+
+expect centroid([Vector {}, Vector(1.0, 0.0), Vector(6.0, 0.0), Vector(0.0, 3.0)])
+  == Vector(2.0, 1.0)
+
 // The top left and the bottom right of the box around the points.
 pub fn bounds(points: [Vector]) -> (Vector, Vector) {
   var low = points[0], high = points[0]

@@ -27,6 +27,17 @@ pub fn Wall.offset_to(self, point: Vector) -> Vector {
   point - @from.toward(@to, point.share_along(@from, @to))
 }
 
+// Whether two lines that don't cross come closer than `distance`.
+pub fn Wall.is_near(self, other: Wall, distance: F64) -> Bool {
+  gaps = [
+    @offset_to(other.from),
+    @offset_to(other.to),
+    other.offset_to(@from),
+    other.offset_to(@to),
+  ]
+  gaps.any(gap => gap.length() < distance)
+}
+
 // A cat bounces off a wall's face, but only squashes past a corner that it clips.
 pub fn Wall.as_met_from(self, middle: Vector) -> Wall {
   if 0.0 < middle.share_along(@from, @to) < 1.0 { self } else { Wall { ..self, springiness: 0.0 } }

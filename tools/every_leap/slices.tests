@@ -20,6 +20,6 @@ fn both_fits(place: Level, angle: Angle, power: Power) -> (Int?, Int?) {
 
 test "both ways of measuring agree on real cats that are draped over a rim" {
   expect both_fits(:fishbowl, 43, 56) == (25, 25)
-  expect both_fits(:parcel, 22, 67) == (81, 81)
-  expect both_fits(:decanter, 60, 80) == (1, 1)
+  expect both_fits(:parcel, 22, 67) == (91, 91)
+  expect both_fits(:mug, 60, 57) == (1, 1)
 }
