@@ -113,3 +113,8 @@ test "a newer page's container is kept through a save" {
   _ = album.offer(:jar, portrait_of(5))
   expect album.damage is none and json.encode(album).contains(`"teapot":{"fit":77`)
 }
+
+test "a stray quote in the fishbowl's name doesn't hang its cat in the bowl's frame" {
+  saved = json.encode(four_portraits()).replace("fishbowl", `fis"bowl`)
+  expect bests(Album.recover(saved)) == [75, 0, 77, 78]
+}
