@@ -92,12 +92,28 @@ test "damage outside the portraits costs none of them" {
 
 type Ascii = u8 where it < 128
 
-test "one wrong character anywhere costs at most one portrait" (position: u16, wrong: Ascii) {
+fn expect_little_harm(position: Int, wrong: u8) {
   album = four_portraits()
   var saved = json.encode(album).into_bytes()
-  saved[Int(position) % saved.size] = wrong
+  saved[position % saved.size] = wrong
   recovered = Album.recover(saved.utf8_lossy())
   expect hung.count(place => recovered.portrait(place) != album.portrait(place)) <= 1
+}
+
+test "one wrong character anywhere costs at most one portrait" (position: u16, wrong: Ascii) {
+  expect_little_harm(position, wrong)
+}
+
+// Nearly all of the text is the cats' outlines, so a random position seldom lands anywhere else.
+test "any of JSON's marks, at any position outside the outlines, costs at most one portrait" {
+  set_time_limit(2m)
+  var is_in_outline = false
+  for position, byte in json.encode(four_portraits()).bytes {
+    if byte == ']' { is_in_outline = false }
+    if is_in_outline { continue }
+    for wrong in `"{}[]:,\ 1x`.bytes { expect_little_harm(position, wrong) }
+    is_in_outline = byte == '['
+  }
 }
 
 test "an album that's cut short keeps each whole portrait, and says it's damaged" (length: u16) {
