@@ -66,8 +66,7 @@ pub fn Album.recover(saved: Str) -> Album {
 // The text that's filed under a level's name. A parser wouldn't do, since the text around it may
 // no longer be JSON. No string in a portrait has a brace.
 fn entry_for(place: Level, saved: Str) -> Str? {
-  after_name = try saved.cut_text("\"{place.name}\"").1
-  entry = after_name.cut(':').1 else ""
+  entry = (try after_name(place, saved)).cut(':').1 else ""
   var depth = 0
   for i, byte in entry.bytes {
     if byte == '{' { depth += 1 }
@@ -78,6 +77,17 @@ fn entry_for(place: Level, saved: Str) -> Str? {
   }
 
   entry
+}
+
+// A quote in the middle of a word doesn't begin a name, or `"fis"bowl"` would pass for the bowl.
+fn after_name(place: Level, saved: Str) -> Str? {
+  var rest = saved
+  loop {
+    (before, after) = rest.cut_text("\"{place.name}\"")
+    rest = try after
+    word = before.cut_last('"').1 else ""
+    if word.is_empty() or not word.bytes.all(byte => byte is 'a'..='z') { return rest }
+  }
 }
 
 pub fn Album.portrait(self, place: Level) -> read Portrait? { @portraits.get(place.name) }
