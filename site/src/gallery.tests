@@ -160,3 +160,16 @@ test "the player is told if nothing at all can be read, and that text is kept as
   play(tab, 60, 45)
   expect tab.stored(:local, "{album_key}.replaced") == "hairball"
 }
+
+test "a worse leap doesn't replace a best whose saved label has lost a digit" {
+  set_time_limit(180s)
+  tab = open_game()
+  pick(tab, "Decanter")
+  play(tab, 78, 75)
+  saved = tab.stored(:local, album_key) else panic("a portrait was just saved")
+  tab.store(:local, album_key, saved.replace(`"fit":100`, `"fit":10`), is_heard: false)
+  tab.reload()
+  pick(tab, "Decanter")
+  play(tab, 24, 27)
+  expect plaque(tab, :decanter) == "100% cat inside ★" and tab.count(css(".damage")) == 1
+}
