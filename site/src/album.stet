@@ -1,7 +1,7 @@
 // The best portrait of the cat in each container.
 import json { Json }
 import ./aim { Aim }
-import ./body { point_count }
+import ./body { Body, point_count }
 import ./coat { Coat }
 import ./container { Percent }
 import ./grid { Spot }
@@ -21,6 +21,11 @@ pub fn Portrait.outline(self) -> List<Vector> { @ring.map(Vector.of) }
 // The label is the measure of the cat that's pictured, in this level's container.
 pub spec fn Portrait.is_true_of(self, place: Level) -> Bool {
   @fit == place.room().container.fit(@outline())
+}
+
+// If the cat is torn, it's the picture that was damaged, and that says nothing about the label.
+spec fn Portrait.is_mislabeled(self, place: Level) -> Bool {
+  Body.of(@ring) is not none and not @is_true_of(place)
 }
 
 // What was wrong with a saved album. `lost` can only list the containers that it still named.
@@ -45,6 +50,11 @@ pub fn Album.recover(saved: Str) -> Album {
     result.keeps_the_bests_of(whole)
   } else {
     result.damage is not none
+  }
+
+  // Whatever was saved, no whole cat is hung with a false label.
+  claim every place: Level {
+    if result.portrait(place) is some(hung) { not hung.is_mislabeled(place) }
   }
 
   whole = json.try_decode<Album>(saved)

@@ -1,4 +1,5 @@
 import ./body { Body }
+import ./squeeze
 
 fn portrait_of(fit: Success, angle: aim.Angle = 45) -> Portrait {
   Portrait { fit, aim: Aim { angle }, ring: Body.sitting(Vector {}).ring }
@@ -133,4 +134,34 @@ test "a newer page's container is kept through a save" {
 test "a stray quote in the fishbowl's name doesn't hang its cat in the bowl's frame" {
   saved = json.encode(four_portraits()).replace("fishbowl", `fis"bowl`)
   expect bests(Album.recover(saved)) == [75, 0, 77, 78]
+}
+
+// A whole cat that's sunk into the container's mouth.
+fn sunk_portrait(place: Level, depth: F64) -> Portrait {
+  vessel = place.room().container
+  sunk = Body.sitting(vessel.rim().middle() + Vector(0.0, depth))
+  Portrait { fit: Success(vessel.fit(sunk.outline())), aim: Aim {}, ring: sunk.ring }
+}
+
+fn read_back(place: Level, portrait: Portrait) -> Album {
+  var album = Album()
+  _ = album.offer(place, portrait)
+  Album.recover(json.encode(album))
+}
+
+test "a cat is read back with its true label, whatever label was saved" (
+  place: Level,
+  depth: Percent,
+  label: Success,
+) {
+  taken = sunk_portrait(place, 10.0 + F64(depth))
+  album = read_back(place, Portrait { ..taken, fit: label })
+  expect album.best(place) == taken.fit and album.portrait(place) == taken
+  expect (album.damage is none) == (label == taken.fit)
+}
+
+test "a best is kept if it's the picture that was damaged" (place: Level, point: squeeze.Index) {
+  var torn = sunk_portrait(place, 60.0)
+  torn.ring[point].y += 300_000
+  expect read_back(place, torn).best(place) == torn.fit
 }
