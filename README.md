@@ -19,7 +19,8 @@ It's a web page that draws on a 2D canvas, written in Stet. Stet's pages are exp
 - The cat oozes for about three seconds and then sleeps where it is, even if that's halfway over a rim. It stays awake while it's toppling, with its weight out beyond all that it touches.
 - Ears, tail and fur are only drawn, and aren't part of its area. It passes in front of table legs, handles, flaps and the glass's stem.
 - A leap that's abandoned before the cat settles isn't judged. Nor is a cat that's stuck because its moves are refused, which waits to be called back. No leap is known to do that.
-- If the saved album is damaged, every portrait that can still be read is kept. A notice says so, and names the containers whose portraits couldn't be read, which start again with no best. When that text is saved over, it's copied to `cat-into-box.album.replaced`. Damage that leaves a valid album, such as 77 changed to 97, isn't noticed.
+- If the saved album is damaged, every portrait that can still be read is kept. A notice says so, and names the containers whose portraits couldn't be read, which start again with no best. When that text is saved over, it's copied to `cat-into-box.album.replaced`.
+- Each saved cat is measured again as it's read, so a label that's been changed from 77 to 97 is put right, with the same notice. Some damage isn't noticed: a cat whose outline is torn keeps its label and is drawn torn, and a portrait whose container's name is misspelled is kept unseen, as if it were a newer version's.
 
 ## The rules, and how they're kept
 
@@ -31,8 +32,8 @@ The cat is a ring of 56 points. The physics proposes each step, and an exact che
 | Its area is constant. | It's always within 1% of 12,000. | |
 | It never passes through a wall. | A leap has its own room's walls, and they include every side and the bottom of the container that it's measured in. When the cat moves, no part of its outline touches the center line of any of them, even partway through a step. | That the room's edges and furniture give the right walls, and that walls are rounded to the grid correctly. That the cat starts clear of them and keeps out of their thickness, and that its ears and tail stay on its side. |
 | Fit is judged only after it settles. | A fit is given just when 240 steps in a row, at 480 a second, have left every point within one unit, across and down, of where it was before them. A refused step starts the count again. After the verdict, the leap never changes. | That the page plays those steps in real time and shows nothing sooner, and that a settled cat is lying on something. |
-| Fit is the share of its area below the rim. | A leap's fit is what `Container.fit` measures for the settled outline, in this room's container. A fit of 1% or more gives a portrait of that outline. Every portrait that's offered for saving is labeled with that measure of its own cat, in the container that it's offered for. | That `Container.fit` measures the right share. It's compared with shapes worked out by hand, and with a second way of measuring on real cats. |
-| A worse leap never replaces the best. | Offering a portrait to the album leaves the higher of the two fits, with its own portrait, says truly how they compare, and changes no other container. None of the album's methods loses a portrait, except to a better one. Nothing on the page writes to storage except through `archive.offer` and the two functions that save the coat and the sound. | The one line in each of those three functions. Saving across reloads and tabs, what's recovered from a damaged album, and what the gallery shows. |
+| Fit is the share of its area below the rim. | A leap's fit is what `Container.fit` measures for the settled outline, in this room's container. A fit of 1% or more gives a portrait of that outline. Every portrait that's offered for saving is labeled with that measure of its own cat, in the container that it's offered for. So is every portrait that's read back, unless its outline is no longer a whole cat's. | That `Container.fit` measures the right share. It's compared with shapes worked out by hand, and with a second way of measuring on real cats. |
+| A worse leap never replaces the best. | Offering a portrait to the album leaves the higher of the two fits, with its own portrait, says truly how they compare, and changes no other container. None of the album's methods loses a portrait, except to a better one. Reading back a valid album changes no portrait whose label is true. Nothing on the page writes to storage except through `archive.offer` and the two functions that save the coat and the sound. | The one line in each of those three functions. Saving across reloads and tabs, what's recovered from a damaged album, and what the gallery shows. |
 
 The claims spell out the 24 units, the area, the one unit and the half second, so loosening a constant in the code breaks a proof. They say nothing of a call that panics, and those about the whole page rest on Stet's experimental model of one. A browser has no lock on its storage, so if two tabs save within a few milliseconds of each other, one's new best can be lost.
 

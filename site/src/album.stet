@@ -44,10 +44,13 @@ pub Album is Json { skip damage }
 
 pub fn Album.new() -> Album { Album {} }
 
-// Reads all that can be read of a saved album, so that damage to one portrait costs no other.
+// Reads a saved album, and mends what it can.
 pub fn Album.recover(saved: Str) -> Album {
   claim if json.try_decode<Album>(saved) is some(whole) {
-    result.keeps_the_bests_of(whole)
+    every name, was in whole.portraits {
+      result.portraits.get(name) == was
+        or any place: Level { place.name == name and was.is_mislabeled(place) }
+    }
   } else {
     result.damage is not none
   }
@@ -57,6 +60,41 @@ pub fn Album.recover(saved: Str) -> Album {
     if result.portrait(place) is some(hung) { not hung.is_mislabeled(place) }
   }
 
+  var album = salvage(saved)
+  for i, place in Level.all {
+    invariant every done in Level.all[..i] {
+      if album.portrait(done) is some(hung) { not hung.is_mislabeled(done) }
+    }
+
+    album = relabeled(album, place)
+  }
+
+  album
+}
+
+// A whole cat can be measured again, so a damaged label needn't cost its best.
+fn relabeled(take album: Album, place: Level) -> Album {
+  claim if result.portrait(place) is some(hung) { not hung.is_mislabeled(place) }
+  claim every other: Level {
+    other == place or result.portrait(other) == (old album).portrait(other)
+  }
+
+  portrait = copy album.portrait(place) else return album
+  measured = place.room().container.fit(portrait.outline())
+  if measured == portrait.fit or Body.of(portrait.ring) is none { return album }
+  var lost = copy album.damage?.lost else []
+  if Success.of(measured) is some(fit) {
+    album.portraits[place.name] = Portrait { ..portrait, fit }
+  } else {
+    _ = album.portraits.swap_remove(place.name)
+    lost.push(place)
+  }
+
+  Album { ..album, damage: Damage { lost } }
+}
+
+// Reads all that can be read, so that damage to one portrait costs no other.
+fn salvage(saved: Str) -> Album {
   whole = json.try_decode<Album>(saved)
   var portraits = copy whole?.portraits else Map(), lost = List<Level>()
   for place in Level.all {

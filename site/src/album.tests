@@ -1,4 +1,4 @@
-import ./body { Body }
+import ./samples { block_portrait }
 import ./squeeze
 
 fn portrait_of(fit: Success, angle: aim.Angle = 45) -> Portrait {
@@ -39,7 +39,7 @@ const hung = [Level.parcel, Level.fishbowl, Level.bowl, Level.decanter]
 
 fn four_portraits() -> Album {
   var album = Album()
-  for i, place in hung { _ = album.offer(place, portrait_of(75 + i)) }
+  for i, place in hung { _ = album.offer(place, block_portrait(place, 75 + i)) }
   album
 }
 
@@ -47,7 +47,7 @@ fn bests(album: Album) -> List<Int> { hung.map(place => Int(album.best(place))) 
 
 test "a sound album reads back as it was saved" (offers: List<(Level, Success)>) {
   var album = Album()
-  for (place, fit) in offers { _ = album.offer(place, portrait_of(fit)) }
+  for (place, fit) in offers { _ = album.offer(place, block_portrait(place, fit)) }
   expect Album.recover(json.encode(album)) == album
 }
 
@@ -164,4 +164,19 @@ test "a best is kept if it's the picture that was damaged" (place: Level, point:
   var torn = sunk_portrait(place, 60.0)
   torn.ring[point].y += 300_000
   expect read_back(place, torn).best(place) == torn.fit
+}
+
+test "a cat that's nowhere near its container has no portrait, and the player is told" {
+  album = read_back(:vase, sunk_portrait(:parcel, 60.0))
+  expect album.portrait(:vase) is none and album.damage == Damage { lost: [:vase] }
+}
+
+// An earlier version saved this, from real leaps. Players have albums like it, so don't renew it.
+const real_album: [u8] = embed "real_album.json"
+
+test "a real album that was saved earlier keeps all twelve bests" {
+  album = Album.recover(real_album.utf8_lossy())
+  expect album.damage is none
+  expect Level.all.map(place => Int(album.best(place)))
+    == [81, 77, 25, 60, 84, 84, 76, 94, 66, 93, 1, 100]
 }

@@ -1,9 +1,9 @@
 import json
 import test_tabs { BrowserTab, css }
 import ./aim { Aim }
-import ./album { Album, Portrait, Success }
-import ./body { Body }
+import ./album { Album, Success }
 import ./player { caption_of, open_game, pick, play, settle, start_leap, waiting }
+import ./samples { block_portrait }
 
 with test_tabs
 
@@ -13,8 +13,7 @@ const album_key = "cat-into-box.album"
 fn hang(tab: BrowserTab, fits: [(Level, Success)], is_heard: Bool = true) {
   var saved = Album()
   for (place, fit) in fits {
-    ring = Body.sitting(place.room().container.rim().middle()).ring
-    _ = saved.offer(place, Portrait { fit, aim: Aim { angle: 11, power: 22 }, ring })
+    _ = saved.offer(place, block_portrait(place, fit, chosen: Aim { angle: 11, power: 22 }))
   }
 
   tab.store(:local, album_key, json.encode(saved), is_heard: is_heard)

@@ -1,4 +1,6 @@
 // The layout of each level. The cat's area is 12,000, so it's about 124 across.
+// Saved portraits are measured again as they're read, so moving or reshaping a container would
+// change players' bests.
 import ./container { Container, Rung }
 import ./room { Furniture, Room, ceiling, floor }
 import ./vector { Vector }
