@@ -172,3 +172,14 @@ test "a worse leap doesn't replace a best whose saved label has lost a digit" {
   play(tab, 24, 27)
   expect plaque(tab, :decanter) == "100% cat inside ★" and tab.count(css(".damage")) == 1
 }
+
+test "a best survives a worse leap that another tab saves at the same moment" {
+  tab = open_game()
+  pick(tab, "Decanter")
+  play(tab, 78, 75)
+
+  // The other tab read the album just before this one saved it.
+  hang(tab, [(:decanter, 41)])
+  tab.reload()
+  expect plaque(tab, :decanter) == "100% cat inside ★"
+}
