@@ -183,3 +183,21 @@ test "a best survives a worse leap that another tab saves at the same moment" {
   tab.reload()
   expect plaque(tab, :decanter) == "100% cat inside ★"
 }
+
+test "whatever another tab saves over this one's portraits, each container ends with the best" {
+  set_time_limit(180s)
+  tab = open_game()
+  play(tab, 60, 45)
+  pick(tab, "Decanter")
+  play(tab, 24, 27)
+  ours = [(Level.parcel, 100), (Level.decanter, 41), (Level.mug, 0)]
+  for (their_place, _) in ours {
+    for their_fit in [1, 40, 41, 42, 100] {
+      hang(tab, [(their_place, Success(their_fit))])
+      saved = Album.recover(tab.stored(:local, album_key) else "")
+      for (place, fit) in ours {
+        expect saved.best(place) == if place == their_place { max(fit, their_fit) } else { fit }
+      }
+    }
+  }
+}
