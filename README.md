@@ -33,9 +33,9 @@ The cat is a ring of 56 points. The physics proposes each step, and an exact che
 | It never passes through a wall. | A leap has its own room's walls, and they include every side and the bottom of the container that it's measured in. When the cat moves, no part of its outline touches the center line of any of them, even partway through a step. | That the room's edges and furniture give the right walls, and that walls are rounded to the grid correctly. That the cat starts clear of them and keeps out of their thickness, and that its ears and tail stay on its side. |
 | Fit is judged only after it settles. | A fit is given just when 240 steps in a row, at 480 a second, have left every point within one unit, across and down, of where it was before them. A refused step starts the count again. After the verdict, the leap never changes. | That the page plays those steps in real time and shows nothing sooner, and that a settled cat is lying on something. |
 | Fit is the share of its area below the rim. | A leap's fit is what `Container.fit` measures for the settled outline, in this room's container. A fit of 1% or more gives a portrait of that outline. Every portrait that's offered for saving is labeled with that measure of its own cat, in the container that it's offered for. So is every portrait that's read back, unless its outline is no longer a whole cat's. | That `Container.fit` measures the right share. It's compared with shapes worked out by hand, and with a second way of measuring on real cats. |
-| A worse leap never replaces the best. | Offering a portrait to the album leaves the higher of the two fits, with its own portrait, says truly how they compare, and changes no other container. None of the album's methods loses a portrait, except to a better one. Reading back a valid album changes no portrait whose label is true. Nothing on the page writes to storage except through `archive.offer` and the two functions that save the coat and the sound. | The one line in each of those three functions. Saving across reloads and tabs, what's recovered from a damaged album, and what the gallery shows. |
+| A worse leap never replaces the best. | Offering a portrait to the album leaves the higher of the two fits, with its own portrait, says truly how they compare, and changes no other container. None of the album's methods loses a portrait, except to a better one. Reading back a valid album changes no portrait whose label is true. Nothing on the page writes to storage except through `archive.offer` and the two functions that save the coat and the sound. | What those three functions write. Saving across reloads and tabs, what's recovered from a damaged album, and what the gallery shows. |
 
-The claims spell out the 24 units, the area, the one unit and the half second, so loosening a constant in the code breaks a proof. They say nothing of a call that panics, and those about the whole page rest on Stet's experimental model of one. A browser has no lock on its storage, so if two tabs save within a few milliseconds of each other, one's new best can be lost.
+The claims spell out the 24 units, the area, the one unit and the half second, so loosening a constant in the code breaks a proof. They say nothing of a call that panics, and those about the whole page rest on Stet's experimental model of one. A browser has no lock on its storage, so if two tabs save within a few milliseconds of each other, one may write over the other's new best. The tab that made it then puts it back, so it's lost only if that tab is closed first. For the same reason, an open tab puts its own bests back into storage that has been cleared.
 
 ### The physics is only tested
 

@@ -3,8 +3,16 @@ import storage
 import ./album { Album, Portrait, Standing }
 import ./level { Level }
 
-live saved = storage.slot("cat-into-box.album", Album(), from_text: recover)
+live saved =
+  storage.slot("cat-into-box.album", Album(), from_text: recover, on.outside_change: offer_again())
 pub live portraits = @saved.value
+
+type Best { place: Level, portrait: Portrait }
+  claim @portrait.is_true_of(@place)
+
+// The portraits that this tab has saved. Storage has no lock, so another tab may write over one that
+// it hasn't seen. It's then offered again.
+var own_bests = Map<Level, Best>()
 
 fn recover(text: Str) -> Album? { Album.recover(text) }
 
@@ -12,5 +20,13 @@ fn recover(text: Str) -> Album? { Album.recover(text) }
 pub fn offer(place: Level, portrait: Portrait) -> Standing {
   proved require portrait.is_true_of(place)
 
-  @saved.change(latest => latest.offer(place, portrait))
+  standing = @saved.change(latest => latest.offer(place, portrait))
+  if standing is :first | :beats(_) { @own_bests[place] = Best { place, portrait } }
+  standing
+}
+
+fn offer_again() {
+  for own in @own_bests.values() {
+    if own.portrait.fit > @portraits.best(own.place) { _ = offer(own.place, own.portrait) }
+  }
 }

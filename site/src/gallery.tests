@@ -201,3 +201,15 @@ test "whatever another tab saves over this one's portraits, each container ends 
     }
   }
 }
+
+test "a best that was written over unheard is put back before the next leap is compared with it" {
+  set_time_limit(180s)
+  tab = open_game()
+  pick(tab, "Decanter")
+  play(tab, 78, 75)
+  hang(tab, [(:decanter, 5)], is_heard: false)
+  play(tab, 24, 27)
+  expect tab.is_visible("Your best is still 100%.")
+  tab.reload()
+  expect plaque(tab, :decanter) == "100% cat inside ★"
+}
