@@ -11,6 +11,12 @@ It's a web page that draws on a 2D canvas, written in Stet. Stet's pages are exp
     stet prove
     stet release        # writes the site to site/dist
 
+## Questions for the owner
+
+- **May sleep end the oozing?** A cat is stopped after about three seconds, and is judged because it's then still. At the Spaghetti jar, 75° and power 60, it stops at 84% while sliding down, and would reach 100%. That's what makes speed matter there. The alternative is to let it ooze until it stops by itself, which makes leaps longer and gold frames easier.
+- **Should a saved portrait whose outline is torn be taken down?** It keeps its best and is drawn torn, with no notice. The alternative is to report it as lost.
+- **Should an unknown container's name in the album count as damage?** It's kept unseen, as a newer version's would be, so a misspelled name empties one frame with no notice. The alternative would also raise the notice after a rollback.
+
 ## Where the spec is silent
 
 - "Below the rim" means below the rim **and between the walls**. A cat on the floor beside a vase scores nothing.
@@ -20,7 +26,7 @@ It's a web page that draws on a 2D canvas, written in Stet. Stet's pages are exp
 - Ears, tail and fur are only drawn, and aren't part of its area. It passes in front of table legs, handles, flaps and the glass's stem.
 - A leap that's abandoned before the cat settles isn't judged. Nor is a cat that's stuck because its moves are refused, which waits to be called back. No leap is known to do that.
 - If the saved album is damaged, every portrait that can still be read is kept. A notice says so, and names the containers whose portraits couldn't be read, which start again with no best. When that text is saved over, it's copied to `cat-into-box.album.replaced`.
-- Each saved cat is measured again as it's read, so a label that's been changed from 77 to 97 is put right, with the same notice. Some damage isn't noticed: a cat whose outline is torn keeps its label and is drawn torn, and a portrait whose container's name is misspelled is kept unseen, as if it were a newer version's.
+- Each saved cat is measured again as it's read, so a label that's been changed from 77 to 97 is put right, with the same notice. A slightly changed outline can move its label in the same way.
 
 ## The rules, and how they're kept
 
@@ -31,7 +37,7 @@ The cat is a ring of 56 points. The physics proposes each step, and an exact che
 | The cat never tears. | Its outline is always one closed ring that doesn't cross itself, with no link over 24 units long. The cat is about 124 across. | That it's drawn from that outline. |
 | Its area is constant. | It's always within 1% of 12,000. | |
 | It never passes through a wall. | A leap has its own room's walls, and they include every side and the bottom of the container that it's measured in. When the cat moves, no part of its outline touches the center line of any of them, even partway through a step. | That the room's edges and furniture give the right walls, and that walls are rounded to the grid correctly. That the cat starts clear of them and keeps out of their thickness, and that its ears and tail stay on its side. |
-| Fit is judged only after it settles. | A fit is given just when 240 steps in a row, at 480 a second, have left every point within one unit, across and down, of where it was before them. A refused step starts the count again. After the verdict, the leap never changes. | That the page plays those steps in real time and shows nothing sooner, and that a settled cat is lying on something. |
+| Fit is judged only after it settles. | A fit is given just when 240 steps in a row, at 480 a second, have left every point within one unit, across and down, of where it was before them. A refused step starts the count again. After the verdict, the leap never changes. | That the page plays those steps in real time and shows nothing sooner. Sleep holds a cat still, so the proof would let one be judged anywhere, and it's only tested that a judged cat is lying on something. |
 | Fit is the share of its area below the rim. | A leap's fit is what `Container.fit` measures for the settled outline, in this room's container. A fit of 1% or more gives a portrait of that outline. Every portrait that's offered for saving is labeled with that measure of its own cat, in the container that it's offered for. So is every portrait that's read back, unless its outline is no longer a whole cat's. | That `Container.fit` measures the right share. It's compared with shapes worked out by hand, and with a second way of measuring on real cats. |
 | A worse leap never replaces the best. | Offering a portrait to the album leaves the higher of the two fits, with its own portrait, says truly how they compare, and changes no other container. None of the album's methods loses a portrait, except to a better one. Reading back a valid album changes no portrait whose label is true. Nothing on the page writes to storage except through `archive.offer` and the two functions that save the coat and the sound. | What those three functions write. Saving across reloads and tabs, what's recovered from a damaged album, and what the gallery shows. |
 
@@ -46,7 +52,7 @@ Nothing proves that a step is ever accepted, or that a cat ever settles. So a re
 - that cat has a wall under it, and no more than three quarters of it is out to one side of all that it touches;
 - the fit agrees with a separate measurement, by horizontal slices.
 
-`stet test` referees a sample of leaps in every room. `slow/every-leap.sh` referees all 110,292 that a player can set, and they all pass. It takes about 20 minutes on four cores, so run it by hand after changing the physics or a room. It runs a native build, and a browser may round a sine differently. To referee the sample as JavaScript, run `stet test --js tools/every_leap/referee.tests`.
+`stet test` referees a sample of leaps in every room. `slow/every-leap.sh` referees all 110,292 that a player can set, and they all pass. It takes 20 to 40 minutes on four cores, so run it by hand after changing the physics or a room. It runs a native build. Stet's arithmetic, sines included, is meant to give the same bits in a browser, and 48 leaps that were compared by hand ended exactly alike as JavaScript. To referee the sample as JavaScript, run `stet test --js tools/every_leap/referee.tests`.
 
 Other tests check that the cat bounces and oozes, that every gold frame can be won, and that a leap ends the same way at any frame rate. Nothing tests what the sounds are like.
 
