@@ -5,13 +5,14 @@ import ./level { Level }
 
 live saved =
   storage.slot("cat-into-box.album", Album(), from_text: recover, on.outside_change: offer_again())
+
 pub live portraits = @saved.value
 
 type Best { place: Level, portrait: Portrait }
   claim @portrait.is_true_of(@place)
 
-// The portraits that this tab has saved. Storage has no lock, so another tab may write over one that
-// it hasn't seen. It's then offered again.
+// The portraits that this tab has saved. Storage has no lock, so another tab may write over one
+// that it hasn't seen. It's then offered again.
 var own_bests = Map<Level, Best>()
 
 fn recover(text: Str) -> Album? { Album.recover(text) }
