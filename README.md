@@ -11,22 +11,32 @@ It's a web page that draws on a 2D canvas, written in Stet. Stet's pages are exp
     stet prove
     stet release        # writes the site to site/dist
 
-## Questions for the owner
+## Your own containers
 
-- **May sleep end the oozing?** A cat is stopped after about three seconds, and is judged because it's then still. At the Spaghetti jar, 75° and power 60, it stops at 84% while sliding down, and would reach 100%. That's what makes speed matter there. The alternative is to let it ooze until it stops by itself, which makes leaps longer and gold frames easier.
-- **Should a saved portrait whose outline is torn be taken down?** It keeps its best and is drawn torn, with no notice. The alternative is to report it as lost.
-- **Should an unknown container's name in the album count as damage?** It's kept unseen, as a newer version's would be, so a misspelled name empties one frame with no notice. The alternative would also raise the notice after a rollback.
+"Make a container" opens the workshop. A shape is six whole numbers in the room's units: a height from 80 to 240, and five evenly spaced widths from rim to base. The rim's is 70 to 220, and the others are 50 to 220. Drag the handles on the picture or type the numbers, choose a glaze and a name, and save to play it. Canceling saves nothing, and the game's keys do nothing there. **Some shapes may let very little cat in.**
+
+- **Playing.** It stands in the Decanter's place, and plays like any container, but has no gold frame and isn't in the tally. Next and N stay on your shelf, or in the house, whichever is being played.
+- **Your shelf** hangs below the gallery, and holds twelve, oldest first. It survives reloads and shows in other tabs. A thirteenth is refused, and the draft stays.
+- **The six numbers are the container.** Saving a shape that's already on the shelf goes to it, and changes nothing. Its name and glaze can be changed, and its best stays. Its shape can't, but "Make one like this" starts from a copy.
+- **Removing one** asks first, and takes its best with it, in every tab. Whoever is playing it goes back to the house, and a leap under way isn't judged. Made again, it has no best.
+- **"Copy link"** gives an address with the shape, name and glaze, and no score. Opening it fills in the workshop, and saves nothing. A link with anything missing, malformed or out of range gets a message and the ordinary game.
+- **A name** has 1 to 24 characters once trimmed, and names may repeat.
+- **Damage** to one saved container costs no other, and raises the damage notice.
+
+A best belongs to the exact shape that it was won in, and is lost only to a better leap or by removing that container. Nothing done with your containers or a link changes the house's twelve or their bests.
 
 ## Where the spec is silent
 
 - "Below the rim" means below the rim **and between the walls**. A cat on the floor beside a vase scores nothing.
 - The percentage is rounded down, and a success is 1% or more. On a tie, the earlier portrait stays.
 - Every success is shown as a portrait, but only each container's best is kept, in this browser.
-- The cat oozes for about three seconds and then sleeps where it is, even if that's halfway over a rim. It stays awake while it's toppling, with its weight out beyond all that it touches.
+- The cat oozes for about three seconds and then sleeps where it is, even if that's halfway over a rim or still sliding down a jar. Sleep ends the oozing because without it nearly every hit would win gold. It stays awake while it's toppling, with its weight out beyond all that it touches.
 - Ears, tail and fur are only drawn, and aren't part of its area. It passes in front of table legs, handles, flaps and the glass's stem.
 - A leap that's abandoned before the cat settles isn't judged. Nor is a cat that's stuck because its moves are refused, which waits to be called back. No leap is known to do that.
 - If the saved album is damaged, every portrait that can still be read is kept. A notice says so, and names the containers whose portraits couldn't be read, which start again with no best. When that text is saved over, it's copied to `cat-into-box.album.replaced`.
 - Each saved cat is measured again as it's read, so a label that's been changed from 77 to 97 is put right, with the same notice. A slightly changed outline can move its label in the same way.
+- A portrait whose saved outline is torn keeps its best, and is drawn torn, with no notice.
+- An unknown container's name in the album is kept unseen, as a newer version's would be, with no notice.
 
 ## The rules, and how they're kept
 
