@@ -1,8 +1,11 @@
-// Referees every leap that a player can set. slow/every-leap.sh builds and runs it.
+// Referees every leap that a player can set in the house, or a sample of leaps at a sample of the
+// shapes that a player can make. The scripts in slow/ build and run it.
 import parallel
 import /site/src/aim { Aim }
 import /site/src/level { Level }
+import /site/src/room { Room }
 import ./referee { Foul, Outcome }
+import ./shapes
 
 type Ruling = fair(Outcome) | foul(Foul)
 
@@ -20,14 +23,14 @@ fn aims(stride: Int) -> List<Aim> {
 
 expect aims(1).size * Level.all.size == 110_292
 
-fn rule_on(place: Level, chosen: Aim) -> Ruling {
-  :fair(referee.play(place.room(), chosen) catch foul { return :foul(foul) })
+fn rule_on(scene: Room, chosen: Aim) -> Ruling {
+  :fair(referee.play(scene, chosen) catch foul { return :foul(foul) })
 }
 
 // Prints each foul and then a line for the container, and returns the number of fouls.
-fn survey(place: Level, tried: [Aim]) -> Int {
+fn survey(title: Str, scene: Room, tried: [Aim]) -> Int {
   var fouls = 0, best = 0, longest = 0.0
-  for i, ruling in parallel.map(tried, chosen => rule_on(place, chosen)) {
+  for i, ruling in parallel.map(tried, chosen => rule_on(scene, chosen)) {
     match ruling {
       :fair(outcome) => {
         best = max(best, outcome.fit)
@@ -35,31 +38,42 @@ fn survey(place: Level, tried: [Aim]) -> Int {
       }
       :foul(foul) => {
         fouls += 1
-        Console.print("{place.title} at {tried[i].angle}°, power {tried[i].power}: {foul.name}")
+        Console.print("{title} at {tried[i].angle}°, power {tried[i].power}: {foul.name}")
       }
     }
   }
 
   Console.print(
-    "{place.title}: {tried.size} leaps, {fouls} fouls, best {best}%, longest {longest.to_fixed(1)} s"
+    "{title}: {tried.size} leaps, {fouls} fouls, best {best}%, longest {longest.to_fixed(1)} s"
   )
   _ = Stdout.flush()
   fouls
 }
 
 fn main() -> u8 {
-  stride = match Env.args() {
-    [] => 1
-    [word] => word.to_int() else 0
-    else => 0
+  (is_house, stride) = match Env.args() {
+    [] => (true, 1)
+    ["shapes"] => (false, 5)
+    [word] => (true, word.to_int() else 0)
+    ["shapes", word] => (false, word.to_int() else 0)
+    else => (true, 0)
   }
 
   if stride <= 0 {
-    Log.line("Usage: every-leap [STRIDE], where a stride of 10 tries every tenth angle and power.")
+    Log.line(
+      "Usage: every-leap [shapes] [STRIDE], where a stride of 10 tries every tenth angle and power."
+    )
     return 2
   }
 
   var fouls = 0
-  for place in Level.all { fouls += survey(place, aims(stride)) }
+  if is_house {
+    for place in Level.all { fouls += survey(place.title, place.room(), aims(stride)) }
+  } else {
+    for made in shapes.extremes() + shapes.drawn(64) {
+      fouls += survey("{made.numbers().map(n => "{n}").join("-")}", made.room(), aims(stride))
+    }
+  }
+
   if fouls == 0 { 0 } else { 1 }
 }
