@@ -50,6 +50,17 @@ pub fn Shape.of(numbers: [Int]) -> Shape? {
   }
 }
 
+// The numbers as one word, such as "200-160-60-60-160-200".
+pub fn Shape.code(self) -> Text { @numbers().map(number => "{number}").join("-") }
+
+// Only a shape's own code is read, so a number that's skipped or oddly written spoils it.
+pub fn Shape.from_code(code: Str) -> Shape? {
+  claim if result is some(found) { found.code() == code }
+
+  made = try Shape.of(code.split('-').list().filter_map(word => word.to_int()))
+  if made.code() == code { made } else { none }
+}
+
 // The container before its sides are rounded, standing where the Decanter does.
 pub fn Shape.profile(self) -> Container {
   foot = rooms.decanter.container.bottom().middle()

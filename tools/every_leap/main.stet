@@ -71,7 +71,7 @@ fn main() -> u8 {
     for place in Level.all { fouls += survey(place.title, place.room(), aims(stride)) }
   } else {
     for made in shapes.extremes() + shapes.drawn(64) {
-      fouls += survey("{made.numbers().map(n => "{n}").join("-")}", made.room(), aims(stride))
+      fouls += survey(made.code(), made.room(), aims(stride))
     }
   }
 
