@@ -6,6 +6,7 @@ import ./coat { Coat }
 import ./container { Percent }
 import ./grid { Spot }
 import ./level { Level }
+import ./room { Room }
 import ./vector { Vector }
 
 // A leap is a success if any of the cat ends up inside.
@@ -18,14 +19,14 @@ pub Portrait is Json
 
 pub fn Portrait.outline(self) -> List<Vector> { @ring.map(Vector.of) }
 
-// The label is the measure of the cat that's pictured, in this level's container.
-pub spec fn Portrait.is_true_of(self, place: Level) -> Bool {
-  @fit == place.room().container.fit(@outline())
+// The label is the measure of the cat that's pictured, in this room's container.
+pub spec fn Portrait.is_true_of(self, scene: Room) -> Bool {
+  @fit == scene.container.fit(@outline())
 }
 
 // If the cat is torn, it's the picture that was damaged, and that says nothing about the label.
-spec fn Portrait.is_mislabeled(self, place: Level) -> Bool {
-  Body.of(@ring) is not none and not @is_true_of(place)
+spec fn Portrait.is_mislabeled(self, scene: Room) -> Bool {
+  Body.of(@ring) is not none and not @is_true_of(scene)
 }
 
 // What was wrong with a saved album. `lost` can only list the containers that it still named.
@@ -49,7 +50,7 @@ pub fn Album.recover(saved: Str) -> Album {
   claim if json.try_decode<Album>(saved) is some(whole) {
     every name, was in whole.portraits {
       result.portraits.get(name) == was
-        or any place: Level { place.name == name and was.is_mislabeled(place) }
+        or any place: Level { place.name == name and was.is_mislabeled(place.room()) }
     }
   } else {
     result.damage is not none
@@ -57,13 +58,13 @@ pub fn Album.recover(saved: Str) -> Album {
 
   // Whatever was saved, no whole cat is hung with a false label.
   claim every place: Level {
-    if result.portrait(place) is some(hung) { not hung.is_mislabeled(place) }
+    if result.portrait(place) is some(hung) { not hung.is_mislabeled(place.room()) }
   }
 
   var album = salvage(saved)
   for i, place in Level.all {
     invariant every done in Level.all[..i] {
-      if album.portrait(done) is some(hung) { not hung.is_mislabeled(done) }
+      if album.portrait(done) is some(hung) { not hung.is_mislabeled(done.room()) }
     }
 
     album = relabeled(album, place)
@@ -74,7 +75,7 @@ pub fn Album.recover(saved: Str) -> Album {
 
 // A whole cat can be measured again, so a damaged label needn't cost its best.
 fn relabeled(take album: Album, place: Level) -> Album {
-  claim if result.portrait(place) is some(hung) { not hung.is_mislabeled(place) }
+  claim if result.portrait(place) is some(hung) { not hung.is_mislabeled(place.room()) }
   claim every other: Level {
     other == place or result.portrait(other) == (old album).portrait(other)
   }
@@ -157,6 +158,12 @@ pub spec fn Album.keeps_the_bests_of(self, earlier: Album) -> Bool {
 // How a leap compares with the best before it.
 pub type Standing = first | beats(Percent) | ties | short_of(Percent)
 
+pub fn Standing.of(fit: Success, best: Percent) -> Standing {
+  if fit < best { return :short_of(best) }
+  if fit == best { return :ties }
+  if best == 0 { :first } else { :beats(best) }
+}
+
 // Keeps the portrait if it's the best so far. On a tie, the earlier one stays.
 pub fn Album.offer(edit self, place: Level, take portrait: Portrait) -> Standing {
   claim @best(place) == max(old @best(place), old portrait.fit)
@@ -178,12 +185,11 @@ pub fn Album.offer(edit self, place: Level, take portrait: Portrait) -> Standing
     :short_of(was) => was == old @best(place) and was > old portrait.fit
   }
 
-  best = @best(place)
-  if portrait.fit < best { return :short_of(best) }
-  if portrait.fit == best { return :ties }
+  standing = Standing.of(portrait.fit, @best(place))
+  if standing is :short_of(_) | :ties { return standing }
   @portraits[place.name] = portrait
   @damage = @damage?.after_replacing(place)
-  if best == 0 { :first } else { :beats(best) }
+  standing
 }
 
 pub fn Album.has_gold(self, place: Level) -> Bool { @best(place) >= place.goal }

@@ -9,7 +9,7 @@ live saved =
 pub live portraits = @saved.value
 
 type Best { place: Level, portrait: Portrait }
-  claim @portrait.is_true_of(@place)
+  claim @portrait.is_true_of(@place.room())
 
 // The portraits that this tab has saved. Storage has no lock, so another tab may write over one
 // that it hasn't seen. It's then offered again.
@@ -19,7 +19,7 @@ fn recover(text: Str) -> Album? { Album.recover(text) }
 
 // This starts from the newest album that's saved, even if another tab saved it.
 pub fn offer(place: Level, portrait: Portrait) -> Standing {
-  proved require portrait.is_true_of(place)
+  proved require portrait.is_true_of(place.room())
 
   standing = @saved.change(latest => latest.offer(place, portrait))
   if standing is :first | :beats(_) { @own_bests[place] = Best { place, portrait } }

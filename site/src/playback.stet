@@ -64,7 +64,7 @@ pub fn Playback.is_moving(self) -> Bool { @leap is not none and @fit() is none }
 pub fn Playback.portrait(self, chosen: Aim, fur: Coat) -> Portrait? {
   claim (result is not none) == ((@fit() else 0) >= 1)
   claim if result is some(taken) {
-    taken.ring == @leap?.cat.body.ring and taken.is_true_of(@place)
+    taken.ring == @leap?.cat.body.ring and taken.is_true_of(@place.room())
   }
 
   attempt = try @leap

@@ -1,12 +1,24 @@
-// Portraits for tests that don't need a real leap.
+// Portraits and pots for tests that don't need a real leap or the workshop.
 import ./aim { Aim }
 import ./album { Portrait, Success }
+import ./design { Design, Name }
 import ./level { Level }
+import ./pot { Pot }
+import ./room { Room }
+import ./shape { Shape }
 import ./vector { Vector }
 
 // A small block stands in for the cat, and is dipped into the container as far as its label says.
 pub fn block_portrait(place: Level, fit: Success, chosen: Aim = Aim {}) -> Portrait {
-  corner = place.room().container.rim().middle() + Vector(-20.0, F64(fit) / 2.0 - 50.0)
+  block_in(place.room(), fit, chosen)
+}
+
+pub fn pot_portrait(made: Pot, fit: Success) -> Portrait {
+  block_in(made.design.shape.room(), fit, Aim { angle: 11, power: 22 })
+}
+
+fn block_in(scene: Room, fit: Success, chosen: Aim) -> Portrait {
+  corner = scene.container.rim().middle() + Vector(-20.0, F64(fit) / 2.0 - 50.0)
   path = [Vector {}, Vector(40.0, 0.0), Vector(40.0, 50.0), Vector(0.0, 50.0), Vector {}]
   ring = List.filled_by(56, i => {
     (corner + path[i / 14].toward(path[i / 14 + 1], F64(i % 14) / 14.0)).nearest_spot()
@@ -14,3 +26,15 @@ pub fn block_portrait(place: Level, fit: Success, chosen: Aim = Aim {}) -> Portr
 
   Portrait { fit, aim: chosen, ring }
 }
+
+pub fn pot_of(name: Str, numbers: [Int]) -> Pot {
+  made = Shape.of(numbers) else panic("a sample has a real shape")
+  Pot("id of {made.code()}", Design { shape: made, name: Name(name), glaze: :plum })
+}
+
+pub const crate = pot_of("Crate", [160, 140, 140, 140, 140, 140])
+pub const hourglass = pot_of("Hourglass", [200, 160, 60, 60, 160, 200])
+pub const cup = pot_of("Cup", [80, 100, 100, 100, 100, 100])
+
+// Each of these has a shape of its own, which no other sample has.
+pub fn jar(number: Int) -> Pot { pot_of("Jar {number}", [100 + number, 90, 90, 90, 90, 90]) }

@@ -1,0 +1,134 @@
+// The player's own containers, and the best portrait in each.
+import json { Json }
+import ./album { Portrait, Standing }
+import ./container { Percent }
+import ./design { Design, Glaze, Name }
+import ./pot { Pot }
+import ./shape { Shape }
+
+pub const capacity = 12
+
+pub data Entry { pot: Pot, best: Portrait? = none }
+pub Entry is Json
+
+pub fn Entry.shape(self) -> Shape { @pot.design.shape }
+
+// This is 0 until there has been a success.
+pub fn Entry.fit(self) -> Percent { @best?.fit else 0 }
+
+// The oldest entry is first. `removed` has the id of every pot that has been taken off.
+pub type Shelf { pub readonly entries: List<Entry>, pub readonly removed: List<Text> }
+  claim @entries.size <= 12
+  // The six numbers are the container.
+  // allow(slow-guard): there are only twelve entries.
+  claim every later in 0..@entries.size {
+    every earlier in 0..later { @entries[earlier].shape() != @entries[later].shape() }
+  }
+  // A pot that has been removed stays removed.
+  // allow(slow-guard): there are only twelve entries.
+  claim every entry in @entries { not @removed.has(entry.pot.id) }
+  claim every method {
+    every id in old @removed { @removed.has(id) }
+  }
+  claim every method { @keeps_the_bests_of(old self) }
+
+pub Shelf is Json
+
+pub fn Shelf.new() -> Shelf { Shelf { entries: [], removed: [] } }
+
+// Until it's removed, each pot keeps its shape, and only loses its portrait to a better one.
+pub spec fn Shelf.keeps_the_bests_of(self, earlier: Shelf) -> Bool {
+  every was in earlier.entries {
+    @removed.has(was.pot.id) or any now in @entries {
+      now.pot.id == was.pot.id
+        and now.pot.design.shape == was.pot.design.shape
+        and (now.best == was.best or now.fit() > was.fit())
+    }
+  }
+}
+
+fn Shelf.position(self, sought: Pot) -> Size? {
+  @entries.find_where(entry => entry.pot.is_same(sought))
+}
+
+// This has the pot's present name and glaze, and is none if the pot has gone.
+pub fn Shelf.entry(self, sought: Pot) -> read Entry? { @entries[try @position(sought)] }
+
+pub fn Shelf.after(self, current: Pot) -> Pot? { @entries.get((try @position(current)) + 1)?.pot }
+
+pub type Placing = added | already_there(Pot) | full | was_removed
+
+pub fn Shelf.add(edit self, made: Pot) -> Placing {
+  spec is_new = every entry in old @entries { entry.pot.design.shape != made.design.shape }
+  claim match result {
+    :added => is_new and @entries == old @entries + [Entry { pot: made, best: none }]
+    :already_there(twin) => twin.design.shape == made.design.shape
+      and any entry in @entries { entry.pot == twin }
+    :full => is_new and @entries.size == 12
+    :was_removed => @removed.has(made.id)
+  }
+
+  claim result == :added or identical(self, old self)
+  claim @removed == old @removed
+
+  if @removed.has(made.id) { return :was_removed }
+  if @entries.first_where(entry => entry.shape() == made.design.shape) is some(twin) {
+    return :already_there(twin.pot)
+  }
+
+  if @entries.size == capacity { return :full }
+  @entries.push(Entry { pot: made })
+  :added
+}
+
+// Returns false if the pot has gone.
+pub fn Shelf.restyle(edit self, chosen: Pot, name: Name, glaze: Glaze) -> Bool {
+  claim result == any entry in old @entries { entry.pot.is_same(chosen) }
+  claim @removed == old @removed and @entries.size == old @entries.size
+  claim every i, was in old @entries {
+    if was.pot.is_same(chosen) {
+      @entries[i].best == was.best
+        and @entries[i].pot.is_same(chosen)
+        and @entries[i].pot.design.name == name
+        and @entries[i].pot.design.glaze == glaze
+    } else {
+      @entries[i] == was
+    }
+  }
+
+  at = @position(chosen) else return false
+  @entries[at].pot = Pot(chosen.id, Design { shape: chosen.design.shape, name, glaze })
+  true
+}
+
+pub fn Shelf.remove(edit self, id: Str) {
+  claim @entries == old @entries.filter(entry => entry.pot.id != id)
+  claim every other: Text {
+    @removed.has(other) == (other == id or old @removed.has(other))
+  }
+
+  @entries.retain(entry => entry.pot.id != id)
+  if not @removed.has(id) { @removed.push(id) }
+}
+
+// Keeps the portrait if it's the pot's best so far, or returns none if the pot has gone.
+pub fn Shelf.offer(edit self, chosen: Pot, portrait: Portrait) -> Standing? {
+  claim (result is not none) == any entry in old @entries { entry.pot.is_same(chosen) }
+  claim @removed == old @removed and @entries.size == old @entries.size
+
+  // No other pot, and so no other shape, ever gets the portrait.
+  claim every i, was in old @entries {
+    is_chosen = was.pot.id == chosen.id and was.pot.design.shape == chosen.design.shape
+    is_best = is_chosen and portrait.fit > (was.best?.fit else 0)
+    @entries[i] == if is_best { Entry { pot: was.pot, best: portrait } } else { was }
+  }
+
+  claim every was in old @entries {
+    if was.pot.is_same(chosen) { result == Standing.of(portrait.fit, was.fit()) }
+  }
+
+  at = try @position(chosen)
+  best = @entries[at].fit()
+  if portrait.fit > best { @entries[at].best = portrait }
+  Standing.of(portrait.fit, best)
+}

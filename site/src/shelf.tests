@@ -1,0 +1,53 @@
+import ./samples { crate, cup, hourglass, jar, pot_of, pot_portrait }
+
+// Crate has 100%, Hourglass 63% and Cup 53%.
+pub fn three_pots() -> Shelf {
+  var stocked = Shelf()
+  for (made, fit) in [(crate, 100), (hourglass, 63), (cup, 53)] {
+    expect stocked.add(made) == :added
+    expect stocked.offer(made, pot_portrait(made, album.Success(fit))) == :first
+  }
+
+  stocked
+}
+
+pub fn plaques(stocked: Shelf) -> List<Text> {
+  stocked.entries.map(entry => "{entry.pot.design.name} {entry.fit()}")
+}
+
+test "only a better leap replaces a pot's portrait, and no other pot's" {
+  var stocked = three_pots()
+  expect stocked.offer(hourglass, pot_portrait(hourglass, 62)) == :short_of(63)
+  expect stocked.offer(hourglass, pot_portrait(hourglass, 63)) == :ties
+  expect stocked == three_pots()
+  expect stocked.offer(hourglass, pot_portrait(hourglass, 64)) == :beats(63)
+  expect plaques(stocked) == ["Crate 100", "Hourglass 64", "Cup 53"]
+}
+
+test "a thirteenth pot is refused, but a shape that's there is found even then" {
+  var stocked = three_pots()
+  for number in 4..=12 { expect stocked.add(jar(number)) == :added }
+  full = copy stocked
+  expect stocked.add(jar(13)) == :full
+  other = Pot("other", Design { ..crate.design, name: "Other", glaze: :honey })
+  expect stocked.add(other) == :already_there(crate) and stocked == full
+  expect stocked.after(crate) == hourglass and stocked.after(jar(12)) is none
+}
+
+test "a new name and glaze keep the best, and a shape that differs by one starts with none" {
+  var stocked = three_pots()
+  expect stocked.restyle(cup, "Crate", :honey) and stocked.entry(cup)?.pot.design.glaze == :honey
+  expect stocked.add(pot_of("Crate", [81, 100, 100, 100, 100, 100])) == :added
+  expect plaques(stocked) == ["Crate 100", "Hourglass 63", "Crate 53", "Crate 0"]
+}
+
+test "nothing done to a removed pot reaches the one that's made again" {
+  var stocked = three_pots()
+  stocked.remove(crate.id)
+  expect stocked.add(crate) == :was_removed
+  expect stocked.add(Pot("again", crate.design)) == :added
+  expect stocked.offer(crate, pot_portrait(crate, 100)) is none
+  expect not stocked.restyle(crate, "Box", :honey)
+  stocked.remove(crate.id)
+  expect plaques(stocked) == ["Hourglass 63", "Cup 53", "Crate 0"]
+}
