@@ -132,3 +132,37 @@ pub fn Shelf.offer(edit self, chosen: Pot, portrait: Portrait) -> Standing? {
   if portrait.fit > best { @entries[at].best = portrait }
   Standing.of(portrait.fit, best)
 }
+
+// Adds what an earlier copy of the shelf has and this one lacks, as it may if two tabs saved at
+// once. Names and glazes stay as they are here.
+pub fn Shelf.take_in(edit self, known: Shelf) {
+  claim every id: Text {
+    @removed.has(id) == (old @removed.has(id) or known.removed.has(id))
+  }
+
+  claim every was in known.entries { @has_no_use_for(was) }
+  claim every now in @entries { (old self).vouches_for(now) or known.vouches_for(now) }
+
+  for id in known.removed { @remove(id) }
+  for at, was in known.entries { @put_back(was, at) }
+}
+
+spec fn Shelf.has_no_use_for(self, was: Entry) -> Bool {
+  @removed.has(was.pot.id)
+    or (any now in @entries { now.shape() == was.shape() and now.fit() >= was.fit() })
+    or (@entries.size == 12 and every now in @entries { now.shape() != was.shape() })
+}
+
+// Whether this shelf has the same best in the same shape.
+spec fn Shelf.vouches_for(self, now: Entry) -> Bool {
+  any was in @entries { was.shape() == now.shape() and was.best == now.best }
+}
+
+fn Shelf.put_back(edit self, was: Entry, at: Size) {
+  if @removed.has(was.pot.id) { return }
+  if @entries.find_where(entry => entry.shape() == was.shape()) is some(twin) {
+    if was.fit() > @entries[twin].fit() { @entries[twin].best = was.best }
+  } else if @entries.size < capacity {
+    @entries.insert(min(at, @entries.size), was)
+  }
+}

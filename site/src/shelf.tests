@@ -51,3 +51,22 @@ test "nothing done to a removed pot reaches the one that's made again" {
   stocked.remove(crate.id)
   expect plaques(stocked) == ["Hourglass 63", "Cup 53", "Crate 0"]
 }
+
+test "a shelf that was written over gets back a lost pot in its place, a best and a removal" {
+  var ours = three_pots(), theirs = Shelf()
+  ours.remove(cup.id)
+  for made in [hourglass, cup, jar(1)] { _ = theirs.add(made) }
+  _ = theirs.offer(hourglass, pot_portrait(hourglass, 20))
+  _ = theirs.offer(cup, pot_portrait(cup, 90))
+  theirs.take_in(ours)
+  expect plaques(theirs) == ["Crate 100", "Hourglass 63", "Jar 1 0"]
+}
+
+test "an earlier copy doesn't bring back a removed pot, or give its best to one made again" {
+  var latest = three_pots()
+  latest.remove(cup.id)
+  if each(true, false) { _ = latest.add(Pot("again", cup.design)) }
+  before = copy latest
+  latest.take_in(three_pots())
+  expect latest == before
+}
