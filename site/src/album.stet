@@ -25,8 +25,19 @@ pub spec fn Portrait.is_true_of(self, scene: Room) -> Bool {
 }
 
 // If the cat is torn, it's the picture that was damaged, and that says nothing about the label.
-spec fn Portrait.is_mislabeled(self, scene: Room) -> Bool {
+pub spec fn Portrait.is_mislabeled(self, scene: Room) -> Bool {
   Body.of(@ring) is not none and not @is_true_of(scene)
+}
+
+// A whole cat can be measured again, so a damaged label needn't cost its best. This is none if no
+// part of the cat is inside.
+pub fn Portrait.remeasured(self, scene: Room) -> Portrait? {
+  claim if result is some(mended) { not mended.is_mislabeled(scene) }
+  claim (result == self) == not @is_mislabeled(scene)
+
+  measured = scene.container.fit(@outline())
+  if measured == @fit or Body.of(@ring) is none { return self }
+  Portrait { ..self, fit: try Success.of(measured) }
 }
 
 // What was wrong with a saved album. `lost` can only list the containers that it still named.
@@ -73,7 +84,6 @@ pub fn Album.recover(saved: Str) -> Album {
   album
 }
 
-// A whole cat can be measured again, so a damaged label needn't cost its best.
 fn relabeled(take album: Album, place: Level) -> Album {
   claim if result.portrait(place) is some(hung) { not hung.is_mislabeled(place.room()) }
   claim every other: Level {
@@ -81,11 +91,11 @@ fn relabeled(take album: Album, place: Level) -> Album {
   }
 
   portrait = copy album.portrait(place) else return album
-  measured = place.room().container.fit(portrait.outline())
-  if measured == portrait.fit or Body.of(portrait.ring) is none { return album }
+  mended = portrait.remeasured(place.room())
+  if mended == portrait { return album }
   var lost = copy album.damage?.lost else []
-  if Success.of(measured) is some(fit) {
-    album.portraits[place.name] = Portrait { ..portrait, fit }
+  if mended is some(kept) {
+    album.portraits[place.name] = kept
   } else {
     _ = album.portraits.swap_remove(place.name)
     lost.push(place)
