@@ -60,6 +60,8 @@ h1, h2 { font-family: var(--font-heading); font-weight: 700 }
 /* The panel beside it */
 
 .controls { display: flex; flex-direction: column; gap: 1.1rem }
+/* A name may be 24 wide letters with no space. */
+.controls h2, .plaque b, .notice { overflow-wrap: anywhere }
 .controls h2 { margin: 0.1rem 0 0.3rem; font-size: 1.8rem }
 .eyebrow {
   font-size: 0.75rem;
@@ -194,7 +196,7 @@ h1, h2 { font-family: var(--font-heading); font-weight: 700 }
 /* The gallery */
 
 .tally { margin-left: auto; font-weight: 600; white-space: nowrap }
-.damage { margin-block: 0 1rem }
+.damage, .notice { margin-block: 0 1rem }
 
 .gallery {
   margin-top: 1.2rem;
@@ -215,6 +217,9 @@ h1, h2 { font-family: var(--font-heading); font-weight: 700 }
   list-style: none;
 }
 .gallery li { margin: 0 }
+.shelf { background: repeating-linear-gradient(90deg, #5a4034 0 28px, #543b30 28px 56px) }
+.shelf .hint { color: #ecdccb }
+.shelf .frame.vacant { background-color: #79604f }
 .gallery button {
   display: grid;
   gap: 0.5rem;

@@ -1,16 +1,22 @@
 import ./archive
 import ./controls { Controls }
-import ./gallery { DamageNotice, Gallery, Tally }
+import ./gallery { DamageNotice, Gallery, Tally, YourShelf }
 import ./game
 import ./keys
 import ./preferences
+import ./saved_shelf
 import ./sound
 import ./stage { Stage }
 import ./verdict { VerdictCard }
 
-// No handler, now or later, saves anything except through these. The last two each set one
-// preference, so the album is only ever changed by offering it a portrait.
-claim never uses Storage.set except [archive.offer, preferences.choose_coat, sound.toggle]
+// No handler, now or later, saves anything except through these. All but the first change only the
+// shelf or one preference, so the album is only ever changed by offering it a portrait.
+claim never uses Storage.set except [
+  archive.offer,
+  saved_shelf.change,
+  preferences.choose_coat,
+  sound.toggle,
+]
 
 view Page() {
   <main on.keydown={keys.press(event)}>
@@ -20,6 +26,7 @@ view Page() {
       <Tally/>
     </header>
     <DamageNotice/>
+    if game.notice is some(words) { <p class="alert notice" role="alert">{words}</p> }
     <div class="play">
       <div class="stage">
         <Stage/>
@@ -29,6 +36,7 @@ view Page() {
       <Controls/>
     </div>
     <Gallery/>
+    <YourShelf/>
   </main>
 }
 

@@ -10,21 +10,35 @@ import ./stage { focus_room }
 pub view Controls() {
   <section class="controls" aria-label="This leap">
     <hgroup>
-      <p class="eyebrow">"Container {Int(game.place) + 1} of {Level.all.size}"</p>
-      <h2>{game.place.title}</h2>
-      <p class="hint">{game.place.hint}</p>
+      match game.place {
+        :house(stock) => {
+          <p class="eyebrow">"Container {Int(stock) + 1} of {Level.all.size}"</p>
+          <h2>{stock.title}</h2>
+          <p class="hint">{stock.hint}</p>
+        }
+        :own(made) => {
+          widths = made.design.shape.widths.map(width => "{width}").join(", ")
+          <p class="eyebrow">"From your shelf"</p>
+          <h2>{made.design.name}</h2>
+          <p class="hint">
+            "Height {made.design.shape.height}. Widths from rim to base: {widths}."
+          </p>
+        }
+      }
     </hgroup>
     <dl class="scores">
-      best = game.portraits.best(game.place)
+      best = game.best_portrait(game.place)?.fit else 0
       <div>
         <dt>"Your best"</dt>
         <dd>
           if best == 0 { "None" } else { "{best}%" }
         </dd>
       </div>
-      <div class.gold={game.portraits.has_gold(game.place)}>
-        <dt>"For a gold frame"</dt><dd>"{game.place.goal}%"</dd>
-      </div>
+      if game.place is :house(stock) {
+        <div class.gold={game.portraits.has_gold(stock)}>
+          <dt>"For a gold frame"</dt><dd>"{stock.goal}%"</dd>
+        </div>
+      }
     </dl>
     <div class="sliders">
       <label>

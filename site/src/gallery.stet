@@ -2,6 +2,8 @@
 import ./game
 import ./level { Level }
 import ./picture { Picture }
+import ./place { Place }
+import ./shelf { capacity }
 import ./stage { enter }
 
 pub view Gallery() {
@@ -17,26 +19,46 @@ pub view Gallery() {
       </p>
     </header>
     <ul>
-      for place in Level.all { <li><Frame place={place}/></li> }
+      for stock in Level.all {
+        <li><Frame place={:house(stock)} id="visit-{stock.name}"/></li>
+      }
     </ul>
   </section>
 }
 
-view Frame(place: Level) {
-  live best = game.portraits.best(place)
-  live is_gold = game.portraits.has_gold(place)
+pub view YourShelf() {
+  <section class="gallery shelf" aria-labelledby="shelf">
+    <header>
+      <h2 id="shelf">"Your shelf"</h2>
+      <p class="hint">
+        if game.pots.entries.is_empty() {
+          "What else would the cat fit? Containers that you make will hang here."
+        } else {
+          "{game.pots.entries.size} of {capacity} containers of your own. Pick any one to play it."
+        }
+      </p>
+    </header>
+    if not game.pots.entries.is_empty() {
+      <ul>
+        for entry in game.pots.entries key entry.shape().code() {
+          <li><Frame place={:own(entry.pot)}/></li>
+        }
+      </ul>
+    }
+  </section>
+}
 
-  <button
-    class="plain"
-    id="visit-{place.name}"
-    aria-current={place == game.place}
-    on.click={enter(place)}
-  >
+view Frame(place: Place, ...button) {
+  live portrait = game.best_portrait(place)
+  live best = @portrait?.fit else 0
+  live is_gold = place.is_gold(@best)
+
+  <button class="plain" aria-current={place == game.place} on.click={enter(place)} ...>
     <span class="frame" class.vacant={@best == 0} class.gold={@is_gold}>
-      <Picture place={place} portrait={game.portraits.portrait(place)}/>
+      <Picture place={place} portrait={@portrait}/>
     </span>
     <span class="plaque">
-      <b>{place.title}</b>
+      <b>{place.title()}</b>
       <span>
         if @best == 0 { "No cat yet" } else { "{@best}% cat inside" }
         if @is_gold { <small role="img" aria-label="Gold frame">" ★"</small> }
@@ -46,12 +68,14 @@ view Frame(place: Level) {
 }
 
 pub view DamageNotice() {
-  damage = game.portraits.damage else return
-  titles = damage.lost.map(place => place.title).join(", ")
+  if game.portraits.damage is none and not game.pots.is_damaged { return }
+
+  titles = (game.portraits.damage?.lost else []).map(place => place.title).join(", ")
 
   <p class="alert warning damage" role="alert">
     "The gallery that was saved in this browser was damaged. "
-    if not damage.lost.is_empty() { "Couldn't be read: {titles}. " }
+    if not titles.is_empty() { "Couldn't be read: {titles}. " }
+    if game.pots.is_damaged { "Part of your shelf couldn't be read as it was saved. " }
     "Any portrait that could be read is still there."
   </p>
 }

@@ -3,36 +3,74 @@ import ./aim { Aim, Angle, Power }
 import ./album { Portrait, Standing }
 import ./archive
 import ./drag { Drag }
-import ./level { Level }
+import ./place { Place }
 import ./playback { Playback }
 import ./preferences
+import ./saved_shelf
 import ./sound
 import ./vector { Vector }
 
 pub data Verdict { portrait: Portrait, standing: Standing }
 
 pub live portraits = archive.portraits
+pub live pots = saved_shelf.pots
 
-pub var stage = Playback(:parcel)
+pub var stage = Playback(:house(:parcel))
 pub var pull: Drag? = none
 pub var verdict: Verdict? = none
+pub var notice: Text? = none
 var set_aim = Aim {}
 
-pub live place = @stage.place
+// A pot's name and glaze may have changed since its room was set up.
+pub live place: Place = match @stage.place {
+  :own(made) if @pots.entry(made) is some(entry) => :own(entry.pot)
+  else => @stage.place
+}
+
+// This is none at the end of the house or of the shelf.
+pub live following: Place? = match @place {
+  :house(stock) => stock.next().map(Place.house)
+  :own(made) => @pots.after(made).map(Place.own)
+}
+
+// The start of the house or of the shelf, whichever is being played.
+pub live first_place: Place = match @place {
+  :own(_) if @pots.entries.first() is some(oldest) => :own(oldest.pot)
+  else => :house(:parcel)
+}
+
 pub live is_moving = @stage.is_moving()
 
 // A drag only becomes the set aim when it's let go, so one that's canceled changes nothing.
 pub live pulled_aim = @pull?.aim(@place.room().facing())
 pub live plan = @pulled_aim else @set_aim
 
-// The aim starts from the best leap so far, so that it can be improved on.
-pub fn visit(chosen: Level) {
-  call_back()
-  @stage = Playback(chosen)
-  @set_aim = @portraits.portrait(chosen)?.aim else Aim {}
+pub fn best_portrait(chosen: Place) -> Portrait? {
+  match chosen {
+    :house(stock) => @portraits.portrait(stock)
+    :own(made) => @pots.entry(made)?.best
+  }
 }
 
-task carry_on { visit(@portraits.suggestion()) }
+// The aim starts from the best leap so far, so that it can be improved on.
+pub fn visit(chosen: Place) {
+  call_back()
+  @stage = Playback(chosen)
+  @set_aim = best_portrait(chosen)?.aim else Aim {}
+}
+
+fn visit_the_house() { visit(:house(@portraits.suggestion())) }
+
+task carry_on { visit_the_house() }
+
+task leave_a_pot_that_has_gone {
+  run while @stage.place is :own(made) and @pots.entry(made) is none
+
+  @notice = "That container is no longer on your shelf, so the cat has gone back to the house."
+  visit_the_house()
+}
+
+pub fn set_notice(words: Text?) { @notice = words }
 
 pub fn set_angle(angle: Angle) { set_plan(Aim { ..@plan, angle }) }
 pub fn set_power(power: Power) { set_plan(Aim { ..@plan, power }) }
@@ -93,6 +131,12 @@ fn take_portrait() {
     return
   }
 
-  @verdict = Verdict { portrait, standing: archive.offer(@stage.place, portrait) }
+  standing = match @stage.place {
+    :house(stock) => archive.offer(stock, portrait)
+    // This tab may only now learn that another has removed the pot.
+    :own(made) => saved_shelf.offer(made, portrait) else return
+  }
+
+  @verdict = Verdict { portrait, standing }
   sound.purr()
 }

@@ -41,7 +41,7 @@ pub fn press(key: KeyEvent) {
       focus_room()
     }
     :call_back => game.call_back()
-    :next_container => enter(game.place.next() else :parcel)
+    :next_container => enter(game.following else game.first_place)
     :cancel_drag => game.cancel_pull()
   }
 }

@@ -1,12 +1,12 @@
 import browser
 import ./album { Portrait }
-import ./level { Level }
 import ./paint/pen { Pen }
 import ./paint/photograph
+import ./place { Place }
 
 const pixels = 480
 
-pub view Picture(place: Level, portrait: Portrait?) {
+pub view Picture(place: Place, portrait: Portrait?) {
   // The canvas is painted once, so it's replaced whenever it should show something else.
   <canvas
     key={(place, portrait?.fit)}

@@ -8,7 +8,7 @@ import ./coat { Coat }
 import ./container { Percent }
 import ./figure { Figure, Pose }
 import ./leap { Leap }
-import ./level { Level }
+import ./place { Place }
 import ./polygon
 import ./room { Room }
 import ./vector { Vector }
@@ -17,7 +17,7 @@ import ./wall { Wall }
 pub type Mood = watchful | intent | thrilled | squashed | content | asleep | unimpressed
 
 pub type Playback {
-  pub readonly place: Level,
+  pub readonly place: Place,
   pub readonly room: Room,
   // This is none while the cat is on its perch.
   pub readonly leap: Leap? = none,
@@ -30,13 +30,13 @@ pub type Playback {
   // The time that has passed but is too short for a step of the physics.
   spare_seconds: F64 = 0.0,
 }
-  // A leap is always made among its own level's walls, and measured in its own level's container.
+  // A leap is always made among its own place's walls, and measured in its own place's container.
   claim identical(@room, @place.room())
   claim if @leap is some(attempt) {
     identical(attempt.container, @room.container) and identical(attempt.walls, @room.walls())
   }
 
-pub fn Playback.new(place: Level) -> Playback {
+pub fn Playback.new(place: Place) -> Playback {
   claim result.place == place and result.leap is none
 
   scene = place.room()

@@ -1,5 +1,5 @@
 fn final_outline(frame_seconds: F64) -> List<Vector> {
-  var playback = Playback(:jar)
+  var playback = Playback(:house(:jar))
   playback.advance(frame_seconds)
   playback.launch(Aim { angle: 45, power: 30 })
   while playback.is_moving() { playback.advance(frame_seconds) }
@@ -12,7 +12,7 @@ test "a leap ends the same way at any frame rate" {
 }
 
 test "the cat flies along the forecast, which ends where it meets the box" {
-  var playback = Playback(:parcel)
+  var playback = Playback(:house(:parcel))
   chosen = Aim { angle: 60, power: 45 }
   path = playback.forecast(chosen)
   playback.launch(chosen)
@@ -25,7 +25,7 @@ test "the cat flies along the forecast, which ends where it meets the box" {
 }
 
 test "a cat that leaps straight up lands with one thump, at the speed that it left" {
-  var playback = Playback(:parcel), impacts = List<F64>()
+  var playback = Playback(:house(:parcel)), impacts = List<F64>()
   playback.launch(Aim { angle: 90, power: 10 })
   while playback.is_moving() {
     playback.advance(1.0 / 60.0)
@@ -36,7 +36,7 @@ test "a cat that leaps straight up lands with one thump, at the speed that it le
 }
 
 test "there's no portrait until the cat settles, and then it's of that cat, with its fit" {
-  var playback = Playback(:fishbowl)
+  var playback = Playback(:house(:fishbowl))
   chosen = Aim { angle: 43, power: 56 }
   playback.launch(chosen)
   while playback.is_moving() {
@@ -50,7 +50,7 @@ test "there's no portrait until the cat settles, and then it's of that cat, with
 }
 
 test "a cat looks still for half a second of the player's time before it's judged" {
-  var playback = Playback(:parcel), frames = List<List<Vector>>()
+  var playback = Playback(:house(:parcel)), frames = List<List<Vector>>()
   playback.launch(Aim { angle: 60, power: 45 })
   while playback.is_moving() {
     playback.advance(1.0 / 60.0)

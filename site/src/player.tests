@@ -1,5 +1,7 @@
 // What the page tests do again and again.
+import json
 import test_tabs { BrowserTab, becomes_true, css, open_tab, wait }
+import ./shelf { Shelf }
 
 pub const waiting = "Waiting for the cat to settle…"
 
@@ -34,3 +36,13 @@ pub fn color_in_room(tab: BrowserTab, x: F64, y: F64) -> Text {
 }
 
 pub fn pick(tab: BrowserTab, title: Str) { tab.click(css(".gallery button", showing: title)) }
+
+pub const shelf_key = "cat-into-box.shelf"
+
+// Saves a shelf as another tab would.
+pub fn stock(tab: BrowserTab, stocked: Shelf, is_heard: Bool = true) {
+  tab.store(:local, shelf_key, json.encode(stocked), is_heard: is_heard)
+}
+
+pub fn shelf_of(tab: BrowserTab) -> List<Text> { tab.texts(css(".shelf .plaque")) }
+pub fn playing(tab: BrowserTab) -> Text { tab.texts(css(".controls h2")).join("") }

@@ -6,6 +6,7 @@ import ./level { Level }
 import ./pot { Pot }
 import ./room { Room }
 import ./shape { Shape }
+import ./shelf { Shelf }
 import ./vector { Vector }
 
 // A small block stands in for the cat, and is dipped into the container as far as its label says.
@@ -38,3 +39,14 @@ pub const cup = pot_of("Cup", [80, 100, 100, 100, 100, 100])
 
 // Each of these has a shape of its own, which no other sample has.
 pub fn jar(number: Int) -> Pot { pot_of("Jar {number}", [100 + number, 90, 90, 90, 90, 90]) }
+
+// A fit of 0 is a pot with no best.
+pub fn shelf_with(fits: [(Pot, Int)]) -> Shelf {
+  var stocked = Shelf()
+  for (made, fit) in fits {
+    expect stocked.add(made) == :added
+    if fit > 0 { _ = stocked.offer(made, pot_portrait(made, Success(fit))) }
+  }
+
+  stocked
+}

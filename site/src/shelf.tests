@@ -1,21 +1,12 @@
 import ./aim { Aim }
 import ./album { Success }
 import ./body { Body }
-import ./samples { crate, cup, hourglass, jar, pot_of, pot_portrait }
+import ./samples { crate, cup, hourglass, jar, pot_of, pot_portrait, shelf_with }
 import ./vector { Vector }
 
-// Crate has 100%, Hourglass 63% and Cup 53%.
-pub fn three_pots() -> Shelf {
-  var stocked = Shelf()
-  for (made, fit) in [(crate, 100), (hourglass, 63), (cup, 53)] {
-    expect stocked.add(made) == :added
-    expect stocked.offer(made, pot_portrait(made, Success(fit))) == :first
-  }
+fn three_pots() -> Shelf { shelf_with([(crate, 100), (hourglass, 63), (cup, 53)]) }
 
-  stocked
-}
-
-pub fn plaques(stocked: Shelf) -> List<Text> {
+fn plaques(stocked: Shelf) -> List<Text> {
   stocked.entries.map(entry => "{entry.pot.design.name} {entry.fit()}")
 }
 

@@ -2,11 +2,11 @@
 import browser
 import ./camera { Camera }
 import ./game
-import ./level { Level }
 import ./paint/animal { Likeness }
 import ./paint/guides
 import ./paint/pen { Pen }
 import ./paint/scene
+import ./place { Place }
 import ./preferences
 import ./room
 import ./vector { Vector }
@@ -16,7 +16,7 @@ pub view Stage() {
     id="room"
     tabindex="0"
     role="img"
-    aria-label="A room with a large cat and a small container: {game.place.title}"
+    aria-label="A room with a large cat and a small container: {game.place.title()}"
     on.mount={await animate(element)}
     on.pointerdown={if event.button == 0 { game.start_pull(event.id, in_room(event)) }}
     on.pointermove={game.move_pull(event.id, in_room(event))}
@@ -29,7 +29,8 @@ pub view Stage() {
 // This brings the room into view too. Buttons call it when they're about to go or be disabled.
 pub fn focus_room() { Window.focus("room") }
 
-pub fn enter(place: Level) {
+pub fn enter(place: Place) {
+  game.set_notice(none)
   game.visit(place)
   window.scroll_to(0, 0)
   focus_room()

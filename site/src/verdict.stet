@@ -24,7 +24,7 @@ fn comparison(standing: Standing) -> Text {
 }
 
 pub view VerdictCard(shown: Verdict) {
-  is_gold = shown.portrait.fit >= game.place.goal
+  is_gold = game.place.is_gold(shown.portrait.fit)
 
   <section class="verdict" class.on-right={game.place.room().facing() < 0.0} aria-label="Portrait">
     <figure class="print" class.gold={is_gold}>
@@ -53,7 +53,7 @@ pub view VerdictCard(shown: Verdict) {
       >
         "Again"
       </button>
-      if game.place.next() is some(following) {
+      if game.following is some(following) {
         <button class.primary={is_gold} on.click={enter(following)}>
           "Next"<Icon name={icons.arrow_right}/>
         </button>

@@ -94,12 +94,12 @@ pub fn Pen.block(self, x: F64, y: F64, width: F64, height: F64, color: Str, radi
   @stroke(path, ink, ink_width)
 }
 
-// The words are centered on `x`.
-pub fn Pen.write(self, words: Str, x: F64, y: F64, size: F64, color: Str) {
+// The words are centered on `x`, and squeezed if they'd be wider than `widest`.
+pub fn Pen.write(self, words: Str, x: F64, y: F64, size: F64, color: Str, widest: F64? = none) {
   @context.font = "bold {size}px Georgia, serif"
   @context.text_align = :center
   @context.fill_style = color
-  @context.fill_text(words, x, y)
+  @context.fill_text(words, x, y, max_width: widest)
 }
 
 // An open path through the points.

@@ -1,7 +1,7 @@
 // A square picture of a container, with the cat just as it settled there.
 import ../album { Portrait }
 import ../figure { Figure, Pose }
-import ../level { Level }
+import ../place { Place }
 import ../polygon
 import ../room
 import ../vector { Vector }
@@ -10,7 +10,7 @@ import ./pen { Pen }
 import ./scene
 
 // With no portrait, the container is shown empty.
-pub fn paint(pen: Pen, place: Level, portrait: read Portrait?, pixels: F64) {
+pub fn paint(pen: Pen, place: Place, portrait: read Portrait?, pixels: F64) {
   cat = portrait.map(taken => likeness(place, taken))
   var subject = place.room().container.outline()
   if cat is some(present) { subject += present.figure.outline + present.figure.tail }
@@ -24,12 +24,12 @@ pub fn paint(pen: Pen, place: Level, portrait: read Portrait?, pixels: F64) {
   pen.at(-inside_room * scale, scale: scale, () => scene.paint(pen, place, cat))
 }
 
-fn likeness(place: Level, portrait: Portrait) -> Likeness {
+fn likeness(place: Place, portrait: Portrait) -> Likeness {
   (outline, walls, facing) = (portrait.outline(), place.room().walls(), place.room().facing())
   resting = Figure(outline, Pose.best(outline, walls, facing), walls, facing, swish: 2.0)
   Likeness {
     figure: resting,
     coat: portrait.coat,
-    mood: if portrait.fit >= place.goal { :asleep } else { :watchful },
+    mood: if portrait.fit == 100 or place.is_gold(portrait.fit) { :asleep } else { :watchful },
   }
 }

@@ -1,4 +1,4 @@
-import ../level { Level }
+import ../place { Place }
 import ./animal { Likeness }
 import ./backdrop
 import ./furniture
@@ -6,9 +6,9 @@ import ./pen { Pen }
 import ./vessel
 
 // Paints a whole room, in the room's own units.
-pub fn paint(pen: Pen, place: Level, cat: read Likeness?) {
+pub fn paint(pen: Pen, place: Place, cat: read Likeness?) {
   room = place.room()
-  backdrop.paint(pen, place)
+  backdrop.paint(pen, if place is :house(stock) { stock } else { :decanter })
   for piece in room.furniture { furniture.paint(pen, piece) }
   vessel.paint_back(pen, place, room.container)
   if cat is some(present) { animal.paint(pen, present) }

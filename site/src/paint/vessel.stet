@@ -1,7 +1,9 @@
 // Paints a container in two layers, so that the cat can go between them.
 import browser
 import ../container { Container }
+import ../design { Glaze }
 import ../level { Level }
+import ../place { Place }
 import ../wall
 import ./pen { Pen, ink, through }
 
@@ -21,19 +23,31 @@ table finish(place: Level) -> Finish {
   :fishbowl or :jar or :glass or :decanter => glass
 }
 
-pub fn paint_back(pen: Pen, place: Level, shape: Container) {
-  pen.at(shape.bottom().middle(), () => fittings(pen, place))
-  outline = through(shape.outline())
-  pen.fill(outline, finish(place).glaze)
-  pen.inside(outline, () => pen.at(shape.bottom().middle(), () => markings(pen, place)))
+fn finish_of(place: Place) -> Finish {
+  match place {
+    :house(stock) => finish(stock)
+    :own(made) => glazed(made.design.glaze)
+  }
+}
+
+fn glazed(glaze: Glaze) -> Finish { Finish { glaze: glaze.color, edge: glaze.edge } }
+
+// Only the house's containers have fittings and markings.
+pub fn paint_back(pen: Pen, place: Place, shape: Container) {
+  (outline, foot) = (through(shape.outline()), shape.bottom().middle())
+  if place is :house(stock) { pen.at(foot, () => fittings(pen, stock)) }
+  pen.fill(outline, finish_of(place).glaze)
+  if place is :house(stock) {
+    pen.inside(outline, () => pen.at(foot, () => markings(pen, stock)))
+  }
 }
 
 // The front is only a tint, so that the squeeze can be seen even in cardboard or china.
-pub fn paint_front(pen: Pen, place: Level, shape: Container) {
+pub fn paint_front(pen: Pen, place: Place, shape: Container) {
   outline = through(shape.outline())
-  pen.faded(0.15, () => pen.fill(outline, finish(place).glaze))
+  pen.faded(0.15, () => pen.fill(outline, finish_of(place).glaze))
   gleam(pen, shape)
-  pen.tube(outline, finish(place).edge, wall.thickness + 1.0)
+  pen.tube(outline, finish_of(place).edge, wall.thickness + 1.0)
 }
 
 fn gleam(pen: Pen, shape: Container) {

@@ -1,0 +1,23 @@
+import ./aim { Aim }
+import ./coat { Coat }
+import ./playback { Playback }
+import ./samples { cup, pot_of }
+
+test "a pot is played under its own name, and never wins gold" {
+  mine = Place.own(cup)
+  var stage = Playback(mine)
+  chosen = Aim { angle: 20, power: 20 }
+  stage.launch(chosen)
+  while stage.is_moving() { stage.advance(0.1) }
+  expect stage.portrait(chosen, Coat.ginger)?.fit == 53
+  expect mine.title() == "Cup" and not mine.is_gold(100)
+}
+
+expect Place.house(:bowl).is_gold(77) and not Place.house(:bowl).is_gold(76)
+
+fn slug_of(name: Str) -> Text {
+  Place.own(pot_of(name, [80, 100, 100, 100, 100, 100])).slug()
+}
+
+expect slug_of(`Zoë's "pot" {1} & #2`) == "zoë-s-pot-1-2"
+expect slug_of("../..") == "container"

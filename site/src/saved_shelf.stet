@@ -1,0 +1,47 @@
+// The shelf that's saved in this browser. It has a key of its own, apart from the house's album,
+// and a claim in app.stet keeps other code from writing it.
+import storage
+import ./album { Portrait, Standing }
+import ./pot { Pot }
+import ./shelf { Shelf }
+
+live saved =
+  storage.slot("cat-into-box.shelf", Shelf(), from_text: recover, on.outside_change: mend())
+
+pub live pots = @saved.value
+
+// The shelf as this tab last saved it or heard of it. Storage has no lock, so another tab may write
+// over a change that it hasn't seen. What's missing is then put back from here.
+var known = Shelf()
+
+fn recover(text: Str) -> Shelf? { Shelf.recover(text) }
+
+// This starts from the newest shelf that's saved, even if another tab saved it.
+fn change<R: Owned>(make_change: pure fn(edit Shelf) -> R) -> R {
+  earlier = copy @known
+  answer = @saved.change(latest => {
+    latest.take_in(earlier)
+    make_change(edit latest)
+  })
+
+  @known = @pots
+  answer
+}
+
+fn mend() {
+  // No tab saves damage, and saving over it now would hide it from the player.
+  if @pots.is_damaged { return }
+  var mended = copy @pots
+  mended.take_in(@known)
+  if mended == @pots {
+    @known = mended
+  } else {
+    change(_ => {})
+  }
+}
+
+pub fn offer(chosen: Pot, portrait: Portrait) -> Standing? {
+  proved require portrait.is_true_of(chosen.design.shape.room())
+
+  change(latest => latest.offer(chosen, portrait))
+}
