@@ -193,6 +193,15 @@ h1, h2 { font-family: var(--font-heading); font-weight: 700 }
 @keyframes drop-in { from { opacity: 0; scale: 1.25; rotate: 7deg } }
 @keyframes develop { from { filter: brightness(2.2) sepia(1) } }
 
+/* The workshop */
+
+.workshop { width: min(56rem, 100vw - 1rem); max-width: none; max-height: calc(100dvh - 1rem) }
+.workshop form { display: grid; gap: 1rem 1.5rem; max-width: none }
+.workshop .fields { display: grid; gap: 1rem; align-content: start }
+.workshop .coats { margin: 0 }
+.numbers { display: grid; grid-template-columns: repeat(3, minmax(0, 1fr)); gap: 0.7rem }
+.numbers input { width: 100%; min-width: 0 }
+
 /* The gallery */
 
 .tally { margin-left: auto; font-weight: 600; white-space: nowrap }
@@ -253,6 +262,7 @@ button:hover .frame { rotate: -2deg }
 @media (max-width: 46rem) {
   main { padding-inline: 0.6rem }
   .masthead h1 { font-size: 1.6rem }
+  .masthead { flex-wrap: wrap; gap: 0.3rem 0.6rem }
   .masthead p { display: none }
   .play { grid-template-columns: minmax(0, 1fr); gap: 1rem }
   .controls { padding-inline: 0.4rem }

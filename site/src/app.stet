@@ -8,6 +8,7 @@ import ./saved_shelf
 import ./sound
 import ./stage { Stage }
 import ./verdict { VerdictCard }
+import ./workshop { MakeButton, Workshop }
 
 // No handler, now or later, saves anything except through these. All but the first change only the
 // shelf or one preference, so the album is only ever changed by offering it a portrait.
@@ -24,6 +25,7 @@ view Page() {
       <h1>"Cat Into Box"</h1>
       <p>"If it fits, it sits. If it doesn't, it pours."</p>
       <Tally/>
+      <MakeButton/>
     </header>
     <DamageNotice/>
     if game.notice is some(words) { <p class="alert notice" role="alert">{words}</p> }
@@ -37,6 +39,7 @@ view Page() {
     </div>
     <Gallery/>
     <YourShelf/>
+    <Workshop/>
   </main>
 }
 

@@ -3,6 +3,7 @@ import browser
 import widgets/shortcuts { Command }
 import ./game
 import ./stage { enter, focus_room }
+import ./workshop
 
 pub type Move =
   | steeper
@@ -28,7 +29,7 @@ pub live commands: List<Command<Move>> = [
 var listener = shortcuts.Listener()
 
 pub fn press(key: KeyEvent) {
-  if is_for_control(key) { return }
+  if workshop.is_open or is_for_control(key) { return }
   move = @listener.press(key, @commands) else return
   match move {
     :steeper => game.set_angle(min(game.plan.angle + 1, 90))

@@ -1,6 +1,7 @@
 // What the page tests do again and again.
 import json
 import test_tabs { BrowserTab, becomes_true, css, open_tab, wait }
+import ./shape { Measure }
 import ./shelf { Shelf }
 
 pub const waiting = "Waiting for the cat to settle…"
@@ -46,3 +47,18 @@ pub fn stock(tab: BrowserTab, stocked: Shelf, is_heard: Bool = true) {
 
 pub fn shelf_of(tab: BrowserTab) -> List<Text> { tab.texts(css(".shelf .plaque")) }
 pub fn playing(tab: BrowserTab) -> Text { tab.texts(css(".controls h2")).join("") }
+
+pub fn fill_in(tab: BrowserTab, name: Str, numbers: [Int]) {
+  for i, part in Measure.all { tab.type(part.title, "{numbers[i]}") }
+  tab.type("Name", name)
+}
+
+pub fn make(tab: BrowserTab, name: Str, numbers: [Int]) {
+  tab.click("Make a container")
+  fill_in(tab, name, numbers)
+  tab.click("Save and play")
+}
+
+pub fn numbers_in(tab: BrowserTab) -> Text {
+  Measure.all.map(part => tab.value(part.title)).join(" ")
+}

@@ -3,7 +3,7 @@
 import storage
 import ./album { Portrait, Standing }
 import ./pot { Pot }
-import ./shelf { Shelf }
+import ./shelf { Placing, Shelf }
 
 live saved =
   storage.slot("cat-into-box.shelf", Shelf(), from_text: recover, on.outside_change: mend())
@@ -39,6 +39,8 @@ fn mend() {
     change(_ => {})
   }
 }
+
+pub fn add(made: Pot) -> Placing { change(latest => latest.add(made)) }
 
 pub fn offer(chosen: Pot, portrait: Portrait) -> Standing? {
   proved require portrait.is_true_of(chosen.design.shape.room())

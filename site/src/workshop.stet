@@ -1,0 +1,123 @@
+// Where the player makes a container.
+import icons { Icon }
+import page
+import widgets/dialog
+import ./design { Design, Glaze, longest_name }
+import ./draft { Draft, Flaw }
+import ./game
+import ./pot { Pot }
+import ./saved_shelf
+import ./shape { Measure }
+import ./shelf { capacity }
+import ./stage { enter }
+
+pub var is_open = false
+var sketch = Draft()
+var refusal: Text? = none
+
+fn open(start: Draft) {
+  @sketch = start
+  @refusal = none
+  @is_open = true
+}
+
+fn close() { @is_open = false }
+
+fn save() {
+  chosen = @sketch.finished() catch flaw { return point_out(flaw) }
+  made = Pot(page.uuid(), chosen)
+  match saved_shelf.add(made) {
+    :added => go_to(made)
+    :already_there(twin) => {
+      go_to(twin)
+      game.set_notice("That shape is already on your shelf, as {twin.design.name}.")
+    }
+    :full => @refusal = "Your shelf is full. It holds {capacity} containers, so remove one first."
+    :was_removed => panic("a new pot has a new id")
+  }
+}
+
+fn go_to(chosen: Pot) {
+  close()
+  enter(:own(chosen))
+}
+
+fn point_out(flaw: Flaw) {
+  match flaw {
+    :number(part) => {
+      @refusal = "{part.title} has to be a whole number from {part.least} to {part.most}."
+      Window.focus("draft-{part.name}")
+    }
+    :name => {
+      @refusal = "Give it a name of 1 to {longest_name} characters."
+      Window.focus("draft-name")
+    }
+  }
+}
+
+pub view MakeButton() {
+  <button class="make" on.click={open(Draft())}>
+    <Icon name={icons.amphora}/>"Make a container"
+  </button>
+}
+
+// A click outside doesn't close it, since that would lose the draft.
+pub view Workshop() {
+  if not @is_open { return }
+
+  <dialog.AlertDialog class="workshop" role="dialog" aria-labelledby="workshop" on.close={close()}>
+    <h2 id="workshop">"The workshop"</h2>
+    <form novalidate on.submit={save()} on.input={@refusal = none}>
+      <div class="fields">
+        <Numbers/>
+        <Glazes/>
+        <label>
+          "Name"
+          <input id="draft-name" autocomplete="off" value={edit @sketch.name}/>
+        </label>
+      </div>
+      if @refusal is some(words) { <p class="alert warning" role="alert">{words}</p> }
+      <footer>
+        <button type="button" on.click={close()}>"Cancel"</button>
+        <button class="primary">"Save and play"</button>
+      </footer>
+    </form>
+  </dialog.AlertDialog>
+}
+
+view Numbers() {
+  <div class="numbers">
+    for part in Measure.all {
+      <label>
+        {part.title}
+        <input
+          id="draft-{part.name}"
+          type="number"
+          inputmode="numeric"
+          aria-label={part.title}
+          min={part.least}
+          max={part.most}
+          value={@sketch.field(part)}
+          on.input={@sketch.set_field(part, value)}
+        />
+        <small>"{part.least} to {part.most}"</small>
+      </label>
+    }
+  </div>
+}
+
+view Glazes() {
+  <fieldset class="coats">
+    <legend>"Glaze: {@sketch.glaze.title}"</legend>
+    for choice in Glaze.all {
+      <input
+        type="radio"
+        name="glaze"
+        aria-label={choice.title}
+        style.background-color={choice.color}
+        checked={choice == @sketch.glaze}
+        on.change={@sketch.glaze = choice}
+      />
+    }
+  </fieldset>
+}
