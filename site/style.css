@@ -196,11 +196,33 @@ h1, h2 { font-family: var(--font-heading); font-weight: 700 }
 /* The workshop */
 
 .workshop { width: min(56rem, 100vw - 1rem); max-width: none; max-height: calc(100dvh - 1rem) }
-.workshop form { display: grid; gap: 1rem 1.5rem; max-width: none }
+.workshop h2 { font-size: 1.5rem; outline: none }
+.workshop .hint { min-height: 0 }
+.workshop form {
+  display: grid;
+  grid-template-columns: minmax(0, 3fr) minmax(0, 2fr);
+  gap: 1rem 1.5rem;
+  max-width: none;
+}
+.workshop form > :is(.alert, footer) { grid-column: 1 / -1; margin: 0 }
 .workshop .fields { display: grid; gap: 1rem; align-content: start }
 .workshop .coats { margin: 0 }
 .numbers { display: grid; grid-template-columns: repeat(3, minmax(0, 1fr)); gap: 0.7rem }
 .numbers input { width: 100%; min-width: 0 }
+
+.bench {
+  position: relative;
+  align-self: start;
+  overflow: hidden;
+  border: 3px solid var(--ink);
+  border-radius: var(--radius);
+}
+.bench canvas { display: block; width: 100%; height: auto }
+.bench svg { position: absolute; inset: 0; width: 100%; height: 100%; touch-action: none }
+.bench line { stroke: #43302b77; stroke-dasharray: 3 4 }
+.bench circle { fill: var(--paper); stroke: var(--ink); stroke-width: 2.5; cursor: ew-resize }
+.bench .handle-height { cursor: ns-resize }
+.bench .held { fill: var(--primary) }
 
 /* The gallery */
 
@@ -275,9 +297,16 @@ button:hover .frame { rotate: -2deg }
   .actions button { height: 3.1rem }
 }
 
+/* On its side, a phone keeps the fields beside the picture, so there's somewhere to scroll from. */
+@media (max-width: 46rem) and (orientation: portrait) {
+  .workshop { padding: 1rem }
+  .workshop form { grid-template-columns: minmax(0, 1fr); gap: 0.7rem }
+}
+
 /* A phone on its side needs nearly all of its height for the room. */
 @media (max-height: 30rem) {
   main { padding-top: 0.2rem }
   .masthead { margin-bottom: 0.2rem }
   .masthead h1 { font-size: 1.2rem }
+  .make { height: 1.6rem; min-height: 0; padding-block: 0 }
 }

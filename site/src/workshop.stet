@@ -2,6 +2,7 @@
 import icons { Icon }
 import page
 import widgets/dialog
+import ./bench { Bench }
 import ./design { Design, Glaze, longest_name }
 import ./draft { Draft, Flaw }
 import ./game
@@ -66,8 +67,11 @@ pub view Workshop() {
   if not @is_open { return }
 
   <dialog.AlertDialog class="workshop" role="dialog" aria-labelledby="workshop" on.close={close()}>
-    <h2 id="workshop">"The workshop"</h2>
+    // If the focus began in a field, a phone's keyboard would cover the picture.
+    <h2 id="workshop" tabindex="-1" autofocus>"The workshop"</h2>
+    <p class="hint">"Drag the handles, or type the numbers. The cat is about 124 across."</p>
     <form novalidate on.submit={save()} on.input={@refusal = none}>
+      <Bench sketch={edit @sketch}/>
       <div class="fields">
         <Numbers/>
         <Glazes/>

@@ -68,6 +68,7 @@ test "a blank or long name, or a number that's out of range, can't be saved" {
 test "the game's keys do nothing in the workshop, which works by keyboard alone" {
   tab = open_game()
   tab.press_in("Make a container", "enter")
+  for key in ["space", "n", "up", "tab"] { tab.press(key) }
   for key in ["up", "tab", "down", "tab", "tab", "tab", "tab", "tab", "right", "n", "r", "tab"] {
     tab.press(key)
   }

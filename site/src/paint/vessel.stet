@@ -26,11 +26,9 @@ table finish(place: Level) -> Finish {
 fn finish_of(place: Place) -> Finish {
   match place {
     :house(stock) => finish(stock)
-    :own(made) => glazed(made.design.glaze)
+    :own(made) => Finish { glaze: made.design.glaze.color, edge: made.design.glaze.edge }
   }
 }
-
-fn glazed(glaze: Glaze) -> Finish { Finish { glaze: glaze.color, edge: glaze.edge } }
 
 // Only the house's containers have fittings and markings.
 pub fn paint_back(pen: Pen, place: Place, shape: Container) {
@@ -44,10 +42,19 @@ pub fn paint_back(pen: Pen, place: Place, shape: Container) {
 
 // The front is only a tint, so that the squeeze can be seen even in cardboard or china.
 pub fn paint_front(pen: Pen, place: Place, shape: Container) {
-  outline = through(shape.outline())
-  pen.faded(0.15, () => pen.fill(outline, finish_of(place).glaze))
+  pen.faded(0.15, () => pen.fill(through(shape.outline()), finish_of(place).glaze))
+  sides(pen, shape, finish_of(place).edge)
+}
+
+// This is for a shape that's still in the workshop.
+pub fn paint_empty(pen: Pen, glaze: Glaze, shape: Container) {
+  pen.fill(through(shape.outline()), glaze.color)
+  sides(pen, shape, glaze.edge)
+}
+
+fn sides(pen: Pen, shape: Container, edge: Str) {
   gleam(pen, shape)
-  pen.tube(outline, finish_of(place).edge, wall.thickness + 1.0)
+  pen.tube(through(shape.outline()), edge, wall.thickness + 1.0)
 }
 
 fn gleam(pen: Pen, shape: Container) {

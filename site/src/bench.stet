@@ -1,0 +1,68 @@
+// The workshop's live picture. Its handles repeat the labeled fields, for a pointer or a finger.
+import browser
+import ./draft { Draft }
+import ./handle { Grip }
+import ./paint/pen { Pen }
+import ./paint/study { corner, size }
+import ./preferences
+import ./shape { Measure }
+import ./vector { Vector }
+
+const pixels = size * 2.0
+
+pub view Bench(edit sketch: Draft) {
+  var canvas: HTMLCanvasElement? = none
+  var grip: Grip? = none
+
+  task repaint {
+    run while @canvas is not none
+    restart on @sketch.shape, @sketch.glaze, preferences.chosen_coat
+
+    pen = Pen.of(@canvas else return) else return
+    study.paint(pen, @sketch.shape, @sketch.glaze, preferences.chosen_coat, pixels.x)
+  }
+
+  fn take_hold(press: PointerEvent) {
+    if press.button != 0 or @grip is not none { return }
+    @grip = Grip.near(press.id, in_room(press), @sketch.shape)
+  }
+
+  fn follow(move: PointerEvent) {
+    if @grip is some(held) and held.pointer_id == move.id {
+      @sketch.set_field(held.part, "{held.number_at(in_room(move))}")
+    }
+  }
+
+  fn let_go(pointer_id: Int) {
+    if @grip?.pointer_id == pointer_id { @grip = none }
+  }
+
+  <div class="bench" role="img" aria-label="Your container, with the cat beside it for scale">
+    <canvas width={pixels.x} height={pixels.y} on.mount={@canvas = element}></canvas>
+    <svg
+      viewBox="{corner.x} {corner.y} {size.x} {size.y}"
+      on.pointerdown={take_hold(event)}
+      on.pointermove={follow(event)}
+      on.pointerup={let_go(event.id)}
+      on.pointercancel={let_go(event.id)}
+    >
+      for i, rung in @sketch.shape.profile().rungs key i {
+        <line x1={rung.left} y1={rung.y} x2={rung.right} y2={rung.y}/>
+      }
+      for part in Measure.all {
+        spot = handle.place_of(part, @sketch.shape)
+        <circle
+          class="handle-{part.name}"
+          class.held={@grip?.part == part}
+          cx={spot.x}
+          cy={spot.y}
+          r="10"
+        />
+      }
+    </svg>
+  </div>
+}
+
+fn in_room(event: PointerEvent) -> Vector {
+  corner + Vector(event.x, event.y) * (size.x / event.width)
+}
