@@ -61,7 +61,7 @@ h1, h2 { font-family: var(--font-heading); font-weight: 700 }
 
 .controls { display: flex; flex-direction: column; gap: 1.1rem }
 /* A name may be 24 wide letters with no space. */
-.controls h2, .plaque b, .notice { overflow-wrap: anywhere }
+.controls h2, .plaque b, .notice, .confirm { overflow-wrap: anywhere }
 .controls h2 { margin: 0.1rem 0 0.3rem; font-size: 1.8rem }
 .eyebrow {
   font-size: 0.75rem;
@@ -91,6 +91,9 @@ h1, h2 { font-family: var(--font-heading); font-weight: 700 }
 }
 .scores dt { font-size: 0.78rem; color: inherit }
 .scores dd { margin: 0; font: 700 1.5rem/1.2 var(--font-heading) }
+
+.tools { display: flex; flex-wrap: wrap; gap: 0.4rem }
+.tools button { flex: auto }
 
 .extras {
   display: flex;

@@ -1,3 +1,4 @@
+import widgets/dialog
 import ./archive
 import ./controls { Controls }
 import ./gallery { DamageNotice, Gallery, Tally, YourShelf }
@@ -18,6 +19,8 @@ claim never uses Storage.set except [
   preferences.choose_coat,
   sound.toggle,
 ]
+
+claim before saved_shelf.remove(_) { dialog.confirm returned true }
 
 view Page() {
   <main on.keydown={keys.press(event)}>
@@ -40,6 +43,7 @@ view Page() {
     <Gallery/>
     <YourShelf/>
     <Workshop/>
+    <dialog.ConfirmDialog/>
   </main>
 }
 

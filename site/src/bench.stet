@@ -10,7 +10,7 @@ import ./vector { Vector }
 
 const pixels = size * 2.0
 
-pub view Bench(edit sketch: Draft) {
+pub view Bench(edit sketch: Draft, has_handles: Bool) {
   var canvas: HTMLCanvasElement? = none
   var grip: Grip? = none
 
@@ -39,27 +39,29 @@ pub view Bench(edit sketch: Draft) {
 
   <div class="bench" role="img" aria-label="Your container, with the cat beside it for scale">
     <canvas width={pixels.x} height={pixels.y} on.mount={@canvas = element}></canvas>
-    <svg
-      viewBox="{corner.x} {corner.y} {size.x} {size.y}"
-      on.pointerdown={take_hold(event)}
-      on.pointermove={follow(event)}
-      on.pointerup={let_go(event.id)}
-      on.pointercancel={let_go(event.id)}
-    >
-      for i, rung in @sketch.shape.profile().rungs key i {
-        <line x1={rung.left} y1={rung.y} x2={rung.right} y2={rung.y}/>
-      }
-      for part in Measure.all {
-        spot = handle.place_of(part, @sketch.shape)
-        <circle
-          class="handle-{part.name}"
-          class.held={@grip?.part == part}
-          cx={spot.x}
-          cy={spot.y}
-          r="10"
-        />
-      }
-    </svg>
+    if has_handles {
+      <svg
+        viewBox="{corner.x} {corner.y} {size.x} {size.y}"
+        on.pointerdown={take_hold(event)}
+        on.pointermove={follow(event)}
+        on.pointerup={let_go(event.id)}
+        on.pointercancel={let_go(event.id)}
+      >
+        for i, rung in @sketch.shape.profile().rungs key i {
+          <line x1={rung.left} y1={rung.y} x2={rung.right} y2={rung.y}/>
+        }
+        for part in Measure.all {
+          spot = handle.place_of(part, @sketch.shape)
+          <circle
+            class="handle-{part.name}"
+            class.held={@grip?.part == part}
+            cx={spot.x}
+            cy={spot.y}
+            r="10"
+          />
+        }
+      </svg>
+    }
   </div>
 }
 

@@ -3,6 +3,7 @@ import icons { Icon }
 import ./game
 import ./help { Help }
 import ./level { Level }
+import ./pot_tools { PotTools }
 import ./preferences { CoatPicker }
 import ./sound { SoundButton }
 import ./stage { focus_room }
@@ -87,6 +88,7 @@ pub view Controls() {
         <Icon name={icons.rotate_ccw}/>"Call the cat back"
       </button>
     </div>
+    if game.place is :own(made) { <PotTools key={made.id} chosen={made}/> }
     <div class="extras">
       <CoatPicker/>
       <Help/>

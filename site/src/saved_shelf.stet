@@ -2,6 +2,7 @@
 // and a claim in app.stet keeps other code from writing it.
 import storage
 import ./album { Portrait, Standing }
+import ./design { Glaze, Name }
 import ./pot { Pot }
 import ./shelf { Placing, Shelf }
 
@@ -41,6 +42,13 @@ fn mend() {
 }
 
 pub fn add(made: Pot) -> Placing { change(latest => latest.add(made)) }
+
+// This does nothing if the pot has gone.
+pub fn restyle(chosen: Pot, name: Name, glaze: Glaze) {
+  _ = change(latest => latest.restyle(chosen, name, glaze))
+}
+
+pub fn remove(chosen: Pot) { change(latest => latest.remove(chosen.id)) }
 
 pub fn offer(chosen: Pot, portrait: Portrait) -> Standing? {
   proved require portrait.is_true_of(chosen.design.shape.room())

@@ -1,4 +1,4 @@
-// Where the player makes a container.
+// Where the player makes a container, or changes one's name and glaze.
 import icons { Icon }
 import page
 import widgets/dialog
@@ -16,17 +16,31 @@ pub var is_open = false
 var sketch = Draft()
 var refusal: Text? = none
 
-fn open(start: Draft) {
+// This is none while a new container is being made.
+var restyled: Pot? = none
+
+pub fn open(start: Draft) {
   @sketch = start
   @refusal = none
+  @restyled = none
   @is_open = true
+}
+
+pub fn open_to_restyle(chosen: Pot) {
+  open(Draft.of(chosen.design))
+  @restyled = chosen
 }
 
 fn close() { @is_open = false }
 
 fn save() {
   chosen = @sketch.finished() catch flaw { return point_out(flaw) }
-  made = Pot(page.uuid(), chosen)
+  original = @restyled else return add(Pot(page.uuid(), chosen))
+  saved_shelf.restyle(original, chosen.name, chosen.glaze)
+  close()
+}
+
+fn add(made: Pot) {
   match saved_shelf.add(made) {
     :added => go_to(made)
     :already_there(twin) => {
@@ -66,14 +80,22 @@ pub view MakeButton() {
 pub view Workshop() {
   if not @is_open { return }
 
+  is_new = @restyled is none
+
   <dialog.AlertDialog class="workshop" role="dialog" aria-labelledby="workshop" on.close={close()}>
     // If the focus began in a field, a phone's keyboard would cover the picture.
     <h2 id="workshop" tabindex="-1" autofocus>"The workshop"</h2>
-    <p class="hint">"Drag the handles, or type the numbers. The cat is about 124 across."</p>
+    <p class="hint">
+      if is_new {
+        "Drag the handles, or type the numbers. The cat is about 124 across."
+      } else {
+        "Its shape can't be changed, and its best stays."
+      }
+    </p>
     <form novalidate on.submit={save()} on.input={@refusal = none}>
-      <Bench sketch={edit @sketch}/>
+      <Bench sketch={edit @sketch} has_handles={is_new}/>
       <div class="fields">
-        <Numbers/>
+        if is_new { <Numbers/> }
         <Glazes/>
         <label>
           "Name"
@@ -83,7 +105,9 @@ pub view Workshop() {
       if @refusal is some(words) { <p class="alert warning" role="alert">{words}</p> }
       <footer>
         <button type="button" on.click={close()}>"Cancel"</button>
-        <button class="primary">"Save and play"</button>
+        <button class="primary">
+          if is_new { "Save and play" } else { "Save" }
+        </button>
       </footer>
     </form>
   </dialog.AlertDialog>

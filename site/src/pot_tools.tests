@@ -1,0 +1,102 @@
+import test_tabs { css, wait }
+import ./player {
+  caption_of, make, numbers_in, open_game, pick, play, playing, settle, shelf_key, shelf_of,
+  start_leap, stock, waiting,
+}
+import ./samples { crate, cup, shelf_with }
+
+with test_tabs
+
+const cup_numbers = [80, 100, 100, 100, 100, 100]
+
+test "a new name and glaze keep the best, and a copy of another height has none" {
+  tab = open_game()
+  make(tab, "Cup", cup_numbers)
+  play(tab, 20, 20)
+  tab.click("Change name or glaze")
+  expect tab.count(css(".workshop [type=number], .workshop .bench circle")) == 0
+  tab.type("Name", "Your mug")
+  tab.click("Cobalt")
+  tab.click("Save")
+  expect playing(tab) == "Your mug" and shelf_of(tab) == ["Your mug 53% cat inside"]
+  expect tab.texts(css("#visit-mug .plaque")) == ["Your mug No cat yet"]
+  tab.click("Save the picture")
+  wait(2s)
+  expect tab.downloads().map(file => file.name) == ["cat-in-your-mug-53.png"]
+  tab.click("Make one like this")
+  expect numbers_in(tab) == "80 100 100 100 100 100" and tab.is_checked("Cobalt")
+  expect tab.count(css(".workshop [type=number], .workshop .bench circle")) == 12
+  tab.type("Height", "81")
+  tab.click("Save and play")
+  expect tab.texts(css(".scores dd")) == ["None"]
+  tab.reload()
+  expect shelf_of(tab) == ["Your mug 53% cat inside", "Your mug No cat yet"]
+}
+
+test "another tab's new name and glaze show at once, and don't disturb a leap" {
+  (one, two) = (open_game(), open_game())
+  make(one, "Cup", cup_numbers)
+  pick(two, "Cup")
+  start_leap(two, 20, 20)
+  one.click("Change name or glaze")
+  one.type("Name", "Beaker")
+  one.click("Cobalt")
+  one.click("Save")
+  picture = css(".shelf canvas")
+  side = two.bounding_box(picture).width
+  expect two.color_at(picture, side * 0.5, side * 0.5).b == 200 and playing(two) == "Beaker"
+  expect caption_of(two) == waiting
+  settle(two)
+  expect shelf_of(one) == ["Beaker 53% cat inside"]
+}
+
+test "removing asks first, and takes only that container" {
+  tab = open_game()
+  stock(tab, shelf_with([(cup, 53), (crate, 100)]))
+  pick(tab, "Cup")
+  tab.click("Remove")
+  tab.press("n")
+  tab.click("Keep it")
+  expect playing(tab) == "Cup" and shelf_of(tab).size == 2
+  tab.click("Remove")
+  tab.click("Remove it")
+  expect playing(tab) == "Delivery box" and tab.is_focused(css("#room"))
+
+  // Another tab read the shelf just before this one saved it.
+  stock(tab, shelf_with([(cup, 60), (crate, 100)]))
+  tab.reload()
+  expect shelf_of(tab) == ["Crate 100% cat inside"]
+}
+
+test "a container that's removed during another tab's leap stays removed, with its best" {
+  set_time_limit(3m)
+  (one, two) = (open_game(), open_game())
+  make(two, "Cup", cup_numbers)
+  play(two, 20, 20)
+  pick(one, "Cup")
+  start_leap(two, 20, 20)
+  one.click("Remove")
+  one.click("Remove it")
+  wait(6s)
+  expect playing(two) == "Delivery box" and two.count(css(".verdict")) == 0
+  expect shelf_of(one) == [] and shelf_of(two) == []
+  if each(true, false) {
+    for tab in [one, two] { tab.reload() }
+    expect shelf_of(one) == [] and shelf_of(two) == []
+  }
+
+  make(one, "Cup", cup_numbers)
+  expect shelf_of(one) == ["Cup No cat yet"] and shelf_of(two) == ["Cup No cat yet"]
+}
+
+test "renaming a container that another tab has removed doesn't bring it back" {
+  tab = open_game()
+  var stocked = shelf_with([(cup, 53)])
+  stock(tab, stocked)
+  pick(tab, "Cup")
+  tab.click("Change name or glaze")
+  stocked.remove(cup.id)
+  stock(tab, stocked, is_heard: each(true, false))
+  tab.click("Save")
+  expect shelf_of(tab) == [] and tab.has_text(css(".notice"), "no longer on your shelf")
+}
