@@ -94,6 +94,8 @@ h1, h2 { font-family: var(--font-heading); font-weight: 700 }
 
 .tools { display: flex; flex-wrap: wrap; gap: 0.4rem }
 .tools button { flex: auto }
+.tools p { width: 100%; margin: 0; font-size: 0.85rem }
+.tools code { overflow-wrap: anywhere; user-select: all }
 
 .extras {
   display: flex;

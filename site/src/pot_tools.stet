@@ -1,6 +1,7 @@
 // What can be done with the pot that's being played.
 import icons { Icon }
 import widgets/dialog
+import ./address
 import ./draft { Draft }
 import ./pot { Pot }
 import ./saved_shelf
@@ -23,7 +24,22 @@ action ask_to_remove(chosen: Pot) {
   focus_room()
 }
 
+data Copying { link: Text, is_done: Bool }
+
 pub view PotTools(chosen: Pot) {
+  // What was said about an earlier link goes when the name or the glaze changes.
+  var latest_copy: Copying? = none
+  live link = address.link_to(chosen.design)
+  live has_copied = if @latest_copy?.link == @link { @latest_copy?.is_done } else { none }
+
+  action copy_link() {
+    skip if running
+
+    sent = copy @link
+    is_done = await Clipboard.write(sent)
+    @latest_copy = Copying { link: sent, is_done }
+  }
+
   <div class="tools" role="group" aria-label="This container">
     <button class="small" on.click={workshop.open_to_restyle(chosen)}>
       <Icon name={icons.pencil}/>"Change name or glaze"
@@ -31,8 +47,15 @@ pub view PotTools(chosen: Pot) {
     <button class="small" on.click={workshop.open(Draft.of(chosen.design))}>
       <Icon name={icons.copy_plus}/>"Make one like this"
     </button>
+    <button class="small" on.click={copy_link()}><Icon name={icons.link}/>"Copy link"</button>
     <button class="small" on.click={ask_to_remove(chosen)}>
       <Icon name={icons.trash}/>"Remove"
     </button>
+    <p role="status">
+      if @has_copied == true { "Link copied." }
+      if @has_copied == false {
+        "This browser wouldn't copy the link, so here it is: " <code>{@link}</code>
+      }
+    </p>
   </div>
 }

@@ -2,6 +2,7 @@
 import icons { Icon }
 import page
 import widgets/dialog
+import ./address
 import ./bench { Bench }
 import ./design { Design, Glaze, longest_name }
 import ./draft { Draft, Flaw }
@@ -31,7 +32,23 @@ pub fn open_to_restyle(chosen: Pot) {
   @restyled = chosen
 }
 
-fn close() { @is_open = false }
+fn close() {
+  @is_open = false
+  address.forget_link()
+}
+
+task follow_link {
+  match address.reading {
+    :no_link => return
+    :design(sent) => open(Draft.of(sent))
+    :broken => {
+      game.set_notice(
+        "That link doesn't describe a container that can be made, so nothing was saved."
+      )
+      address.forget_link()
+    }
+  }
+}
 
 fn save() {
   chosen = @sketch.finished() catch flaw { return point_out(flaw) }

@@ -1,0 +1,14 @@
+// The link in the page's own address, if it was opened from one.
+import browser
+import router
+import ./design { Design }
+import ./link
+
+pub fn link_to(made: Design) -> Text { "{window.origin}/?{link.query_for(made)}" }
+
+pub live reading = link.read_query(router.url.cut('#').0.cut('?').1 else "")
+
+// Otherwise a reload would follow the link again.
+pub fn forget_link() {
+  if @reading != :no_link { router.replace("/") }
+}
