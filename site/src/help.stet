@@ -18,6 +18,22 @@ pub view Help() {
         "Once it has settled, you score the share of its body that's inside and below the rim. "
         "Ears and tail don't count. Each container keeps only your best."
       </p>
+      <h3>"Your own containers"</h3>
+      <p>
+        "Choose Make a container, then drag its handles or type its six numbers, and give it a "
+        "glaze and a name. It has no gold frame and isn't in the tally. Some shapes let very "
+        "little cat in."
+      </p>
+      <p>
+        "Your shelf, below the gallery, holds twelve, and one of each shape. Next and N stay on "
+        "the shelf while you're playing there. A container's name and glaze can be changed, and "
+        "its best stays. For another shape, choose Make one like this. Removing one takes its "
+        "best with it."
+      </p>
+      <p>
+        "Copy link lets you send a container to a friend, without your score. It opens in their "
+        "workshop, and nothing is saved until they save it."
+      </p>
       <shortcuts.Sheet commands={keys.commands}/>
       <footer>
         <button class="primary" on.click={@is_open = false}>"Back to the cat"</button>
