@@ -129,6 +129,7 @@ h1, h2 { font-family: var(--font-heading); font-weight: 700 }
 .coats input::before, .coats input::after { content: none }
 .coats input:checked { box-shadow: 0 0 0 2px var(--paper), 0 0 0 4px var(--primary) }
 
+.help h2 { outline: none }
 .help p { color: inherit }
 .help kbd { font-size: 0.95rem; color: var(--foreground) }
 
@@ -212,7 +213,12 @@ h1, h2 { font-family: var(--font-heading); font-weight: 700 }
 .workshop form > :is(.alert, footer) { grid-column: 1 / -1; margin: 0 }
 .workshop .fields { display: grid; gap: 1rem; align-content: start }
 .workshop .coats { margin: 0 }
-.numbers { display: grid; grid-template-columns: repeat(3, minmax(0, 1fr)); gap: 0.7rem }
+.numbers {
+  display: grid;
+  grid-template-columns: repeat(3, minmax(0, 1fr));
+  align-items: end;
+  gap: 0.7rem;
+}
 .numbers input { width: 100%; min-width: 0 }
 
 .bench {

@@ -9,7 +9,8 @@ pub view Help() {
   <button class="ghost" on.click={@is_open = true}><Icon name={icons.info}/>"How to play"</button>
   if @is_open {
     <dialog.Dialog class="help" aria-label="Instructions" on.close={@is_open = false}>
-      <h2>"Getting a cat into things"</h2>
+      // If the focus began at the button, a short screen would open at the end of the text.
+      <h2 tabindex="-1" autofocus>"Getting a cat into things"</h2>
       <p>
         "Drag back anywhere in the room and let go, or use the sliders. Speed forces the cat "
         "through a narrow neck, but can bounce it out again. It oozes until it falls asleep."

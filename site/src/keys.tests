@@ -49,3 +49,11 @@ test "Escape cancels a drag" {
   tab.pointer_up()
   expect caption_of(tab) != waiting and tab.texts(css(".sliders b")) == ["60°", "25"]
 }
+
+test "on a phone, the help opens at its beginning" {
+  tab = open_game()
+  tab.resize(360, 640)
+  tab.click("How to play")
+  expect tab.bounding_box(css(".help h2")).y >= 0.0
+  expect tab.texts(css(".help h3")) == ["Your own containers"]
+}

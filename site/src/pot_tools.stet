@@ -41,13 +41,13 @@ pub view PotTools(chosen: Pot) {
   }
 
   <div class="tools" role="group" aria-label="This container">
-    <button class="small" on.click={workshop.open_to_restyle(chosen)}>
-      <Icon name={icons.pencil}/>"Change name or glaze"
-    </button>
     <button class="small" on.click={workshop.open(Draft.of(chosen.design))}>
       <Icon name={icons.copy_plus}/>"Make one like this"
     </button>
     <button class="small" on.click={copy_link()}><Icon name={icons.link}/>"Copy link"</button>
+    <button class="small" on.click={workshop.open_to_restyle(chosen)}>
+      <Icon name={icons.pencil}/>"Change name or glaze"
+    </button>
     <button class="small" on.click={ask_to_remove(chosen)}>
       <Icon name={icons.trash}/>"Remove"
     </button>

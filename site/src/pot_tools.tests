@@ -3,7 +3,7 @@ import ./player {
   caption_of, make, numbers_in, open_game, pick, play, playing, settle, shelf_key, shelf_of,
   start_leap, stock, waiting,
 }
-import ./samples { crate, cup, shelf_with }
+import ./samples { crate, cup, pot_of, shelf_with }
 
 with test_tabs
 
@@ -99,4 +99,21 @@ test "renaming a container that another tab has removed doesn't bring it back" {
   stock(tab, stocked, is_heard: each(true, false))
   tab.click("Save")
   expect shelf_of(tab) == [] and tab.has_text(css(".notice"), "no longer on your shelf")
+}
+
+test "a full shelf of the longest names fits a phone, and survives a cat on the keyboard" {
+  set_time_limit(5m)
+  tab = open_game()
+  name = "W".repeat(24)
+  stock(
+    tab,
+    shelf_with(List.filled_by(12, i => (pot_of(name, [240 - i, 220, 220, 220, 220, 220]), 90))),
+  )
+  tab.resize(360, 740)
+  tab.click(css(".shelf li:last-child button"))
+  expect playing(tab) == name and not tab.overflows_horizontally(css("html"))
+  tab.click("Remove")
+  expect not tab.overflows_horizontally(css("dialog"))
+  tab.click("Keep it")
+  tab.run_random_steps(40)
 }

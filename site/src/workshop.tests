@@ -99,3 +99,13 @@ test "with storage full, a new container can still be played, and the player is 
   play(tab, 20, 20)
   expect shelf_of(tab) == ["Cup 53% cat inside"] and tab.screen().contains("couldn't be saved")
 }
+
+test "a fraction that's typed a key at a time is refused, and not turned into another number" {
+  tab = open_game()
+  tab.click("Make a container")
+  tab.type("Name", "Crate")
+  tab.type("Base width", "")
+  for key in ["6", "0", ".", "5", "enter"] { tab.press(key) }
+  expect refusal_in(tab) == "Base width has to be a whole number from 50 to 220."
+  expect tab.value("Base width") == "60.5"
+}
