@@ -1,5 +1,4 @@
 // A container that can be played, which is one of the house's or one of the player's own.
-import unicode
 import ./container { Percent }
 import ./level { Level }
 import ./pot { Pot }
@@ -24,13 +23,15 @@ pub fn Place.title(self) -> Text {
 // Only the house's containers have gold frames.
 pub fn Place.is_gold(self, fit: Percent) -> Bool { self is :house(stock) and fit >= stock.goal }
 
-// The container's name in a file's, where only letters and digits are safe on every system.
+const punctuation = ascii_set_where(byte => not (byte is 'a'..='z' | 'A'..='Z' | '0'..='9'))
+
+// The container's name in a file's, where ASCII's punctuation isn't safe on every system.
 pub fn Place.slug(self) -> Text {
   match self {
     :house(stock) => stock.name
     :own(made) => {
-      words = unicode.split_where(made.design.name, letter => not unicode.is_word_char(letter))
-      slug = unicode.lower(words.filter(word => not word.is_empty()).join("-"))
+      words = made.design.name.split_in(punctuation).list().filter(word => not word.is_empty())
+      slug = words.join("-").lower_ascii()
       if slug.is_empty() { "container" } else { slug }
     }
   }
