@@ -53,7 +53,7 @@ fn survey(title: Str, scene: Room, tried: [Aim]) -> Int {
 fn main() -> u8 {
   (is_house, stride) = match Env.args() {
     [] => (true, 1)
-    ["shapes"] => (false, 5)
+    ["shapes"] => (false, 3)
     [word] => (true, word.to_int() else 0)
     ["shapes", word] => (false, word.to_int() else 0)
     else => (true, 0)
