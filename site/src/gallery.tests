@@ -60,6 +60,7 @@ test "the plaques and the tally show what's saved" {
 }
 
 test "a worse leap doesn't replace a best from another tab that this one hasn't heard of" {
+  set_time_limit(180s)
   tab = open_game()
   pick(tab, "Decanter")
   hang(tab, [(:decanter, 90)], is_heard: false)

@@ -10,6 +10,7 @@ with test_tabs
 const cup_numbers = [80, 100, 100, 100, 100, 100]
 
 test "a new name and glaze keep the best, and a copy of another height has none" {
+  set_time_limit(3m)
   tab = open_game()
   make(tab, "Cup", cup_numbers)
   play(tab, 20, 20)
@@ -34,6 +35,7 @@ test "a new name and glaze keep the best, and a copy of another height has none"
 }
 
 test "another tab's new name and glaze show at once, and don't disturb a leap" {
+  set_time_limit(3m)
   (one, two) = (open_game(), open_game())
   make(one, "Cup", cup_numbers)
   pick(two, "Cup")

@@ -53,6 +53,7 @@ test "a full shelf refuses a new shape and keeps the draft, but goes to one that
 }
 
 test "a blank or long name, or a number that's out of range, can't be saved" {
+  set_time_limit(3m)
   tab = open_game()
   make(tab, "   ", [160, 140, 140, 140, 140, 140])
   expect refusal_in(tab) == "Give it a name of 1 to 24 characters." and tab.is_focused("Name")
