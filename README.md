@@ -1,6 +1,6 @@
 # Cat Into Box
 
-A very large, nearly liquid cat wants to sit in twelve containers that look too small. Set its leap, and watch it squash, ooze and fall asleep. Speed forces it through a narrow neck, but can bounce it out again. Each success becomes a portrait, which you can save as a picture, and the best for each container hangs in a gallery.
+A very large, nearly liquid cat wants to sit in twelve containers that look too small. Set its leap, and watch it squash, ooze and fall asleep. Speed forces it through a narrow neck, but can bounce it out again. Each success becomes a portrait, which you can save as a picture, and the best for each container hangs in a gallery, unless you hang another in its place.
 
 To aim, drag back anywhere in the room and let go, or use the sliders or the arrow keys. Space leaps, R calls the cat back, and N goes to the next container. Pick any frame in the gallery to play that one. You can also make containers of your own, keep them and send them to friends.
 
@@ -11,11 +11,19 @@ It's a web page that draws on a 2D canvas, written in Stet. Stet's pages are exp
     stet prove
     stet release        # writes the site to site/dist
 
+## Choosing what hangs
+
+Every portrait's card has a "Hang this one" button, in the house and on your shelf. It puts that portrait in its container's frame, with the pose, coat and percentage that the card shows. The card stays open, and says "Hanging in its frame" in place of the button. A first portrait or a new best goes up by itself, so its card says that from the start. A tie changes nothing unless you hang it, and a miss has no card.
+
+The portrait stays until you hang another there, set a new best there or remove that container. It survives reloads and a new name or glaze, and shows in other tabs.
+
+A frame's plaque gives the true fit of the cat that's pictured there, in that container. Hanging a portrait changes no other container's frame, and never brings back a removed container.
+
 ## Your own containers
 
 "Make a container" opens the workshop. A shape is six whole numbers in the room's units: a height from 80 to 240, and five evenly spaced widths from rim to base. The rim's is 70 to 220, and the others are 50 to 220. Drag the handles on the picture or type the numbers, choose a glaze and a name, and save to play it. Canceling saves nothing, and the game's keys do nothing there. **Some shapes may let very little cat in,** and leaps at these shapes are [checked only by sampling](#the-physics-is-only-tested).
 
-- **Playing.** It stands in the Decanter's place, and plays like any container, but has no gold frame and isn't in the tally. Next and N stay on your shelf, or in the house, whichever is being played.
+- **Playing.** It stands in the Decanter's place, and plays like any container, but has no gold frame and isn't in the tally. Next and N stay on your shelf, or in the house, whichever is being played. From 50% to 99%, its card reads "More in than out."
 - **Your shelf** hangs below the gallery, and holds twelve, oldest first. It survives reloads and shows in other tabs. A thirteenth is refused, and the draft stays.
 - **The six numbers are the container.** Saving a shape that's already on the shelf goes to it, and changes nothing. Its name and glaze can be changed, and its best stays. Its shape can't, but "Make one like this" starts from a copy.
 - **Removing one** asks first, and takes its best with it, in every tab. Whoever is playing it goes back to the house, and a leap under way isn't judged. Made again, it has no best.
@@ -29,7 +37,9 @@ A best belongs to the exact shape that it was won in, and is lost only to a bett
 
 - "Below the rim" means below the rim **and between the walls**. A cat on the floor beside a vase scores nothing.
 - The percentage is rounded down, and a success is 1% or more. On a tie, the earlier portrait stays.
-- Every success is shown as a portrait, but only each container's best is kept, in this browser.
+- Every success is shown as a portrait, but only each container's best and the one that you've hung there are kept, in this browser.
+- **Hanging a worse portrait doesn't cost you your best.** "Your best", the tally, the gold frame with its star, and the aim that a container starts with all go by the best. So a gold frame may hold a 91% cat, and a leap has to beat the best, not that cat, to go up by itself. The best's picture comes back only if you make that leap again and hang it.
+- A card says "Hanging in its frame" just while that very portrait is there. So it says so if you repeat the framed leap in the same coat, and its button comes back if another tab hangs something else.
 - The cat oozes for about three seconds and then sleeps where it is, even if that's halfway over a rim or still sliding down a jar. Sleep ends the oozing because without it nearly every hit would win gold. It stays awake while it's toppling, with its weight out beyond all that it touches.
 - Ears, tail and fur are only drawn, and aren't part of its area. It passes in front of table legs, handles, flaps and the glass's stem.
 - A leap that's abandoned before the cat settles isn't judged. Nor is a cat that's stuck because its moves are refused, which waits to be called back. No leap is known to do that.
