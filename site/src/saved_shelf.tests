@@ -20,7 +20,7 @@ test "a pot keeps its own best, and leaves the house alone" {
   expect tab.is_visible("A new best, up from 63%.") and tab.count(css(".gold")) == 0
   play(tab, 10, 35)
   expect tab.texts(css(".print figcaption > *"))
-    == ["63% cat inside", "There's room for more cat.", "Your best is still 100%."]
+    == ["63% cat inside", "More in than out.", "Your best is still 100%."]
   expect tab.texts(css(".scores dd")) == ["100%"] and tab.stored(:local, album_key) is none
   tab.click("Next")
   expect playing(tab) == "Cup"

@@ -6,12 +6,14 @@ import ./game { Verdict }
 import ./picture { Picture }
 import ./stage { enter, focus_room }
 
-table remark(fit: Success, is_gold: Bool) -> Str {
-  100     | _    => "Entirely liquid."
-  _       | true => "It fits, so it sits."
-  1..=19  | _    => "Technically in it."
-  20..=49 | _    => "A fine cork."
-  _       | _    => "There's room for more cat."
+// A player's own container has no goal, so nothing says whether it has room for more.
+table remark(fit: Success, is_gold: Bool, is_own: Bool) -> Str {
+  100     | _    | _     => "Entirely liquid."
+  _       | true | _     => "It fits, so it sits."
+  1..=19  | _    | _     => "Technically in it."
+  20..=49 | _    | _     => "A fine cork."
+  _       | _    | true  => "More in than out."
+  _       | _    | false => "There's room for more cat."
 }
 
 fn comparison(standing: Standing) -> Text {
@@ -31,7 +33,7 @@ pub view VerdictCard(shown: Verdict) {
       <Picture place={game.place} portrait={copy shown.portrait}/>
       <figcaption>
         <strong>"{shown.portrait.fit}% cat inside"</strong>
-        <em>{remark(shown.portrait.fit, is_gold)}</em>
+        <em>{remark(shown.portrait.fit, is_gold, game.place is :own(_))}</em>
         <small>{comparison(shown.standing)}</small>
       </figcaption>
     </figure>

@@ -6,6 +6,16 @@ with test_tabs
 fn label(tab: BrowserTab) -> List<Text> { tab.texts(css(".print figcaption > *")) }
 fn scores(tab: BrowserTab) -> List<Text> { tab.texts(css(".scores dd")) }
 
+test "from 50% to 99%, a player's own container has a remark of its own" {
+  fit = Success(each(1..=100))
+  (own, house) = (remark(fit, false, true), remark(fit, false, false))
+  if 50 <= fit <= 99 {
+    expect own == "More in than out." and house == "There's room for more cat."
+  } else {
+    expect own == house
+  }
+}
+
 test "a success becomes a labeled portrait, and Next goes on to a fresh room" {
   tab = open_game()
   expect scores(tab) == ["None", "100%"]
