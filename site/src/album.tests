@@ -1,4 +1,4 @@
-import ./samples { block_portrait }
+import ./samples { block_portrait, sunk_in }
 import ./squeeze
 
 fn portrait_of(fit: Success, angle: aim.Angle = 45) -> Portrait {
@@ -136,12 +136,7 @@ test "a stray quote in the fishbowl's name doesn't hang its cat in the bowl's fr
   expect bests(Album.recover(saved)) == [75, 0, 77, 78]
 }
 
-// A whole cat that's sunk into the container's mouth.
-fn sunk_portrait(place: Level, depth: F64) -> Portrait {
-  vessel = place.room().container
-  sunk = Body.sitting(vessel.rim().middle() + Vector(0.0, depth))
-  Portrait { fit: Success(vessel.fit(sunk.outline())), aim: Aim {}, ring: sunk.ring }
-}
+fn sunk_portrait(place: Level, depth: F64) -> Portrait { sunk_in(place.room(), depth) }
 
 fn read_back(place: Level, portrait: Portrait) -> Album {
   var album = Album()

@@ -1,6 +1,7 @@
 // Portraits and pots for tests that don't need a real leap or the workshop.
 import ./aim { Aim }
 import ./album { Portrait, Success }
+import ./body { Body }
 import ./design { Design, Name }
 import ./level { Level }
 import ./pot { Pot }
@@ -26,6 +27,12 @@ fn block_in(scene: Room, fit: Success, chosen: Aim) -> Portrait {
   })
 
   Portrait { fit, aim: chosen, ring }
+}
+
+// A whole cat that's sunk into the container's mouth.
+pub fn sunk_in(scene: Room, depth: F64) -> Portrait {
+  sunk = Body.sitting(scene.container.rim().middle() + Vector(0.0, depth))
+  Portrait { fit: Success(scene.container.fit(sunk.outline())), aim: Aim {}, ring: sunk.ring }
 }
 
 pub fn pot_of(name: Str, numbers: [Int]) -> Pot {

@@ -1,8 +1,5 @@
-import ./aim { Aim }
 import ./album { Success }
-import ./body { Body }
-import ./samples { crate, cup, hourglass, jar, pot_of, pot_portrait, shelf_with }
-import ./vector { Vector }
+import ./samples { crate, cup, hourglass, jar, pot_of, pot_portrait, shelf_with, sunk_in }
 
 fn three_pots() -> Shelf { shelf_with([(crate, 100), (hourglass, 63), (cup, 53)]) }
 
@@ -100,12 +97,7 @@ test "no name confuses the salvage, and a removal outlasts damage" {
   expect found.entries == stocked.entries[..1] and found.removed == [cup.id]
 }
 
-// A whole cat that's sunk into the pot's mouth.
-fn sunk_portrait(made: Pot) -> Portrait {
-  vessel = made.design.shape.room().container
-  sunk = Body.sitting(vessel.rim().middle() + Vector(0.0, 60.0))
-  Portrait { fit: Success(vessel.fit(sunk.outline())), aim: Aim {}, ring: sunk.ring }
-}
+fn sunk_portrait(made: Pot) -> Portrait { sunk_in(made.design.shape.room(), 60.0) }
 
 // The middle pot has no best, and mustn't be given its neighbor's.
 fn two_whole_cats() -> Shelf {

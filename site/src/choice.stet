@@ -1,0 +1,38 @@
+// A portrait that the player has hung in a frame, in place of the container's best.
+import json { Json }
+import ./album { Portrait }
+import ./body { Body }
+import ./container { Percent }
+import ./room { Room }
+
+// `best` is the container's best when the portrait was hung.
+pub data Choice { portrait: Portrait, best: Percent }
+pub Choice is Json { is_saved = true }
+
+// Reads a saved choice, and puts its label right. A torn cat has no fit that a plaque could give,
+// so it's dropped, which costs no score.
+pub fn Choice.recover(saved: Str, scene: Room) -> Choice? {
+  claim if result is some(kept) { kept.portrait.is_true_of(scene) }
+  claim if json.try_decode<Choice>(saved) is some(was) and Body.of(was.portrait.ring) is not none {
+    if was.portrait.is_true_of(scene) { result == was }
+  }
+
+  found = try json.try_decode<Choice>(saved)
+  if Body.of(found.portrait.ring) is none { return none }
+  Choice { ..found, portrait: try found.portrait.remeasured(scene) }
+}
+
+// What a frame shows. A new best goes up even if the tab that set it left the choice behind, as one
+// that's still running an earlier version would.
+pub fn framed(best: Portrait?, chosen: Choice?) -> Portrait? {
+  claim match chosen {
+    some(hung) if (best?.fit else 0) <= hung.best => result == hung.portrait
+    else => result == best
+  }
+
+  // No frame is emptied by a choice.
+  claim best is none or result is not none
+
+  hung = chosen else return best
+  if best is some(record) and record.fit > hung.best { best } else { hung.portrait }
+}
