@@ -165,12 +165,12 @@ h1, h2 { font-family: var(--font-heading); font-weight: 700 }
   top: 5%;
   left: 8%;
   display: grid;
-  gap: 1.2em;
+  gap: 0.6rem;
   width: 33%;
   font-size: max(0.75rem, 1.75cqw);
 }
 .verdict.on-right { left: 59% }
-.verdict .print { rotate: -2.5deg }
+.verdict .print { margin-bottom: 0.6em; rotate: -2.5deg }
 .choices { display: flex; gap: 0.5rem }
 .choices button {
   flex: 1;
@@ -181,15 +181,34 @@ h1, h2 { font-family: var(--font-heading); font-weight: 700 }
 }
 .choices .save { flex: none; aspect-ratio: 1 }
 .choices button:not(.primary) { background: var(--paper); color: var(--ink) }
+.hanging:has(p) { pointer-events: none }
+.hanging p {
+  flex: 1;
+  margin: 0;
+  border-radius: var(--radius);
+  line-height: 2.6rem;
+  text-align: center;
+  white-space: nowrap;
+  background: var(--ink);
+  color: var(--paper);
+}
+
+/* A small room has no height for a second row of buttons, so this one goes beside the print. */
+@container (max-width: 40rem) {
+  .hanging { position: absolute; top: 0.2rem; left: calc(100% + 0.8rem); width: 100% }
+  .on-right .hanging { left: auto; right: calc(100% + 0.8rem) }
+}
 
 @container (max-width: 36rem) {
   .caption { padding-inline: 0.2rem; font-size: 0.78rem }
-  .verdict { top: 3%; left: 5%; gap: 0.7em; width: 38%; font-size: max(0.7rem, 2.5cqw) }
+  .verdict { top: 3%; left: 5%; gap: 0.1em; width: 38%; font-size: max(0.7rem, 2.5cqw) }
   .verdict.on-right { left: 57% }
   .print { padding: 0.5em }
   .print strong { font-size: 1.25em }
   .print em, .choices :not(.save) svg { display: none }
   .choices button { height: 2.1rem; min-height: 0; padding-inline: 0.2rem; font-size: 0.8rem }
+  .hanging { width: 8.5rem }
+  .hanging p { line-height: 2.1rem; font-size: 0.8rem }
 }
 
 @media (prefers-reduced-motion: no-preference) {

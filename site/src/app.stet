@@ -5,6 +5,7 @@ import ./gallery { DamageNotice, Gallery, Tally, YourShelf }
 import ./game
 import ./keys
 import ./preferences
+import ./saved_choices
 import ./saved_shelf
 import ./sound
 import ./stage { Stage }
@@ -12,10 +13,11 @@ import ./verdict { VerdictCard }
 import ./workshop { MakeButton, Workshop }
 
 // No handler, now or later, saves anything except through these. All but the first change only the
-// shelf or one preference, so the album is only ever changed by offering it a portrait.
+// shelf, one frame or one preference, so the album is only ever changed by offering it a portrait.
 claim never uses Storage.set except [
   archive.offer,
   saved_shelf.change,
+  saved_choices.set,
   preferences.choose_coat,
   sound.toggle,
 ]

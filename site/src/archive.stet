@@ -17,6 +17,9 @@ var own_bests = Map<Level, Best>()
 
 fn recover(text: Str) -> Album? { Album.recover(text) }
 
+// Another tab may have saved a best that this one hasn't yet heard of.
+pub fn catch_up() { @saved.read_again() }
+
 // This starts from the newest album that's saved, even if another tab saved it.
 pub fn offer(place: Level, portrait: Portrait) -> Standing {
   proved require portrait.is_true_of(place.room())

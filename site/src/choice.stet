@@ -3,11 +3,31 @@ import json { Json }
 import ./album { Portrait }
 import ./body { Body }
 import ./container { Percent }
+import ./place { Place }
 import ./room { Room }
 
 // `best` is the container's best when the portrait was hung.
 pub data Choice { portrait: Portrait, best: Percent }
 pub Choice is Json { is_saved = true }
+
+pub const key_prefix = "cat-into-box.frame."
+
+// Where a frame's choice is saved. A pot's id outlasts its name and glaze, but not its removal.
+pub fn key_of(place: Place) -> Text {
+  claim result != "cat-into-box.album" and result != "cat-into-box.shelf"
+
+  match place {
+    :house(stock) => "{key_prefix}house.{stock.name}"
+    :own(made) => "{key_prefix}own.{made.id}"
+  }
+}
+
+pub proof fn frames_share_no_key(one: Place, other: Place) {
+  claim (key_of(one) == key_of(other)) == match (one, other) {
+    (:own(first), :own(second)) => first.id == second.id
+    else => one == other
+  }
+}
 
 // Reads a saved choice, and puts its label right. A torn cat has no fit that a plaque could give,
 // so it's dropped, which costs no score.

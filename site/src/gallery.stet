@@ -1,4 +1,4 @@
-// The wall of best portraits, which is also how a container is chosen.
+// The wall of portraits, which is also how a container is chosen.
 import ./game
 import ./level { Level }
 import ./picture { Picture }
@@ -14,7 +14,7 @@ pub view Gallery() {
         if game.portraits.gold_count() == Level.all.size {
           "Every frame is gold. The house is now officially full of cat."
         } else {
-          "Each container's best portrait hangs here. Pick any one to play it."
+          "Each container's best portrait hangs here, or the one you chose. Pick any one to play it."
         }
       </p>
     </header>
@@ -49,18 +49,19 @@ pub view YourShelf() {
 }
 
 view Frame(place: Place, ...button) {
-  live portrait = game.best_portrait(place)
-  live best = @portrait?.fit else 0
-  live is_gold = place.is_gold(@best)
+  live portrait = game.framed_portrait(place)
+  live fit = @portrait?.fit else 0
+  // The gold is the frame's, so it stays whichever portrait is hung there.
+  live is_gold = place.is_gold(game.best_portrait(place)?.fit else 0)
 
   <button class="plain" aria-current={place == game.place} on.click={enter(place)} ...>
-    <span class="frame" class.vacant={@best == 0} class.gold={@is_gold}>
+    <span class="frame" class.vacant={@fit == 0} class.gold={@is_gold}>
       <Picture place={place} portrait={@portrait}/>
     </span>
     <span class="plaque">
       <b>{place.title()}</b>
       <span>
-        if @best == 0 { "No cat yet" } else { "{@best}% cat inside" }
+        if @fit == 0 { "No cat yet" } else { "{@fit}% cat inside" }
         if @is_gold { <small role="img" aria-label="Gold frame">" ★"</small> }
       </span>
     </span>

@@ -2,10 +2,12 @@
 import ./aim { Aim, Angle, Power }
 import ./album { Portrait, Standing }
 import ./archive
+import ./choice { Choice }
 import ./drag { Drag }
 import ./place { Place }
 import ./playback { Playback }
 import ./preferences
+import ./saved_choices
 import ./saved_shelf
 import ./sound
 import ./vector { Vector }
@@ -50,6 +52,10 @@ pub fn best_portrait(chosen: Place) -> Portrait? {
     :house(stock) => @portraits.portrait(stock)
     :own(made) => @pots.entry(made)?.best
   }
+}
+
+pub fn framed_portrait(chosen: Place) -> Portrait? {
+  choice.framed(best_portrait(chosen), saved_choices.choice_at(chosen))
 }
 
 // The aim starts from the best leap so far, so that it can be improved on.
@@ -137,6 +143,18 @@ fn take_portrait() {
     :own(made) => saved_shelf.offer(made, portrait) else return
   }
 
+  if standing is :first | :beats(_) { _ = saved_choices.set(@stage.place, none) }
   @verdict = Verdict { portrait, standing }
   sound.purr()
+}
+
+// Puts the card's portrait in its container's frame.
+pub fn hang() {
+  if @place is :house(_) { archive.catch_up() } else { saved_shelf.catch_up() }
+  if @place is :own(made) and @pots.entry(made) is none { return }
+  shown = @verdict else return
+  chosen = Choice { portrait: shown.portrait, best: best_portrait(@place)?.fit else 0 }
+  if not saved_choices.set(@place, chosen) {
+    @notice = "This browser wouldn't save that portrait, so it won't stay in its frame."
+  }
 }

@@ -9,7 +9,7 @@ const pixels = 480
 pub view Picture(place: Place, portrait: Portrait?) {
   // The canvas is painted once, so it's replaced whenever it should show something else.
   <canvas
-    key={(place, portrait?.fit)}
+    key={(place, copy portrait)}
     class="picture"
     width={pixels}
     height={pixels}

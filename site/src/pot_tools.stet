@@ -4,6 +4,7 @@ import widgets/dialog
 import ./address
 import ./draft { Draft }
 import ./pot { Pot }
+import ./saved_choices
 import ./saved_shelf
 import ./stage { focus_room }
 import ./workshop
@@ -21,6 +22,7 @@ action ask_to_remove(chosen: Pot) {
 
   if not is_sure { return }
   saved_shelf.remove(chosen)
+  _ = saved_choices.set(:own(chosen), none)
   focus_room()
 }
 

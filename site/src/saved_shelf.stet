@@ -17,6 +17,9 @@ var known = Shelf()
 
 fn recover(text: Str) -> Shelf? { Shelf.recover(text) }
 
+// Another tab may have saved a change that this one hasn't yet heard of.
+pub fn catch_up() { @saved.read_again() }
+
 // This starts from the newest shelf that's saved, even if another tab saved it.
 fn change<R: Owned>(make_change: pure fn(edit Shelf) -> R) -> R {
   earlier = copy @known

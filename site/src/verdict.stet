@@ -26,6 +26,8 @@ fn comparison(standing: Standing) -> Text {
 }
 
 pub view VerdictCard(shown: Verdict) {
+  live is_hanging = game.framed_portrait(game.place) == shown.portrait
+
   is_gold = game.place.is_gold(shown.portrait.fit)
 
   <section class="verdict" class.on-right={game.place.room().facing() < 0.0} aria-label="Portrait">
@@ -58,6 +60,20 @@ pub view VerdictCard(shown: Verdict) {
       if game.following is some(following) {
         <button class.primary={is_gold} on.click={enter(following)}>
           "Next"<Icon name={icons.arrow_right}/>
+        </button>
+      }
+    </div>
+    <div class="choices hanging" role="status">
+      if @is_hanging {
+        <p>"Hanging in its frame"</p>
+      } else {
+        <button
+          on.click={
+            game.hang()
+            focus_room()
+          }
+        >
+          "Hang this one"
         </button>
       }
     </div>

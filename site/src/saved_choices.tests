@@ -1,0 +1,209 @@
+import test_tabs { BrowserTab, TestColor, css, wait }
+import ./coat { Coat }
+import ./player {
+  caption_of, make, open_game, pick, play, playing, settle, shelf_key, shelf_of, start_leap, stock,
+  waiting,
+}
+import ./samples { crate, cup, shelf_with }
+
+with test_tabs
+
+const offer = "Hang this one"
+const hanging = "Hanging in its frame"
+const parcel = "#visit-parcel"
+const cup_numbers = [80, 100, 100, 100, 100, 100]
+
+fn card_says(tab: BrowserTab) -> Text { tab.texts(css(".hanging")).join("") }
+
+fn play_as(tab: BrowserTab, fur: Coat, angle: Int, power: Int) {
+  tab.click(fur.title)
+  play(tab, angle, power)
+}
+
+// The colors at a grid of points on a frame's picture.
+fn colors(tab: BrowserTab, frame: Str) -> List<TestColor> {
+  picture = css("{frame} canvas")
+  side = tab.bounding_box(picture).width
+  List.filled_by(25, i => {
+    tab.color_at(picture, side * F64(3 + i % 5) / 10.0, side * F64(4 + i / 5) / 10.0)
+  })
+}
+
+fn channel(code: Str, at: Int) -> F64 {
+  F64(code[at..at + 2].parse_digits(16) else panic("a color is written in hex"))
+}
+
+// Fur is seen as it is, or through the tint of cardboard or of glass.
+fn is_fur_of(color: TestColor, fur: Coat) -> Bool {
+  [("#000000", 0.0), ("#d9ab72", 0.15), ("#f1fdff", 0.09)].any(((tint, share)) => {
+    [(color.r, 1), (color.g, 3), (color.b, 5)].all(((seen, at)) => {
+      (channel("{fur.fur}", at) * (1.0 - share) + channel(tint, at) * share - F64(seen)).abs() < 2.0
+    })
+  })
+}
+
+// The coat that's painted in a frame, and what its plaque says.
+fn shown_in(tab: BrowserTab, frame: Str) -> Text {
+  painted = colors(tab, frame)
+  coats = Coat.all.filter(fur => painted.any(color => is_fur_of(color, fur)))
+  (coats.map(fur => fur.title) + tab.texts(css("{frame} .plaque span"))).join(" ")
+}
+
+fn tie_as_soot() -> BrowserTab {
+  tab = open_game()
+  play_as(tab, :ginger, 60, 45)
+  expect card_says(tab) == hanging
+  play_as(tab, :soot, 70, 60)
+  expect card_says(tab) == offer and shown_in(tab, parcel) == "Ginger 100% cat inside ★"
+  tab
+}
+
+test "a tie that's hung takes the frame in its own pose and coat, and survives a reload" {
+  set_time_limit(5m)
+  tab = tie_as_soot()
+  tab.click(offer)
+  expect card_says(tab) == hanging and shown_in(tab, parcel) == "Soot 100% cat inside ★"
+  hung = colors(tab, parcel)
+  tab.reload()
+  expect colors(tab, parcel) == hung and tab.is_visible("1 of 12 portraits · 1 gold")
+
+  // With nothing saved, each of the two poses goes up by itself.
+  for (angle, power, is_the_cards) in [(70, 60, true), (60, 45, false)] {
+    for key in tab.stored_keys(:local) { tab.store(:local, key, none, is_heard: false) }
+    tab.reload()
+    play_as(tab, :soot, angle, power)
+    expect (colors(tab, parcel) == hung) == is_the_cards
+  }
+}
+
+test "a tie that isn't hung changes nothing" {
+  set_time_limit(3m)
+  tab = tie_as_soot()
+  tab.click("Again")
+  expect shown_in(tab, parcel) == "Ginger 100% cat inside ★"
+  tab.reload()
+  expect shown_in(tab, parcel) == "Ginger 100% cat inside ★"
+}
+
+test "the keyboard hangs the card's coat and not the one that's since been chosen, with no leap" {
+  set_time_limit(5m)
+  tab = tie_as_soot()
+  tab.click("Cream")
+  for _ in 0..10 {
+    if not tab.is_focused(offer) { tab.press("shift+tab") }
+  }
+
+  expect tab.is_focused(offer)
+  tab.press(each("space", "enter"))
+  wait(400ms)
+  expect card_says(tab) == hanging and shown_in(tab, parcel) == "Soot 100% cat inside ★"
+  expect caption_of(tab) == "Settled, with 100% of the cat inside." and tab.is_focused(css("#room"))
+}
+
+test "a new best takes a chosen portrait's place, and a miss doesn't" {
+  set_time_limit(5m)
+  tab = open_game()
+  play_as(tab, :ginger, 22, 67)
+  expect tab.is_visible("There's room for more cat.")
+  play_as(tab, :silver, 22, 67)
+  tab.click(offer)
+  expect shown_in(tab, parcel) == "Silver 91% cat inside"
+  play_as(tab, :soot, 60, 45)
+  expect card_says(tab) == hanging and shown_in(tab, parcel) == "Soot 100% cat inside ★"
+  play(tab, 50, 50)
+  expect tab.count(css(".verdict")) == 0 and shown_in(tab, parcel) == "Soot 100% cat inside ★"
+}
+
+test "a pot's chosen portrait outlasts a new name and glaze, but not the pot" {
+  set_time_limit(5m)
+  tab = open_game()
+  make(tab, "Cup", cup_numbers)
+  play_as(tab, :ginger, 20, 20)
+  expect tab.is_visible("More in than out.") and card_says(tab) == hanging
+  play_as(tab, :cream, 60, 30)
+  tab.click(offer)
+  tab.click("Change name or glaze")
+  tab.type("Name", "Beaker")
+  tab.click("Cobalt")
+  tab.click("Save")
+  expect card_says(tab) == hanging
+  tab.reload()
+  expect shown_in(tab, ".shelf") == "Cream 53% cat inside" and tab.count(css(".frame.vacant")) == 12
+  pick(tab, "Beaker")
+  tab.click("Remove")
+  tab.click("Remove it")
+  make(tab, "Cup", cup_numbers)
+  expect shown_in(tab, ".shelf") == "No cat yet"
+  expect not tab.stored_keys(:local).any(key => key.starts_with(key_prefix))
+}
+
+test "a portrait that's hung in one tab shows in another, whose card offers its own again" {
+  set_time_limit(5m)
+  (one, two) = (open_game(), open_game())
+  for tab in [one, two] { pick(tab, "Mixing bowl") }
+  play_as(one, :ginger, 27, 84)
+  play_as(two, :silver, 27, 84)
+  expect card_says(one) == hanging
+  two.click(offer)
+  expect card_says(one) == offer
+  for tab in [one, two] {
+    expect shown_in(tab, "#visit-bowl") == "Silver 77% cat inside ★"
+  }
+
+  for tab in [one, two] { tab.reload() }
+  for tab in [one, two] {
+    expect shown_in(tab, "#visit-bowl") == "Silver 77% cat inside ★"
+  }
+}
+
+test "a worse portrait can be hung, and the best, its gold and its aim stay" {
+  set_time_limit(5m)
+  tab = open_game()
+  pick(tab, "Decanter")
+  play_as(tab, :ginger, 78, 75)
+  album = tab.stored(:local, "cat-into-box.album")
+  play_as(tab, :silver, 24, 27)
+  tab.click(offer)
+  tab.reload()
+  pick(tab, "Decanter")
+  expect shown_in(tab, "#visit-decanter") == "Silver 41% cat inside ★"
+  expect tab.texts(css(".scores dd")) == ["100%", "100%"]
+  expect tab.texts(css(".sliders b")) == ["78°", "75"]
+  expect tab.is_visible("1 of 12 portraits · 1 gold")
+
+  // This beats the cat in the frame, but it isn't a new best.
+  play_as(tab, :ginger, 78, 75)
+  expect card_says(tab) == offer and shown_in(tab, "#visit-decanter") == "Silver 41% cat inside ★"
+  expect tab.stored(:local, "cat-into-box.album") == album
+  tab.click(offer)
+  expect shown_in(tab, "#visit-decanter") == "Ginger 100% cat inside ★"
+}
+
+test "on a small screen, all of the card shows, and no button covers the print or another" {
+  set_time_limit(5m)
+  tab = tie_as_soot()
+  expect_card_to_fit(tab)
+  tab.click(offer)
+  expect_card_to_fit(tab)
+
+  // Here the card is on the other side of the room.
+  pick(tab, "Your mug")
+  play_as(tab, :ginger, 48, 84)
+  expect tab.count(css(".verdict.on-right")) == 1
+  expect_card_to_fit(tab)
+}
+
+fn expect_card_to_fit(tab: BrowserTab) {
+  tab.set_reduced_motion(true)
+  for width in [360, 600, 680, 740, 1280] {
+    tab.resize(width, 740)
+    room = tab.bounding_box(css(".stage"))
+    parts = tab.bounding_boxes(css(".print, .verdict button, .hanging p"))
+    expect parts.size == 5 and not tab.overflows_horizontally(css("html"))
+    for i, part in parts {
+      expect room.x < part.x and part.x + part.width < room.x + room.width
+      expect room.y < part.y and part.y + part.height < room.y + room.height
+      expect not parts[..i].any(other => other.overlaps(part))
+    }
+  }
+}
