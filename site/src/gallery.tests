@@ -1,23 +1,10 @@
-import json
 import test_tabs { BrowserTab, css }
-import ./aim { Aim }
 import ./album { Album, Success }
-import ./player { caption_of, open_game, pick, play, settle, start_leap, waiting }
-import ./samples { block_portrait }
+import ./player {
+  album_key, caption_of, open_game, pick, play, save_bests, settle, start_leap, waiting,
+}
 
 with test_tabs
-
-const album_key = "cat-into-box.album"
-
-// Saves an album as another tab would.
-fn hang(tab: BrowserTab, fits: [(Level, Success)], is_heard: Bool = true) {
-  var saved = Album()
-  for (place, fit) in fits {
-    _ = saved.offer(place, block_portrait(place, fit, chosen: Aim { angle: 11, power: 22 }))
-  }
-
-  tab.store(:local, album_key, json.encode(saved), is_heard: is_heard)
-}
 
 fn plaque(tab: BrowserTab, place: Level) -> Text {
   tab.texts(css("#visit-{place.name} .plaque span")).join("")
@@ -51,11 +38,11 @@ test "a better leap replaces a portrait, and a worse one leaves it" {
 test "the plaques and the tally show what's saved" {
   tab = open_game()
   expect tab.is_visible("0 of 12 portraits · 0 gold")
-  hang(tab, [(:parcel, 99), (:bowl, 77), (:vase, 1)])
+  save_bests(tab, [(:parcel, 99), (:bowl, 77), (:vase, 1)])
   expect tab.is_visible("3 of 12 portraits · 1 gold")
   shown = [Level.parcel, Level.bowl, Level.mug, Level.vase].map(place => plaque(tab, place))
   expect shown == ["99% cat inside", "77% cat inside ★", "No cat yet", "1% cat inside"]
-  hang(tab, Level.all.map(place => (place, Success(100))))
+  save_bests(tab, Level.all.map(place => (place, Success(100))))
   expect tab.is_visible("Every frame is gold. The house is now officially full of cat.")
 }
 
@@ -63,14 +50,14 @@ test "a worse leap doesn't replace a best from another tab that this one hasn't 
   set_time_limit(180s)
   tab = open_game()
   pick(tab, "Decanter")
-  hang(tab, [(:decanter, 90)], is_heard: false)
+  save_bests(tab, [(:decanter, 90)], is_heard: false)
   play(tab, 24, 27)
   expect tab.is_visible("Your best is still 90%.") and plaque(tab, :decanter) == "90% cat inside"
 }
 
 test "picking a container abandons a leap, and sets the aim of its best portrait" {
   tab = open_game()
-  hang(tab, [(:mug, 30)])
+  save_bests(tab, [(:mug, 30)])
   start_leap(tab, 60, 45)
   pick(tab, "Your mug")
   expect caption_of(tab) != waiting and tab.texts(css(".sliders b")) == ["11°", "22"]
@@ -96,7 +83,7 @@ test "three tabs that leap at the same time keep each other's bests" {
 // These two may save without going through the archive, and no claim can see which key they use.
 test "choosing a coat or turning the sound off leaves the saved album alone" {
   tab = open_game()
-  hang(tab, [(:mug, 30)])
+  save_bests(tab, [(:mug, 30)])
   saved = tab.stored(:local, album_key)
   tab.click("Silver")
   tab.click("Sound is on")
@@ -104,7 +91,7 @@ test "choosing a coat or turning the sound off leaves the saved album alone" {
 }
 
 fn damage_the_bowl(tab: BrowserTab) {
-  hang(tab, [(:parcel, 100), (:bowl, 77), (:decanter, 100)])
+  save_bests(tab, [(:parcel, 100), (:bowl, 77), (:decanter, 100)])
   saved = tab.stored(:local, album_key) else panic("an album was just saved")
   tab.store(:local, album_key, saved.replace(`"fit":77`, `"fit":770`), is_heard: false)
 }
@@ -180,7 +167,7 @@ test "a best survives a worse leap that another tab saves at the same moment" {
   play(tab, 78, 75)
 
   // The other tab read the album just before this one saved it.
-  hang(tab, [(:decanter, 41)])
+  save_bests(tab, [(:decanter, 41)])
   tab.reload()
   expect plaque(tab, :decanter) == "100% cat inside ★"
 }
@@ -194,7 +181,7 @@ test "whatever another tab saves over this one's portraits, each container ends 
   ours = [(Level.parcel, 100), (Level.decanter, 41), (Level.mug, 0)]
   for (their_place, _) in ours {
     for their_fit in [1, 40, 41, 42, 100] {
-      hang(tab, [(their_place, Success(their_fit))])
+      save_bests(tab, [(their_place, Success(their_fit))])
       saved = Album.recover(tab.stored(:local, album_key) else "")
       for (place, fit) in ours {
         expect saved.best(place) == if place == their_place { max(fit, their_fit) } else { fit }
@@ -208,7 +195,7 @@ test "a best that was written over unheard is put back before the next leap is c
   tab = open_game()
   pick(tab, "Decanter")
   play(tab, 78, 75)
-  hang(tab, [(:decanter, 5)], is_heard: false)
+  save_bests(tab, [(:decanter, 5)], is_heard: false)
   play(tab, 24, 27)
   expect tab.is_visible("Your best is still 100%.")
   tab.reload()

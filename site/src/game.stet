@@ -148,13 +148,14 @@ fn take_portrait() {
   sound.purr()
 }
 
+const not_saved = "This browser wouldn't save that portrait, so it won't stay in its frame."
+
 // Puts the card's portrait in its container's frame.
 pub fn hang() {
   if @place is :house(_) { archive.catch_up() } else { saved_shelf.catch_up() }
   if @place is :own(made) and @pots.entry(made) is none { return }
   shown = @verdict else return
   chosen = Choice { portrait: shown.portrait, best: best_portrait(@place)?.fit else 0 }
-  if not saved_choices.set(@place, chosen) {
-    @notice = "This browser wouldn't save that portrait, so it won't stay in its frame."
-  }
+  is_saved = saved_choices.set(@place, chosen)
+  if not is_saved { @notice = not_saved } else if @notice == not_saved { @notice = none }
 }

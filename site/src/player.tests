@@ -1,6 +1,10 @@
 // What the page tests do again and again.
 import json
 import test_tabs { BrowserTab, becomes_true, css, open_tab, wait }
+import ./aim { Aim }
+import ./album { Album, Success }
+import ./level { Level }
+import ./samples { block_portrait }
 import ./shape { Measure }
 import ./shelf { Shelf }
 
@@ -37,6 +41,18 @@ pub fn color_in_room(tab: BrowserTab, x: F64, y: F64) -> Text {
 }
 
 pub fn pick(tab: BrowserTab, title: Str) { tab.click(css(".gallery button", showing: title)) }
+
+pub const album_key = "cat-into-box.album"
+
+// Saves an album as another tab would.
+pub fn save_bests(tab: BrowserTab, fits: [(Level, Success)], is_heard: Bool = true) {
+  var saved = Album()
+  for (place, fit) in fits {
+    _ = saved.offer(place, block_portrait(place, fit, chosen: Aim { angle: 11, power: 22 }))
+  }
+
+  tab.store(:local, album_key, json.encode(saved), is_heard: is_heard)
+}
 
 pub const shelf_key = "cat-into-box.shelf"
 

@@ -1,9 +1,10 @@
 import test_tabs { BrowserTab, TestColor, css, wait }
 import ./coat { Coat }
 import ./player {
-  caption_of, make, open_game, pick, play, playing, settle, shelf_key, shelf_of, start_leap, stock,
-  waiting,
+  album_key, caption_of, make, open_game, pick, play, playing, save_bests, settle, shelf_key,
+  shelf_of, start_leap, stock, waiting,
 }
+import ./pot { Pot }
 import ./samples { crate, cup, shelf_with }
 
 with test_tabs
@@ -161,7 +162,7 @@ test "a worse portrait can be hung, and the best, its gold and its aim stay" {
   tab = open_game()
   pick(tab, "Decanter")
   play_as(tab, :ginger, 78, 75)
-  album = tab.stored(:local, "cat-into-box.album")
+  album = tab.stored(:local, album_key)
   play_as(tab, :silver, 24, 27)
   tab.click(offer)
   tab.reload()
@@ -174,7 +175,7 @@ test "a worse portrait can be hung, and the best, its gold and its aim stay" {
   // This beats the cat in the frame, but it isn't a new best.
   play_as(tab, :ginger, 78, 75)
   expect card_says(tab) == offer and shown_in(tab, "#visit-decanter") == "Silver 41% cat inside ★"
-  expect tab.stored(:local, "cat-into-box.album") == album
+  expect tab.stored(:local, album_key) == album
   tab.click(offer)
   expect shown_in(tab, "#visit-decanter") == "Ginger 100% cat inside ★"
 }
@@ -206,4 +207,94 @@ fn expect_card_to_fit(tab: BrowserTab) {
       expect not parts[..i].any(other => other.overlaps(part))
     }
   }
+}
+
+// This leaves a card with the button, for a cat that's worse than the best.
+fn fall_short_in_the_cup(tab: BrowserTab) {
+  pick(tab, "Cup")
+  play_as(tab, :cream, 20, 20)
+  expect card_says(tab) == offer
+}
+
+test "hanging doesn't bring back a removed pot, or reach one made again, even unheard" {
+  set_time_limit(3m)
+  tab = open_game()
+  var stocked = shelf_with([(cup, 60)])
+  stock(tab, stocked)
+  fall_short_in_the_cup(tab)
+  stocked.remove(cup.id)
+  is_made_again = each(false, true)
+  if is_made_again { _ = stocked.add(Pot("again", cup.design)) }
+  stock(tab, stocked, is_heard: false)
+  tab.click(offer)
+  expect playing(tab) == "Delivery box" and tab.has_text(css(".notice"), "no longer on your shelf")
+  tab.reload()
+  expect shelf_of(tab) == if is_made_again { ["Cup No cat yet"] } else { [] }
+  expect not tab.stored_keys(:local).any(key => key.starts_with(key_prefix))
+}
+
+test "a portrait is hung over a best that this tab hasn't heard of, and gives way to the next" {
+  set_time_limit(3m)
+  tab = open_game()
+  stock(tab, shelf_with([(cup, 60), (crate, 5)]))
+  fall_short_in_the_cup(tab)
+  stock(tab, shelf_with([(cup, 70), (crate, 5)]), is_heard: false)
+  tab.click(offer)
+  tab.reload()
+  expect shelf_of(tab) == ["Cup 53% cat inside", "Crate 5% cat inside"]
+
+  // A tab that's running an earlier version knows nothing of the choice.
+  stock(tab, shelf_with([(cup, 71), (crate, 5)]))
+  expect shelf_of(tab) == ["Cup 71% cat inside", "Crate 5% cat inside"]
+}
+
+test "three tabs that hang at the same time change only their own frames, and no best" {
+  set_time_limit(5m)
+  (one, two, three) = (open_game(), open_game(), open_game())
+  stock(one, shelf_with([(cup, 60), (crate, 5)]))
+  save_bests(one, [(:parcel, 95), (:bowl, 30), (:decanter, 90)])
+  for (tab, title, angle, power) in [
+    (one, "Cup", 20, 20),
+    (two, "Decanter", 24, 27),
+    (three, "Delivery box", 22, 67),
+  ] {
+    tab.reload()
+    pick(tab, title)
+    start_leap(tab, angle, power)
+  }
+
+  for tab in [one, two, three] { settle(tab) }
+  save_bests(two, [(:parcel, 95), (:bowl, 30), (:decanter, 99)], is_heard: false)
+  bests = [album_key, shelf_key].map(key => one.stored(:local, key))
+  for tab in [one, two, three] { tab.click(offer) }
+  for tab in [one, two, three] {
+    expect tab.texts(css("li:not(:has(.vacant)) .plaque")) == [
+      "Delivery box 91% cat inside",
+      "Mixing bowl 30% cat inside",
+      "Decanter 41% cat inside",
+      "Cup 53% cat inside",
+      "Crate 5% cat inside",
+    ]
+  }
+
+  expect [album_key, shelf_key].map(key => one.stored(:local, key)) == bests
+}
+
+test "if nothing can be saved, a portrait is hung for now, and the player is told" {
+  set_time_limit(5m)
+  tab = open_game()
+  tab.set_storage_full(true)
+  frame = each(parcel, ".shelf")
+  if frame != parcel { make(tab, "Cup", cup_numbers) }
+  (angle, power, fit) = if frame == parcel { (22, 67, 91) } else { (20, 20, 53) }
+  play_as(tab, :ginger, angle, power)
+  play_as(tab, :silver, angle, power)
+  tab.click(offer)
+  expect shown_in(tab, frame) == "Silver {fit}% cat inside"
+  expect tab.has_text(css(".notice"), "wouldn't save that portrait")
+  expect tab.texts(css(".scores dd"))[0] == "{fit}%"
+  tab.set_storage_full(false)
+  play_as(tab, :soot, angle, power)
+  tab.click(offer)
+  expect tab.count(css(".notice")) == 0
 }
