@@ -51,6 +51,8 @@ A best belongs to the exact shape that it was won in, and is lost only to a bett
 - A link looks like `/?name=Hourglass&shape=200-160-60-60-160-200&glaze=plum`. Other parameters are ignored, but a repeated one or an untrimmed name spoils it. It leaves the address bar when the workshop closes.
 - On the shelf, a container whose portrait can't be read stays, with no best. One whose shape, name or glaze can't be read is lost, and so is one whose saved numbers have changed to another shape's. When that text is saved over, it's copied to `cat-into-box.shelf.replaced`.
 - A portrait whose saved outline is torn keeps its best, and is drawn torn, with no notice.
+- A portrait that you hung is measured again too, and a false label is put right. If it can't be read, or its outline is torn, the frame shows the best. Either way, the notice names that container until another portrait goes up there.
+- If the browser won't save a portrait that you hang, a notice says so, and it shows only for now, in that tab.
 - An unknown container's name in the album is kept unseen, as a newer version's would be, with no notice.
 
 ## The rules, and how they're kept

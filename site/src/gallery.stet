@@ -3,6 +3,7 @@ import ./game
 import ./level { Level }
 import ./picture { Picture }
 import ./place { Place }
+import ./saved_choices
 import ./shelf { capacity }
 import ./stage { enter }
 
@@ -69,7 +70,10 @@ view Frame(place: Place, ...button) {
 }
 
 pub view DamageNotice() {
-  if game.portraits.damage is none and not game.pots.is_damaged { return }
+  live places = Level.all.map(Place.house) + game.pots.entries.map(entry => Place.own(entry.pot))
+  live spoiled = @places.filter(place => saved_choices.is_damaged(place)).map(Place.title)
+
+  if game.portraits.damage is none and not game.pots.is_damaged and @spoiled.is_empty() { return }
 
   titles = (game.portraits.damage?.lost else []).map(place => place.title).join(", ")
 
@@ -77,6 +81,7 @@ pub view DamageNotice() {
     "The gallery that was saved in this browser was damaged. "
     if not titles.is_empty() { "Couldn't be read: {titles}. " }
     if game.pots.is_damaged { "Part of your shelf couldn't be read as it was saved. " }
+    if not @spoiled.is_empty() { "Not as you hung it: {@spoiled.join(", ")}. " }
     "Any portrait that could be read is still there."
   </p>
 }

@@ -21,6 +21,12 @@ pub fn choice_at(place: Place) -> Choice? {
   Choice.recover(try @texts.get(key_of(place)), place.room())
 }
 
+pub fn is_damaged(place: Place) -> Bool {
+  text = @texts.get(key_of(place)) else return false
+  mended = choice_at(place) else return true
+  json.try_decode<Choice>(text) != mended
+}
+
 // With no choice, the frame goes back to its best. Returns false if the browser wouldn't save it,
 // and then only this tab shows it.
 pub fn set(place: Place, chosen: Choice?) -> Bool {

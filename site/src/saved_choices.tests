@@ -5,7 +5,7 @@ import ./player {
   shelf_of, start_leap, stock, waiting,
 }
 import ./pot { Pot }
-import ./samples { crate, cup, shelf_with }
+import ./samples { crate, cup, shelf_with, sunk_in }
 
 with test_tabs
 
@@ -297,4 +297,47 @@ test "if nothing can be saved, a portrait is hung for now, and the player is tol
   play_as(tab, :soot, angle, power)
   tab.click(offer)
   expect tab.count(css(".notice")) == 0
+}
+
+// A whole cat that's low in its container, as another tab would have hung it.
+fn choice_for(place: Place) -> Choice {
+  Choice { portrait: sunk_in(place.room(), 20.0), best: 100 }
+}
+
+test "a damaged choice is put right or gives way to the best, and costs no other frame" {
+  set_time_limit(3m)
+  tab = open_game()
+  save_bests(tab, [(:parcel, 100), (:bowl, 77)])
+  stock(tab, shelf_with([(cup, 60)]))
+  places: List<Place> = [:house(:parcel), :house(:bowl), :own(cup)]
+  for place in places {
+    tab.store(:local, key_of(place), json.encode(choice_for(place)))
+  }
+
+  plaques = css("li:not(:has(.vacant)) .plaque")
+  hung = tab.texts(plaques)
+  expect tab.count(css(".damage")) == 0 and hung[2] != "Cup 60% cat inside"
+
+  var relabeled = choice_for(:house(:parcel))
+  relabeled.portrait.fit = 97
+  tab.store(:local, key_of(:house(:parcel)), json.encode(relabeled))
+  tab.store(:local, key_of(:own(cup)), "hairball")
+  tab.reload()
+  expect tab.texts(plaques) == [hung[0], hung[1], "Cup 60% cat inside"]
+  expect tab.has_text(css(".damage"), "Not as you hung it: Delivery box, Cup.")
+  fall_short_in_the_cup(tab)
+  tab.click(offer)
+  expect tab.has_text(css(".damage"), "Not as you hung it: Delivery box.")
+}
+
+test "a choice outlasts damage to its best, and then a first portrait goes up by itself" {
+  set_time_limit(3m)
+  tab = open_game()
+  chosen = choice_for(:house(:parcel))
+  tab.store(:local, key_of(:house(:parcel)), json.encode(chosen))
+  tab.store(:local, album_key, "hairball")
+  tab.reload()
+  expect shown_in(tab, parcel) == "Ginger {chosen.portrait.fit}% cat inside"
+  play_as(tab, :silver, 22, 67)
+  expect card_says(tab) == hanging and shown_in(tab, parcel) == "Silver 91% cat inside"
 }
