@@ -17,7 +17,12 @@ pub view Help() {
       </p>
       <p>
         "Once it has settled, you score the share of its body that's inside and below the rim. "
-        "Ears and tail don't count. Each container keeps only your best."
+        "Ears and tail don't count. Each container keeps your best."
+      </p>
+      <p>
+        "A first portrait or a new best goes up in its container's frame by itself. To put up any "
+        "other, choose Hang this one on its card. It stays until you hang another there or set a "
+        "new best, and your best and your gold frame are still yours."
       </p>
       <h3>"Your own containers"</h3>
       <p>

@@ -55,5 +55,6 @@ test "on a phone, the help opens at its beginning" {
   tab.resize(360, 640)
   tab.click("How to play")
   expect tab.bounding_box(css(".help h2")).y >= 0.0
+  expect tab.has_text(css(".help"), "choose Hang this one on its card")
   expect tab.texts(css(".help h3")) == ["Your own containers"]
 }
