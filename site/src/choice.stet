@@ -27,6 +27,17 @@ pub proof fn frames_share_no_key(one: Place, other: Place) {
     (:own(first), :own(second)) => first.id == second.id
     else => one == other
   }
+
+  key_reads_back(one)
+  key_reads_back(other)
+}
+
+// The numbers are where "house." or "own." begins, and where it ends.
+proof fn key_reads_back(place: Place) {
+  claim match place {
+    :house(stock) => key_of(place)[19] == 'h' and key_of(place).bytes[25..] == stock.name.bytes
+    :own(made) => key_of(place)[19] == 'o' and key_of(place).bytes[23..] == made.id.bytes
+  }
 }
 
 // Reads a saved choice, and puts its label right. A torn cat has no fit that a plaque could give,
