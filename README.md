@@ -26,7 +26,7 @@ A frame's plaque gives the true fit of the cat that's pictured there, in that co
 - **Playing.** It stands in the Decanter's place, and plays like any container, but has no gold frame and isn't in the tally. Next and N stay on your shelf, or in the house, whichever is being played. From 50% to 99%, its card reads "More in than out."
 - **Your shelf** hangs below the gallery, and holds twelve, oldest first. It survives reloads and shows in other tabs. A thirteenth is refused, and the draft stays.
 - **The six numbers are the container.** Saving a shape that's already on the shelf goes to it, and changes nothing. Its name and glaze can be changed, and its best stays. Its shape can't, but "Make one like this" starts from a copy.
-- **Removing one** asks first, and takes its best with it, in every tab. Whoever is playing it goes back to the house, and a leap under way isn't judged. Made again, it has no best.
+- **Removing one** asks first, and takes its best and its framed portrait with it, in every tab. Whoever is playing it goes back to the house, and a leap under way isn't judged. Made again, it has no best.
 - **"Copy link"** gives an address with the shape, name and glaze, and no score. Opening it fills in the workshop, and saves nothing. A link with anything missing, malformed or out of range gets a message and the ordinary game.
 - **A name** has 1 to 24 characters once trimmed, and names may repeat.
 - **Damage** to one saved container costs no other, and raises the damage notice.
@@ -51,7 +51,7 @@ A best belongs to the exact shape that it was won in, and is lost only to a bett
 - A link looks like `/?name=Hourglass&shape=200-160-60-60-160-200&glaze=plum`. Other parameters are ignored, but a repeated one or an untrimmed name spoils it. It leaves the address bar when the workshop closes.
 - On the shelf, a container whose portrait can't be read stays, with no best. One whose shape, name or glaze can't be read is lost, and so is one whose saved numbers have changed to another shape's. When that text is saved over, it's copied to `cat-into-box.shelf.replaced`.
 - A portrait whose saved outline is torn keeps its best, and is drawn torn, with no notice.
-- A portrait that you hung is measured again too, and a false label is put right. If it can't be read, or its outline is torn, the frame shows the best. Either way, the notice names that container until another portrait goes up there.
+- A portrait that you hung is measured again too, and a false label is put right. If it can't be read, or its outline is torn, the frame shows the best. Either way, the notice names that container until another portrait goes up there. If it's the best that can't be read, the one that you hung stays until your next success there.
 - If the browser won't save a portrait that you hang, a notice says so, and it shows only for now, in that tab.
 - An unknown container's name in the album is kept unseen, as a newer version's would be, with no notice.
 
@@ -66,12 +66,14 @@ The cat is a ring of 56 points. The physics proposes each step, and an exact che
 | It never passes through a wall. | A leap has its own room's walls, and they include every side and the bottom of the container that it's measured in. When the cat moves, no part of its outline touches the center line of any of them, even partway through a step. | That the room's edges and furniture give the right walls, and that walls are rounded to the grid correctly. That the cat starts clear of them and keeps out of their thickness, and that its ears and tail stay on its side. |
 | Fit is judged only after it settles. | A fit is given just when 240 steps in a row, at 480 a second, have left every point within one unit, across and down, of where it was before them. A refused step starts the count again. After the verdict, the leap never changes. | That the page plays those steps in real time and shows nothing sooner. Sleep holds a cat still, so the proof would let one be judged anywhere, and it's only tested that a judged cat is lying on something. |
 | Fit is the share of its area below the rim. | A leap's fit is what `Container.fit` measures for the settled outline, in this room's container. A fit of 1% or more gives a portrait of that outline. Every portrait that's offered for saving is labeled with that measure of its own cat, in the container that it's offered for. So is every portrait that's read back, unless its outline is no longer a whole cat's. | That `Container.fit` measures the right share. It's compared with shapes worked out by hand, and with a second way of measuring on real cats. |
-| A worse leap never replaces the best. | Offering a portrait to the album leaves the higher of the two fits, with its own portrait, says truly how they compare, and changes no other container. None of the album's methods loses a portrait, except to a better one. Reading back a valid album changes no portrait whose label is true. Nothing on the page writes to storage except through `archive.offer` and the three functions that save the shelf, the coat and the sound. | What those four functions write. Saving across reloads and tabs, what's recovered from a damaged album, and what the gallery shows. |
+| A worse leap never replaces the best. | Offering a portrait to the album leaves the higher of the two fits, with its own portrait, says truly how they compare, and changes no other container. None of the album's methods loses a portrait, except to a better one. Reading back a valid album changes no portrait whose label is true. Nothing on the page writes to storage except through `archive.offer` and the four functions that save the shelf, a frame's choice, the coat and the sound. | What those five functions write. Saving across reloads and tabs, what's recovered from a damaged album, and what the gallery shows. |
 | Your best belongs to the shape that it was won in. | Offering a portrait to the shelf changes only that container, and only for a higher fit. None of the shelf's methods changes a container's shape or loses its portrait, except to a better one or by removing it. Mending a shelf from another copy never moves a portrait to another shape. No whole cat is read back with a label that's false of its shape. | That reading a saved shelf keeps all that's sound, and what the shelf shows. |
 | The shelf holds twelve, and a removal lasts. | It never has more than twelve, two of one shape, or one that's been removed. A new shape goes on the end with no best, and is refused as full only at twelve. The page removes a container only after its question is answered yes. | Reloads and other tabs, leaving a removed container with no verdict, and that the house's album is left alone. |
+| A plaque gives the true fit of the cat that's pictured. | Whatever was saved, a portrait that you hung is read back only with the measure of its own cat as its label, in the container that it's read for. A sound one is read back unchanged. The function that picks a frame's portrait gives your choice until the best is higher than when you hung it, and otherwise the best. A best's label is covered above, so one whose saved outline is torn isn't. | That each frame is given its own container's best and choice, and draws and labels the portrait that's picked. That the button hangs the card's portrait. |
+| Hanging changes no other frame, and brings back no container. | Saving a choice writes only that frame's key, which isn't the album's or the shelf's. Two containers share a key only if both are your own and have the same id. | That the button saves just that one choice, and that a container that's made again gets a new id. Reloads, other tabs, and a new name or glaze. |
 | A link is never adjusted to fit. | Numbers make a shape just when there are six, all in range. A shape is read only from its own exact code. | The rest of a link: its name, its glaze, and that opening it saves nothing. |
 
-The claims spell out the 24 units, the area, the one unit and the half second, so loosening a constant in the code breaks a proof. They say nothing of a call that panics, and those about the whole page rest on Stet's experimental model of one. A browser has no lock on its storage, so if two tabs save within a few milliseconds of each other, one may write over the other's new best. The tab that made it then puts it back, so it's lost only if that tab is closed first. For the same reason, an open tab puts its own bests back into storage that has been cleared. The shelf is mended in the same way, from all that a tab last saved or heard of it, so containers and removals are put back too. A new name or glaze isn't, and nor is a container whose place another tab has just filled.
+The claims spell out the 24 units, the area, the one unit and the half second, so loosening a constant in the code breaks a proof. They say nothing of a call that panics, and those about the whole page rest on Stet's experimental model of one. A browser has no lock on its storage, so if two tabs save within a few milliseconds of each other, one may write over the other's new best. The tab that made it then puts it back, so it's lost only if that tab is closed first. For the same reason, an open tab puts its own bests back into storage that has been cleared. The shelf is mended in the same way, from all that a tab last saved or heard of it, so containers and removals are put back too. A new name or glaze isn't, and nor is a container whose place another tab has just filled. Each frame's choice has a key of its own, under `cat-into-box.frame.`, so there's nothing to mend: the last one saved there stays. A choice isn't put back into cleared storage.
 
 ### The physics is only tested
 
@@ -94,13 +96,13 @@ The page is all in site/src.
 
 | Part | Files |
 |-|-|
-| The rules | grid, body, stillness, leap, container, album |
+| The rules | grid, body, stillness, leap, container, album, choice |
 | The physics | cat, squeeze, wall, polygon, vector |
 | The house | level, room, rooms |
 | Your own containers, which the code calls pots | shape, design, pot, shelf, link, draft, handle |
 | Either kind of container | place |
 | Aiming, and what's shown | aim, drag, playback, camera, figure, coat, and paint/ |
-| The page's state | game, archive, saved_shelf, address, keys, preferences, sound, download |
+| The page's state | game, archive, saved_shelf, saved_choices, address, keys, preferences, sound, download |
 | Its views | app, stage, controls, verdict, gallery, picture, help, workshop, bench, pot_tools |
 
 The page uses Stet's look, icons, dialog and shortcuts. It leaves out toasts, since a result should stay until the next leap, and a notice until the next container. The workshop's handles don't use extra/gestures, which pans and zooms a whole picture. The portrait isn't in a dialog, since that would block the drag that starts the next leap.

@@ -28,6 +28,7 @@ pub proof fn frames_share_no_key(one: Place, other: Place) {
     else => one == other
   }
 
+  // Each key gives back its own place, so equal keys are one place's.
   key_reads_back(one)
   key_reads_back(other)
 }
