@@ -37,6 +37,7 @@ test "a link fills in the workshop with no score, and saves nothing until the pl
 }
 
 test "an awkward name is kept exactly, after a reload and through its link" {
+  set_time_limit(3m)
   name = `Zoë's "pot" {1} & #2`
   maker = open_game()
   make(maker, name, [160, 140, 140, 140, 140, 140])

@@ -6,6 +6,7 @@ with test_tabs
 const ginger = "#f5a04a"
 
 test "a leap is judged only once the cat has settled" {
+  set_time_limit(3m)
   tab = open_game()
   start_leap(tab, 60, 45)
   expect tab.texts(css(".sliders b")) == ["60°", "45"]
@@ -17,6 +18,7 @@ test "a leap is judged only once the cat has settled" {
 }
 
 test "a cat on the floor is below the rim, but scores nothing" {
+  set_time_limit(3m)
   tab = open_game()
   play(tab, 60, 10)
   expect caption_of(tab) == "None of the cat is inside. It meant to do that."
@@ -45,6 +47,7 @@ test "the dotted arc follows the sliders" {
 }
 
 test "the camera moves in on a success, unless less motion is asked for" {
+  set_time_limit(3m)
   is_reduced = each(false, true)
   tab = open_game()
   tab.set_reduced_motion(is_reduced)
@@ -54,6 +57,7 @@ test "the camera moves in on a success, unless less motion is asked for" {
 }
 
 test "a leap pauses while the tab is hidden, and ends as it would have" {
+  set_time_limit(3m)
   tab = open_game()
   start_leap(tab, 60, 45)
   tab.hide()

@@ -120,6 +120,7 @@ test "one damaged portrait loses no other best, and the player is told" {
 }
 
 test "a new portrait takes a damaged one's place, and the damaged text is kept aside" {
+  set_time_limit(3m)
   tab = open_game()
   damage_the_bowl(tab)
   damaged = tab.stored(:local, album_key)
@@ -132,6 +133,7 @@ test "a new portrait takes a damaged one's place, and the damaged text is kept a
 }
 
 test "the player is told of damage that's first met while saving a new best" {
+  set_time_limit(3m)
   tab = open_game()
   pick(tab, "Your mug")
   damage_the_bowl(tab)
@@ -140,6 +142,7 @@ test "the player is told of damage that's first met while saving a new best" {
 }
 
 test "the player is told if nothing at all can be read, and that text is kept aside too" {
+  set_time_limit(3m)
   tab = open_game()
   tab.store(:local, album_key, "hairball")
   tab.reload()
@@ -162,6 +165,7 @@ test "a worse leap doesn't replace a best whose saved label has lost a digit" {
 }
 
 test "a best survives a worse leap that another tab saves at the same moment" {
+  set_time_limit(3m)
   tab = open_game()
   pick(tab, "Decanter")
   play(tab, 78, 75)

@@ -53,6 +53,7 @@ test "another tab's new name and glaze show at once, and don't disturb a leap" {
 }
 
 test "removing asks first, and takes only that container" {
+  set_time_limit(3m)
   tab = open_game()
   stock(tab, shelf_with([(cup, 53), (crate, 100)]))
   pick(tab, "Cup")

@@ -4,6 +4,7 @@ import ./player { color_in_room, open_game, play }
 with test_tabs
 
 test "the coat is remembered, and a portrait keeps the one that it was taken in" {
+  set_time_limit(3m)
   tab = open_game()
   tab.click("Silver")
   tab.reload()

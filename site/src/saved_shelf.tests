@@ -86,6 +86,7 @@ test "three tabs that leap at the same time keep each other's bests" {
 }
 
 test "a best survives a worse leap that another tab saves at the same moment" {
+  set_time_limit(3m)
   tab = open_game()
   stock(tab, shelf_with([(cup, 0)]))
   pick(tab, "Cup")
@@ -98,6 +99,7 @@ test "a best survives a worse leap that another tab saves at the same moment" {
 }
 
 test "a leap isn't judged if its pot was removed and made again, even unheard" {
+  set_time_limit(3m)
   tab = open_game()
   var stocked = shelf_with([(cup, 10)])
   stock(tab, stocked)

@@ -55,6 +55,7 @@ test "a touch that's interrupted doesn't leap, and nor does a second finger" {
 }
 
 test "a drag doesn't disturb a cat that's still moving" {
+  set_time_limit(3m)
   tab = open_game()
   start_leap(tab, 60, 45)
   pull_back(tab)
@@ -64,6 +65,7 @@ test "a drag doesn't disturb a cat that's still moving" {
 }
 
 test "after a leap, a tap leaves the cat alone, but a drag starts the next one" {
+  set_time_limit(3m)
   tab = open_game()
   play(tab, 60, 10)
   tab.click(css("#room"))

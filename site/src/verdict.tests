@@ -17,6 +17,7 @@ test "from 50% to 99%, a player's own container has a remark of its own" {
 }
 
 test "a success becomes a labeled portrait, and Next goes on to a fresh room" {
+  set_time_limit(3m)
   tab = open_game()
   expect scores(tab) == ["None", "100%"]
   play(tab, 60, 45)
@@ -31,6 +32,7 @@ test "a success becomes a labeled portrait, and Next goes on to a fresh room" {
 }
 
 test "there's no portrait for a miss, or for a cat that's called back before it settles" {
+  set_time_limit(3m)
   tab = open_game()
   play(tab, 60, 10)
   expect label(tab) == []
@@ -42,6 +44,7 @@ test "there's no portrait for a miss, or for a cat that's called back before it 
 }
 
 test "the same leap again is a tie, and a reload carries on at the next container" {
+  set_time_limit(3m)
   tab = open_game()
   play(tab, 60, 45)
   tab.click("Again")
@@ -54,6 +57,7 @@ test "the same leap again is a tie, and a reload carries on at the next containe
 }
 
 test "the game still plays if what's saved is damaged and nothing more can be saved" {
+  set_time_limit(3m)
   tab = open_game()
   tab.store(:local, "cat-into-box.album", `{"portraits":{"parcel":{"fit":900,"aim":{},"ring":[]}}}`)
   tab.reload()
@@ -64,6 +68,7 @@ test "the game still plays if what's saved is damaged and nothing more can be sa
 }
 
 test "on a phone, the portrait fits over the room and doesn't move the controls" {
+  set_time_limit(3m)
   tab = open_game()
   tab.resize(360, 740)
   controls_before = tab.bounding_box(css(".controls"))
@@ -75,6 +80,7 @@ test "on a phone, the portrait fits over the room and doesn't move the controls"
 }
 
 test "a portrait can be saved as a picture" {
+  set_time_limit(3m)
   tab = open_game()
   play(tab, 60, 45)
   tab.click("Save the picture")

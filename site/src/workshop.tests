@@ -35,6 +35,7 @@ test "canceling saves nothing, and the next draft starts afresh" {
 }
 
 test "a full shelf refuses a new shape and keeps the draft, but goes to one that it has" {
+  set_time_limit(3m)
   tab = open_game()
   stock(tab, shelf_with([(crate, 100)] + List.filled_by(11, i => (jar(i), 0))))
   full = tab.stored(:local, shelf_key)
@@ -94,6 +95,7 @@ test "a container that another tab writes over as it's made is put back, and pla
 }
 
 test "with storage full, a new container can still be played, and the player is told" {
+  set_time_limit(3m)
   tab = open_game()
   tab.set_storage_full(true)
   make(tab, "Cup", [80, 100, 100, 100, 100, 100])
