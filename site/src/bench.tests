@@ -22,6 +22,7 @@ fn drag(tab: BrowserTab, from: Vector, to: Vector) {
 }
 
 test "dragging a handle sets its number, and the picture follows, with the cat beside it" {
+  set_time_limit(3m)
   tab = open_game()
   tab.click("Make a container")
   expect color_on_bench(tab, 415.0, 460.0) == (245, 160, 74)

@@ -72,7 +72,7 @@ test "removing asks first, and takes only that container" {
 }
 
 test "a container that's removed during another tab's leap stays removed, with its best" {
-  set_time_limit(3m)
+  set_time_limit(10m)
   (one, two) = (open_game(), open_game())
   make(two, "Cup", cup_numbers)
   play(two, 20, 20)

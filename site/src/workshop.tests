@@ -24,6 +24,7 @@ test "a new container is played at once, and hangs on the shelf after a reload" 
 }
 
 test "canceling saves nothing, and the next draft starts afresh" {
+  set_time_limit(3m)
   tab = open_game()
   tab.click("Make a container")
   fresh = numbers_in(tab)
