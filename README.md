@@ -17,7 +17,7 @@ Every portrait's card has a "Hang this one" button, in the house and on your she
 
 The portrait stays until you hang another there, set a new best there or remove that container. It survives reloads and a new name or glaze, and shows in other tabs.
 
-A frame's plaque gives the true fit of the cat that's pictured there, in that container. Hanging a portrait changes no other container's frame, and never brings back a removed container.
+A frame's plaque gives the true fit of the cat that's pictured there, in that container, unless it shows a best whose saved outline has been torn by damage. Hanging a portrait changes no other container's frame, and never brings back a removed container.
 
 ## Your own containers
 
@@ -57,23 +57,37 @@ A best belongs to the exact shape that it was won in, and is lost only to a bett
 
 ## The rules, and how they're kept
 
-The cat is a ring of 56 points. The physics proposes each step, and an exact check in whole numbers accepts or refuses it. If it's refused, the cat stays where it was. So the first three rules are checked at every step, and what's proved is that the check lets no bad step through. The proofs of the first five rules cover any room, and so every shape that can be made or linked to.
+The cat is a ring of 56 points. The physics proposes each step, and an exact check accepts or refuses it. If it's refused, the cat stays where it was. So the first three rules are checked at every step, and what's proved is that the check lets no bad step through. The proofs of the first five rules cover every container, including any that you make.
 
 | Rule | Proved | Only tested |
 |-|-|-|
-| The cat never tears. | Its outline is always one closed ring that doesn't cross itself, with no link over 24 units long. The cat is about 124 across. | That it's drawn from that outline. |
-| Its area is constant. | It's always within 1% of 12,000. | |
-| It never passes through a wall. | A leap has its own room's walls, and they include every side and the bottom of the container that it's measured in. When the cat moves, no part of its outline touches the center line of any of them, even partway through a step. | That the room's edges and furniture give the right walls, and that walls are rounded to the grid correctly. That the cat starts clear of them and keeps out of their thickness, and that its ears and tail stay on its side. |
-| Fit is judged only after it settles. | A fit is given just when 240 steps in a row, at 480 a second, have left every point within one unit, across and down, of where it was before them. A refused step starts the count again. After the verdict, the leap never changes. | That the page plays those steps in real time and shows nothing sooner. Sleep holds a cat still, so the proof would let one be judged anywhere, and it's only tested that a judged cat is lying on something. |
-| Fit is the share of its area below the rim. | A leap's fit is what `Container.fit` measures for the settled outline, in this room's container. A fit of 1% or more gives a portrait of that outline. Every portrait that's offered for saving is labeled with that measure of its own cat, in the container that it's offered for. So is every portrait that's read back, unless its outline is no longer a whole cat's. | That `Container.fit` measures the right share. It's compared with shapes worked out by hand, and with a second way of measuring on real cats. |
-| A worse leap never replaces the best. | Offering a portrait to the album leaves the higher of the two fits, with its own portrait, says truly how they compare, and changes no other container. None of the album's methods loses a portrait, except to a better one. Reading back a valid album changes no portrait whose label is true. Nothing on the page writes to storage except through `archive.offer` and the four functions that save the shelf, a frame's choice, the coat and the sound. | What those five functions write. Saving across reloads and tabs, what's recovered from a damaged album, and what the gallery shows. |
-| Your best belongs to the shape that it was won in. | Offering a portrait to the shelf changes only that container, and only for a higher fit. None of the shelf's methods changes a container's shape or loses its portrait, except to a better one or by removing it. Mending a shelf from another copy never moves a portrait to another shape. No whole cat is read back with a label that's false of its shape. | That reading a saved shelf keeps all that's sound, and what the shelf shows. |
-| The shelf holds twelve, and a removal lasts. | It never has more than twelve, two of one shape, or one that's been removed. A new shape goes on the end with no best, and is refused as full only at twelve. The page removes a container only after its question is answered yes. | Reloads and other tabs, leaving a removed container with no verdict, and that the house's album is left alone. |
-| A plaque gives the true fit of the cat that's pictured. | Whatever was saved, a portrait that you hung is read back only with the measure of its own cat as its label, in the container that it's read for. A sound one is read back unchanged. The function that picks a frame's portrait gives your choice until the best is higher than when you hung it, and otherwise the best. A best's label is covered above, so one whose saved outline is torn isn't. | That each frame is given its own container's best and choice, and draws and labels the portrait that's picked. That the button hangs the card's portrait. |
-| Hanging changes no other frame, and brings back no container. | Saving a choice writes only that frame's key, which isn't the album's or the shelf's. Two containers share a key only if both are your own and have the same id. | That the button saves just that one choice, and that a container that's made again gets a new id. Reloads, other tabs, and a new name or glaze. |
-| A link is never adjusted to fit. | Numbers make a shape just when there are six, all in range. A shape is read only from its own exact code. | The rest of a link: its name, its glaze, and that opening it saves nothing. |
+| The cat never tears. | In play, its outline is one closed ring that doesn't cross itself, with no two neighboring points over 24 units apart. The cat is about 124 across. | That it's drawn from that outline. |
+| Its area is constant. | In play, it's within 1% of 12,000. | |
+| It never passes through a wall. | A moving cat's outline never touches the center line of a wall, even partway through a step. The walls include the container's sides and bottom. | That the walls are in the right places, and that the cat starts clear of them. That it keeps out of their thickness, and its ears and tail stay on its side. |
+| Fit is judged only after it settles. | A fit is given only after half a second, or 240 steps, in which no point has strayed more than one unit across or down. A refused step starts the count again. A verdict is final. | That the page plays the steps in real time and shows nothing sooner. That a judged cat is lying on something, and not asleep in midair. |
+| Fit is the share of its area below the rim. | The fit is the measure of the settled cat in the container that's being played. A fit of 1% or more gives a portrait of that cat, with that label. | That the measure is the right share. It's compared with shapes worked out by hand, and with a second way of measuring real cats. |
+| A worse leap never replaces the best. | The album, which holds the house's bests, takes a portrait just when its fit is higher. It says truly how the two compare, and changes no other container. Reading an undamaged album keeps every portrait whose label is true. | What's recovered from a damaged album. |
+| Your best belongs to the shape that it was won in. | A portrait goes only to its own container on the shelf, and only for a higher fit. The shelf never changes a container's shape or moves a best to another shape. It gives up a best only for a better one, or when the container is removed. | That reading a saved shelf keeps all that's sound. |
+| The shelf holds twelve, and a removal lasts. | It never has more than twelve, two of one shape, or one that it has recorded as removed. A new shape goes on the end with no best, and is refused as full only at twelve. The page removes a container only after a question is answered yes. | That the one removed is the one that you were asked about, and that a leap under way there isn't judged. |
+| A plaque gives the true fit of the cat that's pictured. | Whatever was saved, a portrait is read back with the measure of its own cat as its label. **The exception is a best whose saved outline is torn,** which keeps its label, true or not. | That each frame draws and labels its own container's portrait. That a sound outline is never taken for a torn one. |
+| The portrait that you hang stays until a new best. | A sound one is read back unchanged. It's picked for the frame unless the best is higher than the best that was saved with it. | That the button saves the card's portrait, with the best of that moment. That nothing else takes it down. |
+| Hanging changes no other frame, and brings back no container. | Saving a hung portrait writes only its frame's storage key, which isn't the album's or the shelf's. Two frames share a key only if they're for containers of your own with the same id. | That the button saves nothing else. That each container that you make, or make again, gets a new id. |
+| A link is never adjusted to fit. | Numbers make a shape just when there are six, all in range. A link's shape is read only if it's written exactly as "Copy link" writes it. | That a good link opens, with its name and glaze, and saves nothing. |
 
-The claims spell out the 24 units, the area, the one unit and the half second, so loosening a constant in the code breaks a proof. They say nothing of a call that panics, and those about the whole page rest on Stet's experimental model of one. A browser has no lock on its storage, so if two tabs save within a few milliseconds of each other, one may write over the other's new best. The tab that made it then puts it back, so it's lost only if that tab is closed first. For the same reason, an open tab puts its own bests back into storage that has been cleared. The shelf is mended in the same way, from all that a tab last saved or heard of it, so containers and removals are put back too. A new name or glaze isn't, and nor is a container whose place another tab has just filled. Each frame's choice has a key of its own, under `cat-into-box.frame.`, so there's nothing to mend: the last one saved there stays. A choice isn't put back into cleared storage.
+These limits apply to all of the rules:
+
+- **Saving is mostly only tested.** It's proved that the page saves only through five functions: one each for the album, the shelf, a hung portrait, the coat and the sound. That they save the right thing, and that it survives reloads and other tabs, is only tested. So is what the page shows.
+- The proofs say nothing of a call that panics, and those about the whole page rest on Stet's experimental model of one.
+- The claims spell out the 24 units, the area, the one unit and the half second, so loosening one of them in the code breaks a proof.
+
+### When tabs save at once
+
+A browser has no lock on its storage, so if two tabs save within a few milliseconds, one may write over the other's change.
+
+- A tab puts back the bests that it set, so one is lost only if that tab is closed first.
+- A tab also puts back the shelf's containers, bests and removals, as it last saved them or heard of them from another tab. It doesn't put back a new name or glaze, or a container whose place another tab has just filled.
+- If storage is cleared, an open tab puts back those same things. It doesn't put back what it only read when it opened.
+- Each hung portrait has its own key, under `cat-into-box.frame.`. The last one saved there stays, and none is put back.
 
 ### The physics is only tested
 
