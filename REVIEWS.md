@@ -30,3 +30,37 @@ Each of these was seen. The first three need damaged storage.
 - **A best can be lost or moved with little or no notice,** as README.md allows. Changing `"bowl"` to `"bowk"` in the album empties that frame silently. One changed digit of an outline can change a best's percentage, with only the general damage notice.
 - **Hanging a worse portrait hides the best's picture** until that leap is made again, and leaves a gold frame that reads "91% cat inside ★". README.md says both.
 - **A leap at a player's shape can outlast the referee's 15 seconds.** At 237 and 75, 57, 142, 213, 209, the leap 64°, 87 is ruled `never_settled`. On the page it settles, as a miss, just after 15 seconds, so no player is hurt. But `stet test` referees random leaps at random shapes, and could very rarely draw one like it.
+
+## 2027-01-08, second review, at 46a5f01
+
+Two small bugs were found, both in what the page shows. Neither loses anything that's saved. The code hasn't changed since the review above, so its findings still stand.
+
+### Tried
+
+- The released page in Chromium, with two tabs taking 415 random turns to leap, hang, reglaze, remove, make and reload. After each turn, both tabs' plaques and pictures matched a separate model of the rules.
+- One leap at each of 100,000 random shapes, aimed near the container, and every second angle and power in the house. Each settled within 15 seconds with no step refused, and its fit stayed within a point over five more seconds. In every final pose, the head was on the body and no ear or tail crossed a wall.
+- All twelve golds and a full shelf, won on the page. The 24 fits matched the native build's.
+- Two fingers, a canceled touch and turning the phone during a drag. Caps Lock, Enter held on "Remove", and keys after the focus has moved. Thirteen odd ways to type a number, and pictures saved under seven odd names.
+- Drawing seven badly damaged outlines, a damaged coat and sound setting, and full storage that's later freed.
+- The card at widths from 240 to 1,400 and at three font sizes, dark mode, high contrast, and a restart of the browser's graphics.
+
+### Bugs
+
+**1. On a phone with large text, the card loses three of its four buttons.**
+
+- Input: on a screen 360 wide, set the browser's default font size to 24, which is Chromium's "Very large". At the Delivery box, leap 60°, 45 as Ginger, and then 70°, 60 as Soot.
+- Right answer: the ticket's case 7 says that this card shows its whole portrait, its label and all of its buttons, and that the page doesn't scroll sideways. The ticket also says that "Hang this one" doesn't cover the portrait. It names no font size, and at the usual 16 all is well.
+- What it did: "Save the picture", "Again" and "Next" are wholly cut off below the room, so they can't be tapped. No other button saves a picture. "Hang this one" covers 40 pixels of the portrait's width and runs off the room's edge, and the page is 453 wide.
+- At size 20, the three buttons show 25 of their 42 pixels of height, and the page is 378 wide. At size 16, they're partly cut off at 288 wide and gone at 240. Those are the widths of a 360 screen that's zoomed to 125% and 150%.
+
+**2. When the browser restarts its graphics, every portrait goes blank until a reload.**
+
+- Input: at the Delivery box, leap 60°, 45. Then restart Chromium's graphics process, by DevTools' `Browser.crashGpuProcess`. That stands in for a graphics driver's reset, or a phone that takes back the memory. Neither of those was tried.
+- Right answer: the pictures come back, as the room does. README.md says that a best hangs in the gallery, and that a hung portrait stays until it's replaced or its container is removed.
+- What it did: the room came back and could be played, but the open card's picture and all twelve frames stayed blank, with no notice. So an empty gold frame reads "100% cat inside ★". Visiting containers and leaping again didn't bring the frames back. A reload did.
+
+### For the owner to decide
+
+- **In high contrast mode, the four coats are identical empty circles,** with no mark on the chosen one. Only the words above them say which it is.
+- **A name can be invisible.** A link with `name=%E2%80%8B`, a zero-width space, saves a container with a blank heading and no name on its plaque. It meets README.md's rule, though three spaces are refused.
+- **R and N go by the letter and not the key,** so N does nothing on a Russian layout. The buttons and the gallery do the same jobs.
