@@ -25,8 +25,8 @@ fn play_as(tab: BrowserTab, fur: Coat, angle: Int, power: Int) {
 fn colors(tab: BrowserTab, frame: Str) -> List<TestColor> {
   picture = css("{frame} canvas")
   side = tab.bounding_box(picture).width
-  List.filled_by(25, i => {
-    tab.color_at(picture, side * F64(3 + i % 5) / 10.0, side * F64(4 + i / 5) / 10.0)
+  List.filled_by(35, i => {
+    tab.color_at(picture, side * F64(3 + i % 5) / 10.0, side * F64(2 + i / 5) / 10.0)
   })
 }
 
@@ -340,4 +340,48 @@ test "a choice outlasts damage to its best, and then a first portrait goes up by
   expect shown_in(tab, parcel) == "Ginger {chosen.portrait.fit}% cat inside"
   play_as(tab, :silver, 22, 67)
   expect card_says(tab) == hanging and shown_in(tab, parcel) == "Silver 91% cat inside"
+}
+
+const not_saved = "Your changes couldn't be saved on this device."
+
+// This leaves Silver in the frame, over Ginger's best, and a browser that will save nothing more.
+fn hang_silver_and_fill_storage(tab: BrowserTab, angle: Int, power: Int) {
+  play_as(tab, :ginger, angle, power)
+  play_as(tab, :silver, angle, power)
+  tab.click(offer)
+  tab.set_storage_full(true)
+}
+
+test "a new best that can't be saved leaves the saved portrait that was hung" {
+  set_time_limit(5m)
+  tab = open_game()
+  hang_silver_and_fill_storage(tab, 22, 67)
+  play_as(tab, :soot, 60, 45)
+  expect shown_in(tab, parcel) == "Soot 100% cat inside ★" and tab.has_text(css("body"), not_saved)
+  tab.reload()
+  pick(tab, "Delivery box")
+  expect tab.texts(css(".scores dd"))[0] == "91%"
+  expect shown_in(tab, parcel) == "Silver 91% cat inside"
+  tab.set_storage_full(false)
+  play_as(tab, :soot, 60, 45)
+  expect shown_in(tab, parcel) == "Soot 100% cat inside ★"
+  tab.reload()
+  expect shown_in(tab, parcel) == "Soot 100% cat inside ★"
+}
+
+test "a pot's hung portrait outlasts a new best and a removal that can't be saved" {
+  set_time_limit(5m)
+  tab = open_game()
+  make(tab, "Hourglass", [200, 160, 60, 60, 160, 200])
+  hang_silver_and_fill_storage(tab, 10, 35)
+  play(tab, 60, 85)
+  expect shelf_of(tab) == ["Hourglass 100% cat inside"] and tab.has_text(css("body"), not_saved)
+  tab.reload()
+  expect shown_in(tab, ".shelf") == "Silver 63% cat inside"
+  pick(tab, "Hourglass")
+  tab.click("Remove")
+  tab.click("Remove it")
+  expect shelf_of(tab) == [] and tab.has_text(css("body"), not_saved)
+  tab.reload()
+  expect shown_in(tab, ".shelf") == "Silver 63% cat inside"
 }
