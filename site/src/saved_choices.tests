@@ -1,5 +1,6 @@
 import test_tabs { BrowserTab, TestColor, css, wait }
 import ./coat { Coat }
+import ./container { Percent }
 import ./player {
   album_key, caption_of, make, open_game, pick, play, playing, save_bests, settle, shelf_key,
   shelf_of, start_leap, stock, waiting,
@@ -384,4 +385,76 @@ test "a pot's hung portrait outlasts a new best and a removal that can't be save
   expect shelf_of(tab) == [] and tab.has_text(css("body"), not_saved)
   tab.reload()
   expect shown_in(tab, ".shelf") == "Silver 63% cat inside"
+}
+
+// Each way that a player can change what's saved. `random_steps` also tries any that's added later.
+type Change =
+  | best_in_the_house
+  | first_after_damage
+  | best_on_the_shelf
+  | hanging
+  | removal
+  | new_name
+  | new_pot
+  | new_coat
+  | sound_off
+  | random_steps
+
+// The Delivery box and the Cup each have a best and a hung portrait. The Decanter has lost its
+// best.
+fn open_with_hung_portraits() -> BrowserTab {
+  tab = open_game()
+  save_bests(tab, [(:parcel, 60)])
+  stock(tab, shelf_with([(cup, 40)]))
+  hung: List<(Place, Percent)> = [(:house(:parcel), 60), (:house(:decanter), 100), (:own(cup), 40)]
+  for (place, best) in hung {
+    tab.store(:local, key_of(place), json.encode(Choice { ..choice_for(place), best }))
+  }
+
+  tab
+}
+
+fn carry_out(tab: BrowserTab, change: Change) {
+  pick(tab, match change {
+    :best_in_the_house => "Delivery box"
+    :first_after_damage => "Decanter"
+    else => "Cup"
+  })
+
+  match change {
+    :best_in_the_house => play(tab, 22, 67)
+    :first_after_damage => play(tab, 24, 27)
+    :best_on_the_shelf => play(tab, 20, 20)
+    :hanging => {
+      play(tab, 20, 20)
+      play_as(tab, :silver, 20, 20)
+      tab.click(offer)
+    }
+    :removal => {
+      tab.click("Remove")
+      tab.click("Remove it")
+    }
+    :new_name => {
+      tab.click("Change name or glaze")
+      tab.type("Name", "Beaker")
+      tab.click("Save")
+    }
+    :new_pot => make(tab, "Crate", [160, 140, 140, 140, 140, 140])
+    :new_coat => tab.click("Soot")
+    :sound_off => tab.click("Sound is on")
+    :random_steps => tab.run_random_steps(40)
+  }
+}
+
+fn all_saved(tab: BrowserTab) -> List<(Text, Text?)> {
+  tab.stored_keys(:local).map(key => (copy key, tab.stored(:local, key)))
+}
+
+test "whatever a player does while saves fail, all that was saved stays as it was" {
+  set_time_limit(10m)
+  tab = open_with_hung_portraits()
+  saved = all_saved(tab)
+  tab.set_storage_full(true)
+  carry_out(tab, each(Change.all))
+  expect saved.size == 5 and all_saved(tab) == saved
 }
