@@ -53,6 +53,7 @@ A best belongs to the exact shape that it was won in, and is lost only to a bett
 - A portrait whose saved outline is torn keeps its best, and is drawn torn, with no notice.
 - A portrait that you hung is measured again too, and a false label is put right. If it can't be read, or its outline is torn, the frame shows the best. Either way, the notice names that container until another portrait goes up there. If it's the best that can't be read, the one that you hung stays until your next success there.
 - If the browser won't save a portrait that you hang, a notice says so, and it shows only for now, in that tab.
+- **A save that fails never loses anything that was already saved.** A new best or a removal that can't be saved shows in that tab, with a notice. After a reload, the container, its best and the portrait that you hung there are as they were. If a later save in that tab gets the change through, the hung portrait goes then.
 - An unknown container's name in the album is kept unseen, as a newer version's would be, with no notice.
 
 ## The rules, and how they're kept
@@ -71,12 +72,13 @@ The cat is a ring of 56 points. The physics proposes each step, and an exact che
 | The shelf holds twelve, and a removal lasts. | It never has more than twelve, two of one shape, or one that it has recorded as removed. A new shape goes on the end with no best, and is refused as full only at twelve. The page removes a container only after a question is answered yes. | That the one removed is the one that you were asked about, and that a leap under way there isn't judged. |
 | A plaque gives the true fit of the cat that's pictured. | Whatever was saved, a portrait is read back with the measure of its own cat as its label. **The exception is a best whose saved outline is torn,** which keeps its label, true or not. | That each frame draws and labels its own container's portrait. That a sound outline is never taken for a torn one. |
 | The portrait that you hang stays until a new best. | A sound one is read back unchanged. It's picked for the frame unless the best is higher than the best that was saved with it. | That the button saves the card's portrait, with the best of that moment. That nothing else takes it down. |
+| A save that fails loses nothing that was saved. | A hung portrait is erased from storage only after the album or the shelf, whichever has its container, reports that its latest save didn't fail. | That the report is true, and that the new best or the removal came first. That nothing else is lost, which is tried with each kind of change. |
 | Hanging changes no other frame, and brings back no container. | Saving a hung portrait writes only its frame's storage key, which isn't the album's or the shelf's. Two frames share a key only if they're for containers of your own with the same id. | That the button saves nothing else. That each container that you make, or make again, gets a new id. |
 | A link is never adjusted to fit. | Numbers make a shape just when there are six, all in range. A link's shape is read only if it's written exactly as "Copy link" writes it. | That a good link opens, with its name and glaze, and saves nothing. |
 
 These limits apply to all of the rules:
 
-- **Saving is mostly only tested.** It's proved that the page saves only through five functions: one each for the album, the shelf, a hung portrait, the coat and the sound. That they save the right thing, and that it survives reloads and other tabs, is only tested. So is what the page shows.
+- **Saving is mostly only tested.** It's proved that the page saves only through six functions: one each for the album, the shelf, the coat and the sound, one that saves a hung portrait and one that erases it. That they save the right thing, and that it survives reloads and other tabs, is only tested. So is what the page shows.
 - The proofs say nothing of a call that panics, and those about the whole page rest on Stet's experimental model of one.
 - The claims spell out the 24 units, the area, the one unit and the half second, so loosening one of them in the code breaks a proof.
 

@@ -18,6 +18,7 @@ claim never uses Storage.set except [
   archive.offer,
   saved_shelf.change,
   saved_choices.set,
+  saved_choices.erase,
   preferences.choose_coat,
   sound.toggle,
 ]

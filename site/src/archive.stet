@@ -8,6 +8,9 @@ live saved =
 
 pub live portraits = @saved.value
 
+// This is false from a save that fails until one that doesn't, which includes the earlier change.
+pub live is_saved = not @saved.has_failed
+
 type Best { place: Level, portrait: Portrait }
   claim @portrait.is_true_of(@place.room())
 

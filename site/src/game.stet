@@ -143,7 +143,7 @@ fn take_portrait() {
     :own(made) => saved_shelf.offer(made, portrait) else return
   }
 
-  if standing is :first | :beats(_) { _ = saved_choices.set(@stage.place, none) }
+  if standing is :first | :beats(_) { saved_choices.take_down(@stage.place) }
   @verdict = Verdict { portrait, standing }
   sound.purr()
 }

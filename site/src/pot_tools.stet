@@ -22,7 +22,7 @@ action ask_to_remove(chosen: Pot) {
 
   if not is_sure { return }
   saved_shelf.remove(chosen)
-  _ = saved_choices.set(:own(chosen), none)
+  saved_choices.take_down(:own(chosen))
   focus_room()
 }
 

@@ -2,11 +2,18 @@
 // the album and the shelf, so tabs that save at once can't write over a best or another frame.
 import json
 import storage
+import ./archive
 import ./choice { Choice, key_of, key_prefix }
 import ./place { Place }
+import ./saved_shelf
 
 var texts = read_all()
-live other_tabs = storage.watch(key_prefix, on.outside_change: @texts = read_all())
+live other_tabs = storage.watch(key_prefix, on.outside_change: read_again())
+
+// A choice that has come down in this tab, but whose text is still saved.
+data Outgoing { place: Place, text: Text }
+
+var outgoing = Map<Text, Outgoing>()
 
 fn read_all() -> Map<Text, Text> {
   var found = Map<Text, Text>()
@@ -15,6 +22,11 @@ fn read_all() -> Map<Text, Text> {
   }
 
   found
+}
+
+fn read_again() {
+  @texts = read_all()
+  @texts.retain((key, text) => @outgoing.get(key)?.text != text)
 }
 
 pub fn choice_at(place: Place) -> Choice? {
@@ -27,13 +39,45 @@ pub fn is_damaged(place: Place) -> Bool {
   json.try_decode<Choice>(text) != mended
 }
 
-// With no choice, the frame goes back to its best. Returns false if the browser wouldn't save it,
-// and then only this tab shows it.
-pub fn set(place: Place, chosen: Choice?) -> Bool {
-  claim before Storage.set(_, key, _) { key == key_of(place) }
+// Returns false if the browser wouldn't save it, and then only this tab shows it.
+pub fn set(place: Place, chosen: Choice) -> Bool {
+  claim before Storage.set(_, key, text) { key == key_of(place) and text is not none }
 
+  (key, text) = (key_of(place), json.encode(chosen))
+  @texts[key] = text
+  is_saved = Storage.set(:local, key, text)
+  if is_saved { _ = @outgoing.swap_remove(key) }
+  is_saved
+}
+
+// This follows a new best or a removal. Full storage refuses those but still lets a key be erased,
+// so the choice stays saved until they are, which may be with a later save or never.
+pub fn take_down(place: Place) {
   key = key_of(place)
-  text = chosen.map(hung => json.encode(hung))
-  if text is some(written) { @texts[key] = written } else { _ = @texts.swap_remove(key) }
-  Storage.set(:local, key, text)
+  _ = @texts.swap_remove(key)
+  if Storage.get(:local, key) is some(text) { @outgoing[key] = Outgoing { place, text } }
+}
+
+// Whether all that this tab has done to the container and its best is saved.
+fn is_up_to_date(place: Place) -> Bool {
+  if place is :house(_) { archive.is_saved } else { saved_shelf.is_saved }
+}
+
+task erase_outgoing {
+  run while @outgoing.any((_, gone) => is_up_to_date(gone.place))
+
+  for _, gone in copy @outgoing { erase(gone) }
+}
+
+fn erase(gone: Outgoing) {
+  claim before Storage.set(_, key, _) {
+    key == key_of(gone.place) and last is_up_to_date(gone.place) returned true
+  }
+
+  if not is_up_to_date(gone.place) { return }
+  key = key_of(gone.place)
+  _ = @outgoing.swap_remove(key)
+
+  // Another tab may have hung a portrait there since.
+  if Storage.get(:local, key) == gone.text { _ = Storage.set(:local, key, none) }
 }

@@ -14,6 +14,7 @@ const offer = "Hang this one"
 const hanging = "Hanging in its frame"
 const parcel = "#visit-parcel"
 const cup_numbers = [80, 100, 100, 100, 100, 100]
+const crate_numbers = [160, 140, 140, 140, 140, 140]
 
 fn card_says(tab: BrowserTab) -> Text { tab.texts(css(".hanging")).join("") }
 
@@ -439,7 +440,7 @@ fn carry_out(tab: BrowserTab, change: Change) {
       tab.type("Name", "Beaker")
       tab.click("Save")
     }
-    :new_pot => make(tab, "Crate", [160, 140, 140, 140, 140, 140])
+    :new_pot => make(tab, "Crate", crate_numbers)
     :new_coat => tab.click("Soot")
     :sound_off => tab.click("Sound is on")
     :random_steps => tab.run_random_steps(40)
@@ -457,4 +458,49 @@ test "whatever a player does while saves fail, all that was saved stays as it wa
   tab.set_storage_full(true)
   carry_out(tab, each(Change.all))
   expect saved.size == 5 and all_saved(tab) == saved
+}
+
+// A new pot saves the shelf, and a first portrait in the bowl saves the album.
+fn free_storage_and_save(tab: BrowserTab, place: Place) {
+  tab.set_storage_full(false)
+  if place is :own(_) { return make(tab, "Crate", crate_numbers) }
+  pick(tab, "Mixing bowl")
+  play(tab, 27, 84)
+}
+
+test "a hung portrait is erased once a later save has taken in the change that took it down" {
+  set_time_limit(10m)
+  cases: List<(Change, Place)> = [
+    (:best_in_the_house, :house(:parcel)),
+    (:first_after_damage, :house(:decanter)),
+    (:best_on_the_shelf, :own(cup)),
+    (:removal, :own(cup)),
+  ]
+
+  (change, place) = each(cases)
+  tab = open_with_hung_portraits()
+  tab.set_storage_full(true)
+  carry_out(tab, change)
+  free_storage_and_save(tab, place)
+  plaques = tab.texts(css(".plaque"))
+  expect tab.stored(:local, key_of(place)) is none
+  expect tab.stored_keys(:local).count(key => key.starts_with(key_prefix)) == 2
+  tab.reload()
+  expect tab.texts(css(".plaque")) == plaques
+}
+
+test "an unsaved best stays up while other tabs hang portraits, and never erases a newer one" {
+  set_time_limit(5m)
+  tab = open_with_hung_portraits()
+  tab.set_storage_full(true)
+  carry_out(tab, :first_after_damage)
+  tab.set_storage_full(false)
+  tab.store(:local, key_of(:house(:mug)), json.encode(choice_for(:house(:mug))))
+  expect card_says(tab) == hanging and shown_in(tab, "#visit-decanter") == "Ginger 41% cat inside"
+
+  place = Place.house(:decanter)
+  newer = json.encode(Choice { ..choice_for(place), best: 99 })
+  tab.store(:local, key_of(place), newer, is_heard: each(true, false))
+  free_storage_and_save(tab, place)
+  expect tab.stored(:local, key_of(place)) == newer
 }

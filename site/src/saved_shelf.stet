@@ -11,6 +11,9 @@ live saved =
 
 pub live pots = @saved.value
 
+// This is false from a save that fails until one that doesn't, which includes the earlier change.
+pub live is_saved = not @saved.has_failed
+
 // The shelf as this tab last saved it or heard of it. Storage has no lock, so another tab may write
 // over a change that it hasn't seen. What's missing is then put back from here.
 var known = Shelf()
