@@ -7,7 +7,7 @@ To aim, drag back anywhere in the room and let go, or use the sliders or the arr
 It's a web page that draws on a 2D canvas, written in Stet. Stet's pages are experimental, and this one has only been tried in Chromium.
 
     stet run --watch    # serves the page, and needs Node 22.15 or later
-    stet test           # needs Chromium too
+    stet test           # needs Chromium too, and with --scripts, Python 3
     stet prove
     stet release        # writes the site to site/dist
 
@@ -18,6 +18,12 @@ Every portrait's card has a "Hang this one" button, in the house and on your she
 The portrait stays until you hang another there, set a new best there or remove that container. It survives reloads and a new name or glaze, and shows in other tabs.
 
 A frame's plaque gives the true fit of the cat that's pictured there, in that container, unless it shows a best whose saved outline has been torn by damage. Hanging a portrait changes no other container's frame, and never brings back a removed container.
+
+## What the page shows
+
+- **On a phone,** the card's buttons and "Hanging in its frame" go below the room and its caption, so they cover neither those nor the portrait. The portrait, its label and every button show whole, with no sideways scrolling, from 240 wide at the usual font size and from 360 at sizes up to 24. A phone is any window up to 736 wide or 480 high. On its side, the room is made smaller to leave height for the buttons, though with large text or zoom you may have to scroll down to them.
+
+These rules are only tested. A page test can't set the browser's font size, so scripts in test/ drive Chromium for that.
 
 ## Your own containers
 

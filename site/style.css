@@ -318,7 +318,9 @@ button:hover .frame { rotate: -2deg }
   .masthead p { display: none }
   .play { grid-template-columns: minmax(0, 1fr); gap: 1rem }
   .controls { padding-inline: 0.4rem }
-  .sliders, .actions { grid-template-columns: 1fr 1fr }
+  .sliders { grid-template-columns: 1fr 1fr }
+  .actions { display: flex; flex-wrap: wrap }
+  .actions button { flex: 1 }
   .gallery { padding-inline: 0.8rem }
   .gallery ul { grid-template-columns: repeat(3, minmax(0, 1fr)); gap: 0.9rem 0.6rem }
   .frame { padding: 5px }
@@ -339,4 +341,52 @@ button:hover .frame { rotate: -2deg }
   .masthead { margin-bottom: 0.2rem }
   .masthead h1 { font-size: 1.2rem }
   .make { height: 1.6rem; min-height: 0; padding-block: 0 }
+}
+
+/* On a phone, the cat may be asleep wherever the print isn't, so the card's buttons go below the
+   caption. These limits are in pixels, since large text doesn't make a desktop a phone. */
+@media (max-width: 736px), (max-height: 480px) {
+  .stage > * { --caption-height: 1.9rem; --buttons-height: 2.8rem }
+
+  /* The caption holds the buttons' place, so a slider doesn't move as it closes the card. */
+  .caption {
+    display: grid;
+    align-content: center;
+    min-height: calc(var(--caption-height) + var(--buttons-height));
+    padding-block: 0.2rem;
+  }
+  .caption:has(+ .verdict) { min-height: var(--caption-height) }
+
+  .verdict {
+    position: static;
+    display: flex;
+    flex-wrap: wrap;
+    gap: 0.4rem;
+    width: auto;
+    min-height: var(--buttons-height);
+    padding: 0.1rem 0.4rem 0.4rem;
+  }
+  .verdict .print { position: absolute; top: 2.5cqw; left: 4%; width: max(38%, 6.6rem) }
+  .on-right .print { left: auto; right: 4% }
+
+  /* In a very small room, the picture gives way to its label. */
+  .print .picture { max-width: calc(59cqw - 4rem); margin-inline: auto }
+
+  .verdict .choices { position: static; flex: 1 1 0; gap: 0.4rem; width: auto }
+  .choices button, .hanging p { height: auto; min-height: 2.3rem; line-height: 1.1 }
+  .choices .save { width: 2.3rem; aspect-ratio: auto }
+  .hanging :is(button, p) { padding-inline: 0.2rem; white-space: normal }
+  .hanging p { align-content: center }
+
+  @container (max-width: 18rem) {
+    .stage > * { --caption-height: 2.7rem }
+    .print strong { font-size: 1em }
+    .verdict, .verdict .choices { gap: 0.25rem }
+  }
+}
+
+/* On its side, it has to have the height for those buttons too. */
+@media (max-height: 480px) and (orientation: landscape) {
+  .masthead p { display: none }
+  .stage { justify-self: center; width: min(100%, max(19rem, (100svh - 7.2rem) * 900 / 560)) }
 }
