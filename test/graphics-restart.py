@@ -32,3 +32,13 @@ with open_game("--disable-gpu") as tab:
     tab.play(60, 45)
     expect_pictures_to_come_back(tab, 14)
     assert tab.texts("li:not(:has(.vacant)) .plaque > span") == ["100% cat inside ★", "63% cat inside"]
+
+    # It happens again, after some pictures have changed, and with the workshop's on the page too.
+    tab.click("Soot")
+    tab.play(70, 60)
+    tab.click("Hang this one")
+    tab.click("Make a container")
+    tab.type("#draft-height", 200)
+    tab.click("Cobalt")
+    for _ in range(2):
+        expect_pictures_to_come_back(tab, 15)

@@ -1,9 +1,11 @@
 import widgets/dialog
 import ./archive
 import ./controls { Controls }
+import ./download
 import ./gallery { DamageNotice, Gallery, Tally, YourShelf }
 import ./game
 import ./keys
+import ./paint/pen { Pen }
 import ./preferences
 import ./saved_choices
 import ./saved_shelf
@@ -22,6 +24,10 @@ claim never uses Storage.set except [
   preferences.choose_coat,
   sound.toggle,
 ]
+
+// The browser may wipe a canvas at any time, so nothing on the page is painted just once. The room
+// is painted for every frame, and a picture that's saved is gone as soon as it's made.
+claim never uses Pen.of except [pen.keep_painted, stage.animate, download.save_picture]
 
 claim before saved_shelf.remove(_) { dialog.confirm returned true }
 

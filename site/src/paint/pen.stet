@@ -10,6 +10,15 @@ pub data Pen { context: CanvasRenderingContext2D }
 
 pub fn Pen.of(canvas: HTMLCanvasElement) -> Pen? { Pen { context: try canvas.get_context("2d") } }
 
+// Paints the canvas now, and again whenever the browser has restarted its graphics, which wipes it.
+pub fn keep_painted(canvas: HTMLCanvasElement, paint: fn(Pen)) {
+  pen = Pen.of(canvas) else return
+  loop {
+    paint(pen)
+    _ = await canvas.next_contextrestored()
+  }
+}
+
 // Draws with the origin moved to `origin`. Any clip or opacity that's set inside ends there too.
 pub fn Pen.at(self, origin: Vector, draw: fn(), scale: F64 = 1.0, turn: F64 = 0.0) {
   @context.save()
