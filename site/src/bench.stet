@@ -2,7 +2,7 @@
 import browser
 import ./draft { Draft }
 import ./handle { Grip }
-import ./paint/pen { Pen }
+import ./paint/pen { keep_painted }
 import ./paint/study { corner, size }
 import ./preferences
 import ./shape { Measure }
@@ -18,8 +18,9 @@ pub view Bench(edit sketch: Draft, has_handles: Bool) {
     run while @canvas is not none
     restart on @sketch.shape, @sketch.glaze, preferences.chosen_coat
 
-    pen = Pen.of(@canvas else return) else return
-    study.paint(pen, @sketch.shape, @sketch.glaze, preferences.chosen_coat, pixels.x)
+    await keep_painted(@canvas else return, pen => {
+      study.paint(pen, @sketch.shape, @sketch.glaze, preferences.chosen_coat, pixels.x)
+    })
   }
 
   fn take_hold(press: PointerEvent) {

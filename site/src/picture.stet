@@ -1,13 +1,13 @@
 import browser
 import ./album { Portrait }
-import ./paint/pen { Pen }
+import ./paint/pen { keep_painted }
 import ./paint/photograph
 import ./place { Place }
 
 const pixels = 480
 
 pub view Picture(place: Place, portrait: Portrait?) {
-  // The canvas is painted once, so it's replaced whenever it should show something else.
+  // The canvas keeps one picture, so it's replaced whenever it should show something else.
   <canvas
     key={(place, copy portrait)}
     class="picture"
@@ -15,7 +15,7 @@ pub view Picture(place: Place, portrait: Portrait?) {
     height={pixels}
     aria-hidden="true"
     on.mount={
-      if Pen.of(element) is some(pen) { photograph.paint(pen, place, portrait, F64(pixels)) }
+      await keep_painted(element, pen => photograph.paint(pen, place, portrait, F64(pixels)))
     }
   ></canvas>
 }
