@@ -33,19 +33,33 @@ def swatches(tab, selector):
     return tab.run(f"{SWATCHES}({selector!r}, {screenshot!r})")
 
 
-def expect_choice(tab, selector, count, chosen):
-    seen = swatches(tab, selector)
-    assert len({color for _, color, _ in seen}) == count, seen
-    assert [name for name, _, is_marked in seen if is_marked] == [chosen], seen
+def set_colors(tab, forced, scheme):
+    # Nothing fades in, so a screenshot shows how it ends up.
+    tab.set_media({"forced-colors": forced, "prefers-color-scheme": scheme,
+                   "prefers-reduced-motion": "reduce"})
+    tab.run("Promise.allSettled(document.getAnimations().map(it => it.finished))")
+
+
+def expect_choices_to_show(tab, part, count, first):
+    """Tries each radio button in that part of the page, on a light screen and on a dark one."""
+    selector = f"{part} [type=radio]"
+    set_colors(tab, "none", "light")
+    usual = [(name, color) for name, color, _ in swatches(tab, selector)]
+    assert len({color for _, color in usual}) == count, usual
+
+    def expect_marked(chosen):
+        for scheme in ("light", "dark"):
+            set_colors(tab, "active", scheme)
+            seen = swatches(tab, selector)
+            assert seen == [[name, color, name == chosen] for name, color in usual], (scheme, seen)
+
+    expect_marked(first)
+    for name, _ in reversed(usual):
+        tab.click(name)
+        expect_marked(name)
 
 
 with open_game() as tab:
-    # Nothing fades in, so a screenshot shows how it ends up.
-    tab.set_media({"forced-colors": "active", "prefers-reduced-motion": "reduce"})
-    expect_choice(tab, "[name=coat]", 4, "Ginger")
-    tab.click("Soot")
-    expect_choice(tab, "[name=coat]", 4, "Soot")
+    expect_choices_to_show(tab, "main", 4, "Ginger")
     tab.click("Make a container")
-    expect_choice(tab, "[name=glaze]", 5, "Celadon")
-    tab.click("Plum")
-    expect_choice(tab, "[name=glaze]", 5, "Plum")
+    expect_choices_to_show(tab, "dialog", 5, "Celadon")
