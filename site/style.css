@@ -129,6 +129,13 @@ h1, h2 { font-family: var(--font-heading); font-weight: 700 }
 .coats input::before, .coats input::after { content: none }
 .coats input:checked { box-shadow: 0 0 0 2px var(--paper), 0 0 0 4px var(--primary) }
 
+/* High contrast would take away both the color, which is what's being chosen, and the ring. */
+@media (forced-colors: active) {
+  .coats input { forced-color-adjust: none; border-color: CanvasText }
+  .coats input:checked { box-shadow: 0 0 0 2px Canvas, 0 0 0 6px CanvasText }
+  .coats input:focus-visible { outline: 2px solid Highlight; outline-offset: 7px }
+}
+
 .help h2 { outline: none }
 .help p { color: inherit }
 .help kbd { font-size: 0.95rem; color: var(--foreground) }
