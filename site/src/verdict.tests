@@ -1,5 +1,5 @@
-import test_tabs { BrowserTab, becomes_true, css, wait }
-import ./player { caption_of, open_game, pick, play, settle, start_leap, waiting }
+import test_tabs { BrowserTab, TestColor, becomes_true, css, wait }
+import ./player { caption_of, make, open_game, pick, play, settle, start_leap, waiting }
 
 with test_tabs
 
@@ -142,4 +142,31 @@ test "on a phone, no button covers the sleeping cat, and a drag starts the next 
   tab.finger_move(css("#room"), room.width * 0.3, room.height * 0.6)
   tab.finger_up()
   expect caption_of(tab) == waiting and label(tab) == []
+}
+
+test "an open card gives the new best that another tab has set, and keeps its portrait" {
+  set_time_limit(5m)
+  (one, two) = (open_game(), open_game())
+  for _ in 0..2 { play(one, 22, 67) }
+  expect label(one) == ["91% cat inside", "There's room for more cat.", "That equals your best."]
+  pictured = colors_on_card(one)
+  play(two, 60, 45)
+  expect label(two)[2] == "A new best, up from 91%."
+  expect label(one) == ["91% cat inside", "There's room for more cat.", "Your best is now 100%."]
+  expect colors_on_card(one) == pictured and one.is_visible("Hang this one")
+}
+
+fn colors_on_card(tab: BrowserTab) -> List<TestColor> {
+  List.filled_by(12, i => tab.color_at(css(".print canvas"), 120.0, 20.0 * F64(i + 1)))
+}
+
+test "at a pot, another tab's tie leaves an open card's words alone, and its new best doesn't" {
+  set_time_limit(5m)
+  (one, two) = (open_game(), open_game())
+  make(one, "Hourglass", [200, 160, 60, 60, 160, 200])
+  pick(two, "Hourglass")
+  for tab in [one, two] { play(tab, 10, 35) }
+  expect label(one) == ["63% cat inside", "More in than out.", "Your first portrait here."]
+  play(two, 60, 85)
+  expect label(one) == ["63% cat inside", "More in than out.", "Your best is now 100%."]
 }
