@@ -1,5 +1,8 @@
 import test_tabs { BrowserTab, TestColor, becomes_true, css, wait }
-import ./player { caption_of, make, open_game, pick, play, settle, start_leap, waiting }
+import ./player {
+  caption_of, make, open_game, pick, play, save_bests, settle, start_leap, stock, waiting,
+}
+import ./samples { cup, shelf_with }
 
 with test_tabs
 
@@ -169,4 +172,35 @@ test "at a pot, another tab's tie leaves an open card's words alone, and its new
   expect label(one) == ["63% cat inside", "More in than out.", "Your first portrait here."]
   play(two, 60, 85)
   expect label(one) == ["63% cat inside", "More in than out.", "Your best is now 100%."]
+}
+
+// The best that a player would take themselves to have from the card, as the panel would write it.
+fn best_by_the_card(tab: BrowserTab) -> Text {
+  (fit, line) = (label(tab)[0].cut(' ').0, label(tab)[2])
+  if line == "You have no best here." { return "None" }
+  if not line.starts_with("Your best is ") { return fit }
+  (line.cut_last(' ').1 else panic("the line has spaces")).cut('.').0
+}
+
+// Another tab saves this best over whatever was there. 0 is none at all.
+fn save_elsewhere(tab: BrowserTab, is_own: Bool, best: Int) {
+  if is_own { return stock(tab, shelf_with([(cup, best)])) }
+  if best == 0 { save_bests(tab, []) } else { save_bests(tab, [(:decanter, Success(best))]) }
+}
+
+test "whatever a card said, and whatever other tabs then save, it agrees with Your best" {
+  set_time_limit(10m)
+  (is_own, title, angle, power, fit) =
+    each((false, "Decanter", 24, 27, 41), (true, "Cup", 20, 20, 53))
+  tab = open_game()
+  save_elsewhere(tab, is_own, each(0, fit - 1, fit, fit + 1))
+  pick(tab, title)
+  play(tab, angle, power)
+
+  // A best can also fall, if a tab writes over it or storage is cleared.
+  for best in [fit, fit + 1, fit + 2, 100, 70, fit, 1, 0] {
+    expect best_by_the_card(tab) == scores(tab)[0]
+    save_elsewhere(tab, is_own, best)
+    expect best_by_the_card(tab) == scores(tab)[0] and label(tab)[0] == "{fit}% cat inside"
+  }
 }
