@@ -21,6 +21,7 @@ A frame's plaque gives the true fit of the cat that's pictured there, in that co
 
 ## What the page shows
 
+- **What a card says of your best agrees with "Your best".** Once another tab raises it, the open card reads "Your best is now 100%.", with the same portrait and percentage. It does the same if the best falls, as it can when storage is damaged or cleared, and reads "You have no best here." if there's none left.
 - **On a phone,** the card's buttons and "Hanging in its frame" go below the room and its caption, so they cover neither those nor the portrait. The portrait, its label and every button show whole, with no sideways scrolling, from 240 wide at the usual font size and from 360 at sizes up to 24. A phone is any window up to 736 wide or 480 high. On its side, the room is made smaller to leave height for the buttons, though with large text or zoom you may have to scroll down to them.
 - **If the browser restarts its graphics,** every picture comes back by itself as it was, as soon as the browser says that it can draw again.
 - **In high contrast mode,** each coat and each glaze keeps its color, and the chosen one has a thick ring.

@@ -28,11 +28,10 @@ pub view Controls() {
       }
     </hgroup>
     <dl class="scores">
-      best = game.best_portrait(game.place)?.fit else 0
       <div>
         <dt>"Your best"</dt>
         <dd>
-          if best == 0 { "None" } else { "{best}%" }
+          if game.best == 0 { "None" } else { "{game.best}%" }
         </dd>
       </div>
       if game.place is :house(stock) {

@@ -3,6 +3,7 @@ import ./aim { Aim, Angle, Power }
 import ./album { Portrait, Standing }
 import ./archive
 import ./choice { Choice }
+import ./container { Percent }
 import ./drag { Drag }
 import ./place { Place }
 import ./playback { Playback }
@@ -53,6 +54,9 @@ pub fn best_portrait(chosen: Place) -> Portrait? {
     :own(made) => @pots.entry(made)?.best
   }
 }
+
+// This is 0 until there has been a success where the cat is now.
+pub live best: Percent = best_portrait(@place)?.fit else 0
 
 pub fn framed_portrait(chosen: Place) -> Portrait? {
   choice.framed(best_portrait(chosen), saved_choices.choice_at(chosen))
@@ -155,7 +159,7 @@ pub fn hang() {
   if @place is :house(_) { archive.catch_up() } else { saved_shelf.catch_up() }
   if @place is :own(made) and @pots.entry(made) is none { return }
   shown = @verdict else return
-  chosen = Choice { portrait: shown.portrait, best: best_portrait(@place)?.fit else 0 }
+  chosen = Choice { portrait: shown.portrait, best: @best }
   is_saved = saved_choices.set(@place, chosen)
   if not is_saved { @notice = not_saved } else if @notice == not_saved { @notice = none }
 }

@@ -1,6 +1,7 @@
 // The card that appears after a success.
 import icons { Icon }
-import ./album { Standing, Success }
+import ./album { Success }
+import ./container { Percent }
 import ./download
 import ./game { Verdict }
 import ./picture { Picture }
@@ -16,8 +17,12 @@ table remark(fit: Success, is_gold: Bool, is_own: Bool) -> Str {
   _       | _    | false => "There's room for more cat."
 }
 
-fn comparison(standing: Standing) -> Text {
-  match standing {
+// The leap's standing only holds until another tab changes the best.
+fn comparison(shown: Verdict, best_now: Percent) -> Text {
+  best_then = if shown.standing is :short_of(best) { best } else { shown.portrait.fit }
+  if best_now == 0 { return "You have no best here." }
+  if best_now != best_then { return "Your best is now {best_now}%." }
+  match shown.standing {
     :first => "Your first portrait here."
     :beats(best) => "A new best, up from {best}%."
     :ties => "That equals your best."
@@ -36,7 +41,7 @@ pub view VerdictCard(shown: Verdict) {
       <figcaption>
         <strong>"{shown.portrait.fit}% cat inside"</strong>
         <em>{remark(shown.portrait.fit, is_gold, game.place is :own(_))}</em>
-        <small>{comparison(shown.standing)}</small>
+        <small>{comparison(shown, game.best)}</small>
       </figcaption>
     </figure>
     <div class="choices">

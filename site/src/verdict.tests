@@ -150,6 +150,9 @@ test "on a phone, no button covers the sleeping cat, and a drag starts the next 
 test "an open card gives the new best that another tab has set, and keeps its portrait" {
   set_time_limit(5m)
   (one, two) = (open_game(), open_game())
+
+  // A print that's still dropping in is larger, so the same points would be other pixels.
+  one.set_reduced_motion(true)
   for _ in 0..2 { play(one, 22, 67) }
   expect label(one) == ["91% cat inside", "There's room for more cat.", "That equals your best."]
   pictured = colors_on_card(one)
