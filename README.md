@@ -61,6 +61,7 @@ A best belongs to the exact shape that it was won in, and is lost only to a bett
 - On the shelf, a container whose portrait can't be read stays, with no best. One whose shape, name or glaze can't be read is lost, and so is one whose saved numbers have changed to another shape's. When that text is saved over, it's copied to `cat-into-box.shelf.replaced`.
 - A portrait whose saved outline is torn keeps its best, and is drawn torn, with no notice.
 - A portrait that you hung is measured again too, and a false label is put right. If it can't be read, or its outline is torn, the frame shows the best. Either way, the notice names that container until another portrait goes up there. If it's the best that can't be read, the one that you hung stays until your next success there.
+- Some damage to a hung portrait puts the best back with no notice, such as a lower number for the best that was saved with it, or a changed id for its container.
 - If the browser won't save a portrait that you hang, a notice says so, and it shows only for now, in that tab.
 - **A save that fails never loses anything that was already saved.** A new best or a removal that can't be saved shows in that tab, with a notice. After a reload, the container, its best and the portrait that you hung there are as they were. If a later save in that tab gets the change through, the hung portrait goes then.
 - An unknown container's name in the album is kept unseen, as a newer version's would be, with no notice.
@@ -111,7 +112,7 @@ Nothing proves that a step is ever accepted, or that a cat ever settles. So a re
 
 `stet test` referees a sample of leaps in every room. `slow/every-leap.sh` referees all 110,292 that a player can set, and they all pass. It takes 20 to 40 minutes on four cores, so run it by hand after changing the physics or a room. It runs a native build. Stet's arithmetic, sines included, is meant to give the same bits in a browser, and 48 leaps that were compared by hand ended exactly alike as JavaScript. To referee the sample as JavaScript, run `stet test --js tools/every_leap/referee.tests`.
 
-There are about 20 million million shapes that a player can make, so those are only sampled. `slow/shapes.sh` referees every third angle and power at 128 of them: the 64 whose numbers are all at their limits, and 64 drawn at random. All 134,912 leaps pass, in about 20 minutes. The least roomy shape let in 13% of the cat at best. `stet test` referees one leap at each of the 64 extremes, and random leaps at random shapes. At an untried shape a cat might get stuck or never settle. It still couldn't tear or cross a wall, and it would wait, unjudged, to be called back.
+There are about 20 million million shapes that a player can make, so those are only sampled. `slow/shapes.sh` referees every third angle and power at 128 of them: the 64 whose numbers are all at their limits, and 64 drawn at random. All 134,912 leaps pass, in about 20 minutes. The least roomy shape let in 13% of the cat at best. `stet test` referees one leap at each of the 64 extremes, and random leaps at random shapes. A leap at a player's own shape can take over 15 seconds to settle, which the referee would refuse but the page waits for. At an untried shape a cat might get stuck or never settle. It still couldn't tear or cross a wall, and it would wait, unjudged, to be called back.
 
 Other tests check that the cat bounces and oozes, that every gold frame can be won, and that a leap ends the same way at any frame rate. Nothing tests what the sounds are like.
 
