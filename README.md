@@ -22,11 +22,11 @@ A frame's plaque gives the true fit of the cat that's pictured there, in that co
 ## What the page shows
 
 - **What a card says of your best agrees with "Your best".** Once another tab raises it, the open card reads "Your best is now 100%.", with the same portrait and percentage. It does the same if the best falls, as it can when storage is damaged or cleared, and reads "You have no best here." if there's none left.
-- **On a phone,** the card's buttons and "Hanging in its frame" go below the room and its caption, so they cover neither those nor the portrait. The portrait, its label and every button show whole, with no sideways scrolling, from 240 wide at the usual font size and from 360 at sizes up to 24. A phone is any window up to 736 wide or 480 high. On its side, the room is made smaller to leave height for the buttons, though with large text or zoom you may have to scroll down to them.
+- **On a phone,** the card's buttons and "Hanging in its frame" go below the room and its caption, so they cover neither those nor the portrait. The portrait, its label and every button show whole, with no sideways scrolling, from 240 wide at the usual font size and from 360 at sizes up to 24. A phone is any window up to 736 wide or 480 high. On its side, the room is made smaller and the motto is left out, to leave height for the buttons. With large text or zoom you may still have to scroll down to them, and the notice of a failed save can lie over them until it's dismissed.
 - **If the browser restarts its graphics,** every picture comes back by itself as it was, as soon as the browser says that it can draw again.
 - **In high contrast mode,** each coat and each glaze keeps its color, and the chosen one has a thick ring.
 
-These rules are only tested, though the compiler checks that every picture but the room gets its pen from the one function that paints it again. A page test can't set the browser's font size, turn on high contrast or restart its graphics, so scripts in test/ drive Chromium for those.
+These rules are only tested, though the compiler checks that `Pen.of` is called only for the room, for a picture that's being saved, and by `keep_painted`, which paints a canvas again after a restart. A page test can't set the browser's font size, turn on high contrast or restart its graphics, so scripts in test/ drive Chromium for those.
 
 ## Your own containers
 
@@ -82,7 +82,7 @@ The cat is a ring of 56 points. The physics proposes each step, and an exact che
 | The shelf holds twelve, and a removal lasts. | It never has more than twelve, two of one shape, or one that it has recorded as removed. A new shape goes on the end with no best, and is refused as full only at twelve. The page removes a container only after a question is answered yes. | That the one removed is the one that you were asked about, and that a leap under way there isn't judged. |
 | A plaque gives the true fit of the cat that's pictured. | Whatever was saved, a portrait is read back with the measure of its own cat as its label. **The exception is a best whose saved outline is torn,** which keeps its label, true or not. | That each frame draws and labels its own container's portrait. That a sound outline is never taken for a torn one. |
 | The portrait that you hang stays until a new best. | A sound one is read back unchanged. It's picked for the frame unless the best is higher than the best that was saved with it. | That the button saves the card's portrait, with the best of that moment. That nothing else takes it down. |
-| A save that fails loses nothing that was saved. | A hung portrait is erased from storage only after the album or the shelf, whichever has its container, reports that its latest save didn't fail. | That the report is true, and that the new best or the removal came first. That nothing else is lost, which is tried with each kind of change. |
+| A save that fails loses nothing that was saved. | Saving a hung portrait never just erases one. The function that does erase one first asks whether that container's changes are saved, and goes on only if they're said to be. | That the answer is true, and is asked for after the new best or the removal. That nothing else is lost, which is tried with each kind of change. |
 | Hanging changes no other frame, and brings back no container. | Saving a hung portrait writes only its frame's storage key, which isn't the album's or the shelf's. Two frames share a key only if they're for containers of your own with the same id. | That the button saves nothing else. That each container that you make, or make again, gets a new id. |
 | A link is never adjusted to fit. | Numbers make a shape just when there are six, all in range. A link's shape is read only if it's written exactly as "Copy link" writes it. | That a good link opens, with its name and glaze, and saves nothing. |
 
