@@ -1,5 +1,6 @@
 import test_tabs { BrowserTab, css, open_tab, role }
-import ./player { make, numbers_in, open_game, pick, play, playing, shelf_of }
+import ./player { make_from, numbers_in, open_game, pick, play, playing, shelf_of }
+import ./samples { crate, numbers_of }
 
 with test_tabs
 
@@ -40,7 +41,7 @@ test "an awkward name is kept exactly, after a reload and through its link" {
   set_time_limit(3m)
   name = `Zoë's "pot" {1} & #2`
   maker = open_game()
-  make(maker, name, [160, 140, 140, 140, 140, 140])
+  make_from(maker, name, numbers_of(crate))
   maker.reload()
   pick(maker, name)
   expect playing(maker) == name

@@ -1,5 +1,7 @@
-import test_tabs { css, wait }
-import ./player { caption_of, color_in_room, open_game, play, settle, start_leap, waiting }
+import test_tabs { wait }
+import ./player {
+  caption_of, color_in_room, open_game, play, settle, shown_aim, start_leap, waiting,
+}
 
 with test_tabs
 
@@ -9,7 +11,7 @@ test "a leap is judged only once the cat has settled" {
   set_time_limit(3m)
   tab = open_game()
   start_leap(tab, 60, 45)
-  expect tab.texts(css(".sliders b")) == ["60°", "45"]
+  expect shown_aim(tab) == ["60°", "45"]
   wait(2s)
   expect caption_of(tab) == waiting
   expect tab.is_disabled("Leap") and tab.is_disabled("Angle")

@@ -1,7 +1,8 @@
 import test_tabs { BrowserTab, css }
 import ./album { Album, Success }
+import ./other_tab { album_key, save_bests }
 import ./player {
-  album_key, caption_of, open_game, pick, play, save_bests, settle, start_leap, waiting,
+  caption_of, label, open_game, pick, play, scores, settle, shown_aim, start_leap, waiting,
 }
 
 with test_tabs
@@ -27,12 +28,11 @@ test "a better leap replaces a portrait, and a worse one leaves it" {
   play(tab, 78, 75)
   expect tab.is_visible("A new best, up from 41%.") and is_decanter_full(tab)
   play(tab, 24, 27)
-  expect tab.texts(css(".print figcaption > *"))
-    == ["41% cat inside", "A fine cork.", "Your best is still 100%."]
+  expect label(tab) == ["41% cat inside", "A fine cork.", "Your best is still 100%."]
   tab.reload()
   expect plaque(tab, :decanter) == "100% cat inside ★" and is_decanter_full(tab)
   pick(tab, "Decanter")
-  expect tab.texts(css(".sliders b")) == ["78°", "75"]
+  expect shown_aim(tab) == ["78°", "75"]
 }
 
 test "the plaques and the tally show what's saved" {
@@ -60,9 +60,9 @@ test "picking a container abandons a leap, and sets the aim of its best portrait
   save_bests(tab, [(:mug, 30)])
   start_leap(tab, 60, 45)
   pick(tab, "Your mug")
-  expect caption_of(tab) != waiting and tab.texts(css(".sliders b")) == ["11°", "22"]
+  expect caption_of(tab) != waiting and shown_aim(tab) == ["11°", "22"]
   expect tab.texts(css("[aria-current=true] b")) == ["Your mug"]
-  expect tab.texts(css(".scores dd")) == ["30%", "59%"] and plaque(tab, :parcel) == "No cat yet"
+  expect scores(tab) == ["30%", "59%"] and plaque(tab, :parcel) == "No cat yet"
 }
 
 test "three tabs that leap at the same time keep each other's bests" {

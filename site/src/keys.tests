@@ -1,5 +1,5 @@
 import test_tabs { css }
-import ./player { caption_of, open_game, pick, waiting }
+import ./player { caption_of, open_game, pick, playing, shown_aim, waiting }
 
 with test_tabs
 
@@ -8,11 +8,11 @@ test "the keys aim, leap, call the cat back and move on" {
   for key in ["up", "up", "up", "down", "left", "left", "right"] { tab.press(key) }
   tab.press("space")
   tab.press("up")
-  expect caption_of(tab) == waiting and tab.texts(css(".sliders b")) == ["62°", "24"]
+  expect caption_of(tab) == waiting and shown_aim(tab) == ["62°", "24"]
   tab.press("r")
   expect caption_of(tab) != waiting
   tab.press("n")
-  expect tab.texts(css(".controls h2")) == ["Mixing bowl"]
+  expect playing(tab) == "Mixing bowl"
 }
 
 test "a slider keeps its own arrows, and the aim stops at its limits" {
@@ -20,7 +20,7 @@ test "a slider keeps its own arrows, and the aim stops at its limits" {
   tab.type("Angle", "89")
   tab.press_in("Angle", "right")
   tab.press_in(css("#room"), "up")
-  expect tab.texts(css(".sliders b")) == ["90°", "25"]
+  expect shown_aim(tab) == ["90°", "25"]
 }
 
 test "Space leaps straight after a container is picked" {
@@ -37,7 +37,7 @@ test "Space opens the help from its button, and the game ignores keys while that
   tab.press("n")
   tab.press("escape")
   expect not tab.is_visible("Getting a cat into things")
-  expect tab.texts(css(".controls h2")) == ["Delivery box"]
+  expect playing(tab) == "Delivery box"
 }
 
 test "Escape cancels a drag" {
@@ -47,7 +47,7 @@ test "Escape cancels a drag" {
   tab.point_at(css("#room"), 200.0, 300.0)
   tab.press("escape")
   tab.pointer_up()
-  expect caption_of(tab) != waiting and tab.texts(css(".sliders b")) == ["60°", "25"]
+  expect caption_of(tab) != waiting and shown_aim(tab) == ["60°", "25"]
 }
 
 test "on a phone, the help opens at its beginning" {

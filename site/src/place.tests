@@ -1,7 +1,7 @@
 import ./aim { Aim }
 import ./coat { Coat }
 import ./playback { Playback }
-import ./samples { cup, pot_of }
+import ./samples { cup, numbers_of, pot_of }
 
 test "a pot is played under its own name, and never wins gold" {
   mine = Place.own(cup)
@@ -15,9 +15,7 @@ test "a pot is played under its own name, and never wins gold" {
 
 expect Place.house(:bowl).is_gold(77) and not Place.house(:bowl).is_gold(76)
 
-fn slug_of(name: Str) -> Text {
-  Place.own(pot_of(name, [80, 100, 100, 100, 100, 100])).slug()
-}
+fn slug_of(name: Str) -> Text { Place.own(pot_of(name, numbers_of(cup))).slug() }
 
 expect slug_of(`Zoë's "pot" {1} & #2`) == "zoë-s-pot-1-2"
 expect slug_of("../..") == "container"

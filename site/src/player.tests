@@ -1,12 +1,9 @@
-// What the page tests do again and again.
-import json
+// What a player does on the page, and reads from it.
 import test_tabs { BrowserTab, becomes_true, css, open_tab, wait }
-import ./aim { Aim }
-import ./album { Album, Success }
-import ./level { Level }
-import ./samples { block_portrait }
+import ./design { Glaze }
+import ./pot { Pot }
+import ./samples { numbers_of }
 import ./shape { Measure }
-import ./shelf { Shelf }
 
 pub const waiting = "Waiting for the cat to settle…"
 
@@ -18,7 +15,7 @@ pub fn open_game() -> BrowserTab {
   tab
 }
 
-pub fn caption_of(tab: BrowserTab) -> Text { tab.texts(css(".caption")).join("") }
+pub fn pick(tab: BrowserTab, title: Str) { tab.click(css(".gallery button", showing: title)) }
 
 pub fn start_leap(tab: BrowserTab, angle: Int, power: Int) {
   tab.type("Angle", "{angle}")
@@ -33,48 +30,52 @@ pub fn play(tab: BrowserTab, angle: Int, power: Int) {
   settle(tab)
 }
 
-// The color that's painted at a point of the room, while the camera shows all of it.
-pub fn color_in_room(tab: BrowserTab, x: F64, y: F64) -> Text {
-  scale = tab.bounding_box(css("#room")).width / 900.0
-  color = tab.color_at(css("#room"), x * scale, y * scale)
-  "#{color.r.hex(2)}{color.g.hex(2)}{color.b.hex(2)}"
-}
-
-pub fn pick(tab: BrowserTab, title: Str) { tab.click(css(".gallery button", showing: title)) }
-
-pub const album_key = "cat-into-box.album"
-
-// Saves an album as another tab would.
-pub fn save_bests(tab: BrowserTab, fits: [(Level, Success)], is_heard: Bool = true) {
-  var saved = Album()
-  for (place, fit) in fits {
-    _ = saved.offer(place, block_portrait(place, fit, chosen: Aim { angle: 11, power: 22 }))
-  }
-
-  tab.store(:local, album_key, json.encode(saved), is_heard: is_heard)
-}
-
-pub const shelf_key = "cat-into-box.shelf"
-
-// Saves a shelf as another tab would.
-pub fn stock(tab: BrowserTab, stocked: Shelf, is_heard: Bool = true) {
-  tab.store(:local, shelf_key, json.encode(stocked), is_heard: is_heard)
-}
-
-pub fn shelf_of(tab: BrowserTab) -> List<Text> { tab.texts(css(".shelf .plaque")) }
-pub fn playing(tab: BrowserTab) -> Text { tab.texts(css(".controls h2")).join("") }
-
 pub fn fill_in(tab: BrowserTab, name: Str, numbers: [Int]) {
   for i, part in Measure.all { tab.type(part.title, "{numbers[i]}") }
   tab.type("Name", name)
 }
 
-pub fn make(tab: BrowserTab, name: Str, numbers: [Int]) {
+pub fn make_from(tab: BrowserTab, name: Str, numbers: [Int]) {
   tab.click("Make a container")
   fill_in(tab, name, numbers)
   tab.click("Save and play")
 }
 
+// Makes a pot with a sample's name and shape. It has an id of its own, and the workshop's glaze.
+pub fn make(tab: BrowserTab, sample: Pot) { make_from(tab, sample.design.name, numbers_of(sample)) }
+
+// This and `remove_pot` act on the pot that's being played.
+pub fn restyle(tab: BrowserTab, name: Str, glaze: Glaze) {
+  tab.click("Change name or glaze")
+  tab.type("Name", name)
+  tab.click(glaze.title)
+  tab.click("Save")
+}
+
+pub fn remove_pot(tab: BrowserTab) {
+  tab.click("Remove")
+  tab.click("Remove it")
+}
+
+pub fn playing(tab: BrowserTab) -> Text { tab.texts(css(".controls h2")).join("") }
+pub fn caption_of(tab: BrowserTab) -> Text { tab.texts(css(".caption")).join("") }
+pub fn shown_aim(tab: BrowserTab) -> List<Text> { tab.texts(css(".sliders b")) }
+
+// "Your best", and in the house "For a gold frame".
+pub fn scores(tab: BrowserTab) -> List<Text> { tab.texts(css(".scores dd")) }
+
+// The three lines under the card's portrait, or none if there's no card.
+pub fn label(tab: BrowserTab) -> List<Text> { tab.texts(css(".print figcaption > *")) }
+
+pub fn shelf_of(tab: BrowserTab) -> List<Text> { tab.texts(css(".shelf .plaque")) }
+
 pub fn numbers_in(tab: BrowserTab) -> Text {
   Measure.all.map(part => tab.value(part.title)).join(" ")
+}
+
+// The color that's painted at a point of the room, while the camera shows all of it.
+pub fn color_in_room(tab: BrowserTab, x: F64, y: F64) -> Text {
+  scale = tab.bounding_box(css("#room")).width / 900.0
+  color = tab.color_at(css("#room"), x * scale, y * scale)
+  "#{color.r.hex(2)}{color.g.hex(2)}{color.b.hex(2)}"
 }

@@ -1,18 +1,17 @@
 import test_tabs { css, wait }
+import ./other_tab { save_shelf }
 import ./player {
-  caption_of, make, numbers_in, open_game, pick, play, playing, settle, shelf_key, shelf_of,
-  start_leap, stock, waiting,
+  caption_of, make, numbers_in, open_game, pick, play, playing, remove_pot, restyle, scores, settle,
+  shelf_of, start_leap, waiting,
 }
 import ./samples { crate, cup, pot_of, shelf_with }
 
 with test_tabs
 
-const cup_numbers = [80, 100, 100, 100, 100, 100]
-
 test "a new name and glaze keep the best, and a copy of another height has none" {
   set_time_limit(3m)
   tab = open_game()
-  make(tab, "Cup", cup_numbers)
+  make(tab, cup)
   play(tab, 20, 20)
   tab.click("Change name or glaze")
   expect tab.count(css(".workshop [type=number], .workshop .bench circle")) == 0
@@ -29,7 +28,7 @@ test "a new name and glaze keep the best, and a copy of another height has none"
   expect tab.count(css(".workshop [type=number], .workshop .bench circle")) == 12
   tab.type("Height", "81")
   tab.click("Save and play")
-  expect tab.texts(css(".scores dd")) == ["None"]
+  expect scores(tab) == ["None"]
   tab.reload()
   expect shelf_of(tab) == ["Your mug 53% cat inside", "Your mug No cat yet"]
 }
@@ -37,13 +36,10 @@ test "a new name and glaze keep the best, and a copy of another height has none"
 test "another tab's new name and glaze show at once, and don't disturb a leap" {
   set_time_limit(3m)
   (one, two) = (open_game(), open_game())
-  make(one, "Cup", cup_numbers)
+  make(one, cup)
   pick(two, "Cup")
   start_leap(two, 20, 20)
-  one.click("Change name or glaze")
-  one.type("Name", "Beaker")
-  one.click("Cobalt")
-  one.click("Save")
+  restyle(one, "Beaker", :cobalt)
   picture = css(".shelf canvas")
   side = two.bounding_box(picture).width
   expect two.color_at(picture, side * 0.5, side * 0.5).b == 200 and playing(two) == "Beaker"
@@ -55,18 +51,17 @@ test "another tab's new name and glaze show at once, and don't disturb a leap" {
 test "removing asks first, and takes only that container" {
   set_time_limit(3m)
   tab = open_game()
-  stock(tab, shelf_with([(cup, 53), (crate, 100)]))
+  save_shelf(tab, shelf_with([(cup, 53), (crate, 100)]))
   pick(tab, "Cup")
   tab.click("Remove")
   tab.press("n")
   tab.click("Keep it")
   expect playing(tab) == "Cup" and shelf_of(tab).size == 2
-  tab.click("Remove")
-  tab.click("Remove it")
+  remove_pot(tab)
   expect playing(tab) == "Delivery box" and tab.is_focused(css("#room"))
 
   // Another tab read the shelf just before this one saved it.
-  stock(tab, shelf_with([(cup, 60), (crate, 100)]))
+  save_shelf(tab, shelf_with([(cup, 60), (crate, 100)]))
   tab.reload()
   expect shelf_of(tab) == ["Crate 100% cat inside"]
 }
@@ -74,12 +69,11 @@ test "removing asks first, and takes only that container" {
 test "a container that's removed during another tab's leap stays removed, with its best" {
   set_time_limit(10m)
   (one, two) = (open_game(), open_game())
-  make(two, "Cup", cup_numbers)
+  make(two, cup)
   play(two, 20, 20)
   pick(one, "Cup")
   start_leap(two, 20, 20)
-  one.click("Remove")
-  one.click("Remove it")
+  remove_pot(one)
   wait(6s)
   expect playing(two) == "Delivery box" and two.count(css(".verdict")) == 0
   expect shelf_of(one) == [] and shelf_of(two) == []
@@ -88,18 +82,18 @@ test "a container that's removed during another tab's leap stays removed, with i
     expect shelf_of(one) == [] and shelf_of(two) == []
   }
 
-  make(one, "Cup", cup_numbers)
+  make(one, cup)
   expect shelf_of(one) == ["Cup No cat yet"] and shelf_of(two) == ["Cup No cat yet"]
 }
 
 test "renaming a container that another tab has removed doesn't bring it back" {
   tab = open_game()
-  var stocked = shelf_with([(cup, 53)])
-  stock(tab, stocked)
+  var shelf = shelf_with([(cup, 53)])
+  save_shelf(tab, shelf)
   pick(tab, "Cup")
   tab.click("Change name or glaze")
-  stocked.remove(cup.id)
-  stock(tab, stocked, is_heard: each(true, false))
+  shelf.remove(cup.id)
+  save_shelf(tab, shelf, is_heard: each(true, false))
   tab.click("Save")
   expect shelf_of(tab) == [] and tab.has_text(css(".notice"), "no longer on your shelf")
 }
@@ -108,7 +102,7 @@ test "a full shelf of the longest names fits a phone, and survives a cat on the 
   set_time_limit(5m)
   tab = open_game()
   name = "W".repeat(24)
-  stock(
+  save_shelf(
     tab,
     shelf_with(List.filled_by(12, i => (pot_of(name, [240 - i, 220, 220, 220, 220, 220]), 90))),
   )

@@ -44,6 +44,8 @@ pub const crate = pot_of("Crate", [160, 140, 140, 140, 140, 140])
 pub const hourglass = pot_of("Hourglass", [200, 160, 60, 60, 160, 200])
 pub const cup = pot_of("Cup", [80, 100, 100, 100, 100, 100])
 
+pub fn numbers_of(pot: Pot) -> List<Int> { pot.design.shape.numbers() }
+
 // Each of these has a shape of its own, which no other sample has.
 pub fn jar(number: Int) -> Pot { pot_of("Jar {number}", [100 + number, 90, 90, 90, 90, 90]) }
 

@@ -1,20 +1,19 @@
 import test_tabs { BrowserTab, TestColor, css, wait }
 import ./coat { Coat }
 import ./container { Percent }
+import ./other_tab { album_key, save_bests, save_shelf, shelf_key }
 import ./player {
-  album_key, caption_of, make, open_game, pick, play, playing, save_bests, settle, shelf_key,
-  shelf_of, start_leap, stock, waiting,
+  caption_of, make, open_game, pick, play, playing, remove_pot, restyle, scores, settle, shelf_of,
+  shown_aim, start_leap,
 }
 import ./pot { Pot }
-import ./samples { crate, cup, shelf_with, sunk_in }
+import ./samples { crate, cup, hourglass, shelf_with, sunk_in }
 
 with test_tabs
 
 const offer = "Hang this one"
 const hanging = "Hanging in its frame"
 const parcel = "#visit-parcel"
-const cup_numbers = [80, 100, 100, 100, 100, 100]
-const crate_numbers = [160, 140, 140, 140, 140, 140]
 
 fn card_says(tab: BrowserTab) -> Text { tab.texts(css(".hanging")).join("") }
 
@@ -120,22 +119,18 @@ test "a new best takes a chosen portrait's place, and a miss doesn't" {
 test "a pot's chosen portrait outlasts a new name and glaze, but not the pot" {
   set_time_limit(5m)
   tab = open_game()
-  make(tab, "Cup", cup_numbers)
+  make(tab, cup)
   play_as(tab, :ginger, 20, 20)
   expect tab.is_visible("More in than out.") and card_says(tab) == hanging
   play_as(tab, :cream, 60, 30)
   tab.click(offer)
-  tab.click("Change name or glaze")
-  tab.type("Name", "Beaker")
-  tab.click("Cobalt")
-  tab.click("Save")
+  restyle(tab, "Beaker", :cobalt)
   expect card_says(tab) == hanging
   tab.reload()
   expect shown_in(tab, ".shelf") == "Cream 53% cat inside" and tab.count(css(".frame.vacant")) == 12
   pick(tab, "Beaker")
-  tab.click("Remove")
-  tab.click("Remove it")
-  make(tab, "Cup", cup_numbers)
+  remove_pot(tab)
+  make(tab, cup)
   expect shown_in(tab, ".shelf") == "No cat yet"
   expect not tab.stored_keys(:local).any(key => key.starts_with(key_prefix))
 }
@@ -170,8 +165,8 @@ test "a worse portrait can be hung, and the best, its gold and its aim stay" {
   tab.reload()
   pick(tab, "Decanter")
   expect shown_in(tab, "#visit-decanter") == "Silver 41% cat inside ★"
-  expect tab.texts(css(".scores dd")) == ["100%", "100%"]
-  expect tab.texts(css(".sliders b")) == ["78°", "75"]
+  expect scores(tab) == ["100%", "100%"]
+  expect shown_aim(tab) == ["78°", "75"]
   expect tab.is_visible("1 of 12 portraits · 1 gold")
 
   // This beats the cat in the frame, but it isn't a new best.
@@ -221,13 +216,13 @@ fn fall_short_in_the_cup(tab: BrowserTab) {
 test "hanging doesn't bring back a removed pot, or reach one made again, even unheard" {
   set_time_limit(3m)
   tab = open_game()
-  var stocked = shelf_with([(cup, 60)])
-  stock(tab, stocked)
+  var shelf = shelf_with([(cup, 60)])
+  save_shelf(tab, shelf)
   fall_short_in_the_cup(tab)
-  stocked.remove(cup.id)
+  shelf.remove(cup.id)
   is_made_again = each(false, true)
-  if is_made_again { _ = stocked.add(Pot("again", cup.design)) }
-  stock(tab, stocked, is_heard: false)
+  if is_made_again { _ = shelf.add(Pot("again", cup.design)) }
+  save_shelf(tab, shelf, is_heard: false)
   tab.click(offer)
   expect playing(tab) == "Delivery box" and tab.has_text(css(".notice"), "no longer on your shelf")
   tab.reload()
@@ -238,22 +233,22 @@ test "hanging doesn't bring back a removed pot, or reach one made again, even un
 test "a portrait is hung over a best that this tab hasn't heard of, and gives way to the next" {
   set_time_limit(3m)
   tab = open_game()
-  stock(tab, shelf_with([(cup, 60), (crate, 5)]))
+  save_shelf(tab, shelf_with([(cup, 60), (crate, 5)]))
   fall_short_in_the_cup(tab)
-  stock(tab, shelf_with([(cup, 70), (crate, 5)]), is_heard: false)
+  save_shelf(tab, shelf_with([(cup, 70), (crate, 5)]), is_heard: false)
   tab.click(offer)
   tab.reload()
   expect shelf_of(tab) == ["Cup 53% cat inside", "Crate 5% cat inside"]
 
   // A tab that's running an earlier version knows nothing of the choice.
-  stock(tab, shelf_with([(cup, 71), (crate, 5)]))
+  save_shelf(tab, shelf_with([(cup, 71), (crate, 5)]))
   expect shelf_of(tab) == ["Cup 71% cat inside", "Crate 5% cat inside"]
 }
 
 test "three tabs that hang at the same time change only their own frames, and no best" {
   set_time_limit(5m)
   (one, two, three) = (open_game(), open_game(), open_game())
-  stock(one, shelf_with([(cup, 60), (crate, 5)]))
+  save_shelf(one, shelf_with([(cup, 60), (crate, 5)]))
   save_bests(one, [(:parcel, 95), (:bowl, 30), (:decanter, 90)])
   for (tab, title, angle, power) in [
     (one, "Cup", 20, 20),
@@ -287,14 +282,14 @@ test "if nothing can be saved, a portrait is hung for now, and the player is tol
   tab = open_game()
   tab.set_storage_full(true)
   frame = each(parcel, ".shelf")
-  if frame != parcel { make(tab, "Cup", cup_numbers) }
+  if frame != parcel { make(tab, cup) }
   (angle, power, fit) = if frame == parcel { (22, 67, 91) } else { (20, 20, 53) }
   play_as(tab, :ginger, angle, power)
   play_as(tab, :silver, angle, power)
   tab.click(offer)
   expect shown_in(tab, frame) == "Silver {fit}% cat inside"
   expect tab.has_text(css(".notice"), "wouldn't save that portrait")
-  expect tab.texts(css(".scores dd"))[0] == "{fit}%"
+  expect scores(tab)[0] == "{fit}%"
   tab.set_storage_full(false)
   play_as(tab, :soot, angle, power)
   tab.click(offer)
@@ -310,7 +305,7 @@ test "a damaged choice is put right or gives way to the best, and costs no other
   set_time_limit(3m)
   tab = open_game()
   save_bests(tab, [(:parcel, 100), (:bowl, 77)])
-  stock(tab, shelf_with([(cup, 60)]))
+  save_shelf(tab, shelf_with([(cup, 60)]))
   places: List<Place> = [:house(:parcel), :house(:bowl), :own(cup)]
   for place in places {
     tab.store(:local, key_of(place), json.encode(choice_for(place)))
@@ -362,7 +357,7 @@ test "a new best that can't be saved leaves the saved portrait that was hung" {
   expect shown_in(tab, parcel) == "Soot 100% cat inside ★" and tab.has_text(css("body"), not_saved)
   tab.reload()
   pick(tab, "Delivery box")
-  expect tab.texts(css(".scores dd"))[0] == "91%"
+  expect scores(tab)[0] == "91%"
   expect shown_in(tab, parcel) == "Silver 91% cat inside"
   tab.set_storage_full(false)
   play_as(tab, :soot, 60, 45)
@@ -374,15 +369,14 @@ test "a new best that can't be saved leaves the saved portrait that was hung" {
 test "a pot's hung portrait outlasts a new best and a removal that can't be saved" {
   set_time_limit(5m)
   tab = open_game()
-  make(tab, "Hourglass", [200, 160, 60, 60, 160, 200])
+  make(tab, hourglass)
   hang_silver_and_fill_storage(tab, 10, 35)
   play(tab, 60, 85)
   expect shelf_of(tab) == ["Hourglass 100% cat inside"] and tab.has_text(css("body"), not_saved)
   tab.reload()
   expect shown_in(tab, ".shelf") == "Silver 63% cat inside"
   pick(tab, "Hourglass")
-  tab.click("Remove")
-  tab.click("Remove it")
+  remove_pot(tab)
   expect shelf_of(tab) == [] and tab.has_text(css("body"), not_saved)
   tab.reload()
   expect shown_in(tab, ".shelf") == "Silver 63% cat inside"
@@ -406,7 +400,7 @@ type Change =
 fn open_with_hung_portraits() -> BrowserTab {
   tab = open_game()
   save_bests(tab, [(:parcel, 60)])
-  stock(tab, shelf_with([(cup, 40)]))
+  save_shelf(tab, shelf_with([(cup, 40)]))
   hung: List<(Place, Percent)> = [(:house(:parcel), 60), (:house(:decanter), 100), (:own(cup), 40)]
   for (place, best) in hung {
     tab.store(:local, key_of(place), json.encode(Choice { ..choice_for(place), best }))
@@ -431,16 +425,13 @@ fn carry_out(tab: BrowserTab, change: Change) {
       play_as(tab, :silver, 20, 20)
       tab.click(offer)
     }
-    :removal => {
-      tab.click("Remove")
-      tab.click("Remove it")
-    }
+    :removal => { remove_pot(tab) }
     :new_name => {
       tab.click("Change name or glaze")
       tab.type("Name", "Beaker")
       tab.click("Save")
     }
-    :new_pot => make(tab, "Crate", crate_numbers)
+    :new_pot => make(tab, crate)
     :new_coat => tab.click("Soot")
     :sound_off => tab.click("Sound is on")
     :random_steps => tab.run_random_steps(40)
@@ -463,7 +454,7 @@ test "whatever a player does while saves fail, all that was saved stays as it wa
 // A new pot saves the shelf, and a first portrait in the bowl saves the album.
 fn free_storage_and_save(tab: BrowserTab, place: Place) {
   tab.set_storage_full(false)
-  if place is :own(_) { return make(tab, "Crate", crate_numbers) }
+  if place is :own(_) { return make(tab, crate) }
   pick(tab, "Mixing bowl")
   play(tab, 27, 84)
 }

@@ -1,5 +1,5 @@
 import test_tabs { BrowserTab, css }
-import ./player { caption_of, open_game, pick, play, settle, start_leap, waiting }
+import ./player { caption_of, open_game, pick, play, settle, shown_aim, start_leap, waiting }
 
 with test_tabs
 
@@ -14,8 +14,6 @@ fn pull_back(tab: BrowserTab) {
   tab.pointer_down()
   point(tab, 222.0, 304.0)
 }
-
-fn shown_aim(tab: BrowserTab) -> List<Text> { tab.texts(css(".sliders b")) }
 
 test "a drag sets the aim, and letting go leaps" {
   tab = open_game()

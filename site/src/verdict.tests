@@ -1,13 +1,11 @@
 import test_tabs { BrowserTab, TestColor, becomes_true, css, wait }
+import ./other_tab { album_key, save_bests, save_shelf }
 import ./player {
-  caption_of, make, open_game, pick, play, save_bests, settle, start_leap, stock, waiting,
+  caption_of, label, make, open_game, pick, play, playing, scores, settle, start_leap, waiting,
 }
-import ./samples { cup, shelf_with }
+import ./samples { cup, hourglass, shelf_with }
 
 with test_tabs
-
-fn label(tab: BrowserTab) -> List<Text> { tab.texts(css(".print figcaption > *")) }
-fn scores(tab: BrowserTab) -> List<Text> { tab.texts(css(".scores dd")) }
 
 test "from 50% to 99%, a player's own container has a remark of its own" {
   fit = Success(each(1..=100))
@@ -30,7 +28,7 @@ test "a success becomes a labeled portrait, and Next goes on to a fresh room" {
   expect label(tab) == ["100% cat inside", "Entirely liquid.", "Your first portrait here."]
   expect scores(tab) == ["100%", "100%"] and tab.count(css(".print.gold")) == 1
   tab.click("Next")
-  expect tab.texts(css(".controls h2")) == ["Mixing bowl"]
+  expect playing(tab) == "Mixing bowl"
   expect label(tab) == [] and scores(tab) == ["None", "77%"]
 }
 
@@ -56,13 +54,13 @@ test "the same leap again is a tie, and a reload carries on at the next containe
   settle(tab)
   expect label(tab)[2] == "That equals your best."
   tab.reload()
-  expect tab.texts(css(".controls h2")) == ["Mixing bowl"]
+  expect playing(tab) == "Mixing bowl"
 }
 
 test "the game still plays if what's saved is damaged and nothing more can be saved" {
   set_time_limit(3m)
   tab = open_game()
-  tab.store(:local, "cat-into-box.album", `{"portraits":{"parcel":{"fit":900,"aim":{},"ring":[]}}}`)
+  tab.store(:local, album_key, `{"portraits":{"parcel":{"fit":900,"aim":{},"ring":[]}}}`)
   tab.reload()
   expect scores(tab) == ["None", "100%"]
   tab.set_storage_full(true)
@@ -169,7 +167,7 @@ fn colors_on_card(tab: BrowserTab) -> List<TestColor> {
 test "at a pot, another tab's tie leaves an open card's words alone, and its new best doesn't" {
   set_time_limit(5m)
   (one, two) = (open_game(), open_game())
-  make(one, "Hourglass", [200, 160, 60, 60, 160, 200])
+  make(one, hourglass)
   pick(two, "Hourglass")
   for tab in [one, two] { play(tab, 10, 35) }
   expect label(one) == ["63% cat inside", "More in than out.", "Your first portrait here."]
@@ -187,7 +185,7 @@ fn best_by_the_card(tab: BrowserTab) -> Text {
 
 // Another tab saves this best over whatever was there. 0 is none at all.
 fn save_elsewhere(tab: BrowserTab, is_own: Bool, best: Int) {
-  if is_own { return stock(tab, shelf_with([(cup, best)])) }
+  if is_own { return save_shelf(tab, shelf_with([(cup, best)])) }
   if best == 0 { save_bests(tab, []) } else { save_bests(tab, [(:decanter, Success(best))]) }
 }
 
