@@ -1,7 +1,6 @@
 import test_tabs { wait }
-import ./player {
-  caption_of, color_in_room, open_game, play, settle, shown_aim, start_leap, waiting,
-}
+import ./colors { color_in_room }
+import ./player { caption_of, open_game, play, settle, shown_aim, start_leap, waiting }
 
 with test_tabs
 

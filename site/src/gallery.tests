@@ -1,5 +1,6 @@
 import test_tabs { BrowserTab, css }
 import ./album { Album, Success }
+import ./colors { coats_at }
 import ./other_tab { album_key, save_bests }
 import ./player {
   caption_of, label, open_game, pick, play, scores, settle, shown_aim, start_leap, waiting,
@@ -13,10 +14,7 @@ fn plaque(tab: BrowserTab, place: Level) -> Text {
 
 // Whether there's ginger fur low down in the middle of the decanter's picture.
 fn is_decanter_full(tab: BrowserTab) -> Bool {
-  picture = css("#visit-decanter canvas")
-  side = tab.bounding_box(picture).width
-  color = tab.color_at(picture, side * 0.36, side * 0.76)
-  color.r > color.b + 100
+  coats_at(tab, "#visit-decanter", [(0.36, 0.76)]) == [:ginger]
 }
 
 test "a better leap replaces a portrait, and a worse one leaves it" {

@@ -72,10 +72,3 @@ pub fn shelf_of(tab: BrowserTab) -> List<Text> { tab.texts(css(".shelf .plaque")
 pub fn numbers_in(tab: BrowserTab) -> Text {
   Measure.all.map(part => tab.value(part.title)).join(" ")
 }
-
-// The color that's painted at a point of the room, while the camera shows all of it.
-pub fn color_in_room(tab: BrowserTab, x: F64, y: F64) -> Text {
-  scale = tab.bounding_box(css("#room")).width / 900.0
-  color = tab.color_at(css("#room"), x * scale, y * scale)
-  "#{color.r.hex(2)}{color.g.hex(2)}{color.b.hex(2)}"
-}

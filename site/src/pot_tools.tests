@@ -1,4 +1,5 @@
 import test_tabs { css, wait }
+import ./colors { colors_at }
 import ./other_tab { save_shelf }
 import ./player {
   caption_of, make, numbers_in, open_game, pick, play, playing, remove_pot, restyle, scores, settle,
@@ -40,9 +41,7 @@ test "another tab's new name and glaze show at once, and don't disturb a leap" {
   pick(two, "Cup")
   start_leap(two, 20, 20)
   restyle(one, "Beaker", :cobalt)
-  picture = css(".shelf canvas")
-  side = two.bounding_box(picture).width
-  expect two.color_at(picture, side * 0.5, side * 0.5).b == 200 and playing(two) == "Beaker"
+  expect colors_at(two, ".shelf", [(0.5, 0.5)])[0].b == 200 and playing(two) == "Beaker"
   expect caption_of(two) == waiting
   settle(two)
   expect shelf_of(one) == ["Beaker 53% cat inside"]

@@ -1,5 +1,6 @@
-import test_tabs { css, wait }
-import ./player { color_in_room, open_game, play }
+import test_tabs { wait }
+import ./colors { color_in_room, shown_in }
+import ./player { open_game, play }
 
 with test_tabs
 
@@ -13,10 +14,5 @@ test "the coat is remembered, and a portrait keeps the one that it was taken in"
   play(tab, 60, 45)
   tab.click("Ginger")
   tab.reload()
-
-  // Both ginger fur and cardboard have far more red than blue.
-  picture = css("#visit-parcel canvas")
-  side = tab.bounding_box(picture).width
-  fur = tab.color_at(picture, side * 0.4, side * 0.68)
-  expect (fur.r - fur.b).abs() < 30
+  expect shown_in(tab, "#visit-parcel") == "Silver 100% cat inside ★"
 }

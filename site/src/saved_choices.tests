@@ -1,5 +1,6 @@
-import test_tabs { BrowserTab, TestColor, css, wait }
+import test_tabs { BrowserTab, css, wait }
 import ./coat { Coat }
+import ./colors { all_over, colors_at, shown_in }
 import ./container { Percent }
 import ./other_tab { album_key, save_bests, save_shelf, shelf_key }
 import ./player {
@@ -22,35 +23,6 @@ fn play_as(tab: BrowserTab, fur: Coat, angle: Int, power: Int) {
   play(tab, angle, power)
 }
 
-// The colors at a grid of points on a frame's picture.
-fn colors(tab: BrowserTab, frame: Str) -> List<TestColor> {
-  picture = css("{frame} canvas")
-  side = tab.bounding_box(picture).width
-  List.filled_by(35, i => {
-    tab.color_at(picture, side * F64(3 + i % 5) / 10.0, side * F64(2 + i / 5) / 10.0)
-  })
-}
-
-fn channel(code: Str, at: Int) -> F64 {
-  F64(code[at..at + 2].parse_digits(16) else panic("a color is written in hex"))
-}
-
-// Fur is seen as it is, or through the tint of cardboard or of glass.
-fn is_fur_of(color: TestColor, fur: Coat) -> Bool {
-  [("#000000", 0.0), ("#d9ab72", 0.15), ("#f1fdff", 0.09)].any(((tint, share)) => {
-    [(color.r, 1), (color.g, 3), (color.b, 5)].all(((seen, at)) => {
-      (channel("{fur.fur}", at) * (1.0 - share) + channel(tint, at) * share - F64(seen)).abs() < 2.0
-    })
-  })
-}
-
-// The coat that's painted in a frame, and what its plaque says.
-fn shown_in(tab: BrowserTab, frame: Str) -> Text {
-  painted = colors(tab, frame)
-  coats = Coat.all.filter(fur => painted.any(color => is_fur_of(color, fur)))
-  (coats.map(fur => fur.title) + tab.texts(css("{frame} .plaque span"))).join(" ")
-}
-
 fn tie_as_soot() -> BrowserTab {
   tab = open_game()
   play_as(tab, :ginger, 60, 45)
@@ -65,16 +37,16 @@ test "a tie that's hung takes the frame in its own pose and coat, and survives a
   tab = tie_as_soot()
   tab.click(offer)
   expect card_says(tab) == hanging and shown_in(tab, parcel) == "Soot 100% cat inside ★"
-  hung = colors(tab, parcel)
+  hung = colors_at(tab, parcel, all_over)
   tab.reload()
-  expect colors(tab, parcel) == hung and tab.is_visible("1 of 12 portraits · 1 gold")
+  expect colors_at(tab, parcel, all_over) == hung and tab.is_visible("1 of 12 portraits · 1 gold")
 
   // With nothing saved, each of the two poses goes up by itself.
   for (angle, power, is_the_cards) in [(70, 60, true), (60, 45, false)] {
     for key in tab.stored_keys(:local) { tab.store(:local, key, none, is_heard: false) }
     tab.reload()
     play_as(tab, :soot, angle, power)
-    expect (colors(tab, parcel) == hung) == is_the_cards
+    expect (colors_at(tab, parcel, all_over) == hung) == is_the_cards
   }
 }
 
