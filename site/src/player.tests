@@ -1,6 +1,7 @@
 // What a player does on the page, and reads from it.
 import test_tabs { BrowserTab, becomes_true, css, open_tab, wait }
 import ./design { Glaze }
+import ./level { Level }
 import ./pot { Pot }
 import ./samples { numbers_of }
 import ./shape { Measure }
@@ -66,6 +67,10 @@ pub fn scores(tab: BrowserTab) -> List<Text> { tab.texts(css(".scores dd")) }
 
 // The three lines under the card's portrait, or none if there's no card.
 pub fn label(tab: BrowserTab) -> List<Text> { tab.texts(css(".print figcaption > *")) }
+
+pub fn plaque(tab: BrowserTab, level: Level) -> Text {
+  tab.texts(css("#visit-{level.name} .plaque span")).join("")
+}
 
 pub fn shelf_of(tab: BrowserTab) -> List<Text> { tab.texts(css(".shelf .plaque")) }
 

@@ -3,10 +3,7 @@ import ./coat { Coat }
 import ./colors { all_over, colors_at, shown_in }
 import ./container { Percent }
 import ./other_tab { album_key, save_bests, save_shelf, shelf_key }
-import ./player {
-  caption_of, make, open_game, pick, play, playing, remove_pot, restyle, scores, settle, shelf_of,
-  shown_aim, start_leap,
-}
+import ./player { caption_of, make, open_game, pick, play, playing, remove_pot, restyle, scores, settle, shelf_of, shown_aim, start_leap }
 import ./pot { Pot }
 import ./samples { crate, cup, hourglass, shelf_with, sunk_in }
 

@@ -1,8 +1,6 @@
 import test_tabs { BrowserTab, TestColor, becomes_true, css, wait }
 import ./other_tab { album_key, save_bests, save_shelf }
-import ./player {
-  caption_of, label, make, open_game, pick, play, playing, scores, settle, start_leap, waiting,
-}
+import ./player { caption_of, label, make, open_game, pick, play, playing, scores, settle, start_leap, waiting }
 import ./samples { cup, hourglass, shelf_with }
 
 with test_tabs
