@@ -1,5 +1,7 @@
 // What a player does on the page, and reads from it.
 import test_tabs { BrowserTab, becomes_true, css, open_tab, wait }
+import ./coat { Coat }
+import ./colors { shown_in }
 import ./design { Glaze }
 import ./level { Level }
 import ./pot { Pot }
@@ -7,6 +9,8 @@ import ./samples { numbers_of }
 import ./shape { Measure }
 
 pub const waiting = "Waiting for the cat to settle…"
+pub const hang_this_one = "Hang this one"
+pub const in_its_frame = "Hanging in its frame"
 
 // The physics doesn't depend on the frame rate, so a low one only makes a test quicker.
 pub fn open_game() -> BrowserTab {
@@ -29,6 +33,22 @@ pub fn settle(tab: BrowserTab) { expect becomes_true(20s, () => caption_of(tab) 
 pub fn play(tab: BrowserTab, angle: Int, power: Int) {
   start_leap(tab, angle, power)
   settle(tab)
+}
+
+pub fn play_as(tab: BrowserTab, coat: Coat, angle: Int, power: Int) {
+  tab.click(coat.title)
+  play(tab, angle, power)
+}
+
+// This leaves Ginger in the Delivery box's frame, and Soot on a card that has every button.
+pub fn tie_as_soot() -> BrowserTab {
+  tab = open_game()
+  play_as(tab, :ginger, 60, 45)
+  expect card_says(tab) == in_its_frame
+  play_as(tab, :soot, 70, 60)
+  expect card_says(tab) == hang_this_one
+  expect shown_in(tab, "#visit-parcel") == "Ginger 100% cat inside ★"
+  tab
 }
 
 pub fn fill_in(tab: BrowserTab, name: Str, numbers: [Int]) {
@@ -67,6 +87,9 @@ pub fn scores(tab: BrowserTab) -> List<Text> { tab.texts(css(".scores dd")) }
 
 // The three lines under the card's portrait, or none if there's no card.
 pub fn label(tab: BrowserTab) -> List<Text> { tab.texts(css(".print figcaption > *")) }
+
+// This is `hang_this_one` or `in_its_frame`.
+pub fn card_says(tab: BrowserTab) -> Text { tab.texts(css(".hanging")).join("") }
 
 pub fn plaque(tab: BrowserTab, level: Level) -> Text {
   tab.texts(css("#visit-{level.name} .plaque span")).join("")

@@ -1,7 +1,10 @@
 import test_tabs { css, wait }
 import ./colors { colors_at }
 import ./other_tab { save_shelf }
-import ./player { caption_of, make, numbers_in, open_game, pick, play, playing, remove_pot, restyle, scores, settle, shelf_of, start_leap, waiting }
+import ./player {
+  caption_of, make, numbers_in, open_game, pick, play, playing, remove_pot, restyle, scores, settle,
+  shelf_of, start_leap, waiting,
+}
 import ./samples { crate, cup, pot_of, shelf_with }
 
 with test_tabs

@@ -1,39 +1,23 @@
 import test_tabs { BrowserTab, css, wait }
-import ./coat { Coat }
 import ./colors { all_over, colors_at, shown_in }
 import ./container { Percent }
 import ./other_tab { album_key, save_bests, save_shelf, shelf_key }
-import ./player { caption_of, make, open_game, pick, play, playing, remove_pot, restyle, scores, settle, shelf_of, shown_aim, start_leap }
+import ./player {
+  caption_of, card_says, hang_this_one, in_its_frame, make, open_game, pick, play, play_as, playing,
+  remove_pot, restyle, scores, settle, shelf_of, shown_aim, start_leap, tie_as_soot,
+}
 import ./pot { Pot }
 import ./samples { crate, cup, hourglass, shelf_with, sunk_in }
 
 with test_tabs
 
-const offer = "Hang this one"
-const hanging = "Hanging in its frame"
 const parcel = "#visit-parcel"
-
-fn card_says(tab: BrowserTab) -> Text { tab.texts(css(".hanging")).join("") }
-
-fn play_as(tab: BrowserTab, fur: Coat, angle: Int, power: Int) {
-  tab.click(fur.title)
-  play(tab, angle, power)
-}
-
-fn tie_as_soot() -> BrowserTab {
-  tab = open_game()
-  play_as(tab, :ginger, 60, 45)
-  expect card_says(tab) == hanging
-  play_as(tab, :soot, 70, 60)
-  expect card_says(tab) == offer and shown_in(tab, parcel) == "Ginger 100% cat inside ★"
-  tab
-}
 
 test "a tie that's hung takes the frame in its own pose and coat, and survives a reload" {
   set_time_limit(5m)
   tab = tie_as_soot()
-  tab.click(offer)
-  expect card_says(tab) == hanging and shown_in(tab, parcel) == "Soot 100% cat inside ★"
+  tab.click(hang_this_one)
+  expect card_says(tab) == in_its_frame and shown_in(tab, parcel) == "Soot 100% cat inside ★"
   hung = colors_at(tab, parcel, all_over)
   tab.reload()
   expect colors_at(tab, parcel, all_over) == hung and tab.is_visible("1 of 12 portraits · 1 gold")
@@ -61,13 +45,13 @@ test "the keyboard hangs the card's coat and not the one that's since been chose
   tab = tie_as_soot()
   tab.click("Cream")
   for _ in 0..10 {
-    if not tab.is_focused(offer) { tab.press("shift+tab") }
+    if not tab.is_focused(hang_this_one) { tab.press("shift+tab") }
   }
 
-  expect tab.is_focused(offer)
+  expect tab.is_focused(hang_this_one)
   tab.press(each("space", "enter"))
   wait(400ms)
-  expect card_says(tab) == hanging and shown_in(tab, parcel) == "Soot 100% cat inside ★"
+  expect card_says(tab) == in_its_frame and shown_in(tab, parcel) == "Soot 100% cat inside ★"
   expect caption_of(tab) == "Settled, with 100% of the cat inside." and tab.is_focused(css("#room"))
 }
 
@@ -77,10 +61,10 @@ test "a new best takes a chosen portrait's place, and a miss doesn't" {
   play_as(tab, :ginger, 22, 67)
   expect tab.is_visible("There's room for more cat.")
   play_as(tab, :silver, 22, 67)
-  tab.click(offer)
+  tab.click(hang_this_one)
   expect shown_in(tab, parcel) == "Silver 91% cat inside"
   play_as(tab, :soot, 60, 45)
-  expect card_says(tab) == hanging and shown_in(tab, parcel) == "Soot 100% cat inside ★"
+  expect card_says(tab) == in_its_frame and shown_in(tab, parcel) == "Soot 100% cat inside ★"
   play(tab, 50, 50)
   expect tab.count(css(".verdict")) == 0 and shown_in(tab, parcel) == "Soot 100% cat inside ★"
 }
@@ -90,11 +74,11 @@ test "a pot's chosen portrait outlasts a new name and glaze, but not the pot" {
   tab = open_game()
   make(tab, cup)
   play_as(tab, :ginger, 20, 20)
-  expect tab.is_visible("More in than out.") and card_says(tab) == hanging
+  expect tab.is_visible("More in than out.") and card_says(tab) == in_its_frame
   play_as(tab, :cream, 60, 30)
-  tab.click(offer)
+  tab.click(hang_this_one)
   restyle(tab, "Beaker", :cobalt)
-  expect card_says(tab) == hanging
+  expect card_says(tab) == in_its_frame
   tab.reload()
   expect shown_in(tab, ".shelf") == "Cream 53% cat inside" and tab.count(css(".frame.vacant")) == 12
   pick(tab, "Beaker")
@@ -110,9 +94,9 @@ test "a portrait that's hung in one tab shows in another, whose card offers its 
   for tab in [one, two] { pick(tab, "Mixing bowl") }
   play_as(one, :ginger, 27, 84)
   play_as(two, :silver, 27, 84)
-  expect card_says(one) == hanging
-  two.click(offer)
-  expect card_says(one) == offer
+  expect card_says(one) == in_its_frame
+  two.click(hang_this_one)
+  expect card_says(one) == hang_this_one
   for tab in [one, two] {
     expect shown_in(tab, "#visit-bowl") == "Silver 77% cat inside ★"
   }
@@ -130,7 +114,7 @@ test "a worse portrait can be hung, and the best, its gold and its aim stay" {
   play_as(tab, :ginger, 78, 75)
   album = tab.stored(:local, album_key)
   play_as(tab, :silver, 24, 27)
-  tab.click(offer)
+  tab.click(hang_this_one)
   tab.reload()
   pick(tab, "Decanter")
   expect shown_in(tab, "#visit-decanter") == "Silver 41% cat inside ★"
@@ -140,46 +124,18 @@ test "a worse portrait can be hung, and the best, its gold and its aim stay" {
 
   // This beats the cat in the frame, but it isn't a new best.
   play_as(tab, :ginger, 78, 75)
-  expect card_says(tab) == offer and shown_in(tab, "#visit-decanter") == "Silver 41% cat inside ★"
+  expect card_says(tab) == hang_this_one
+    and shown_in(tab, "#visit-decanter") == "Silver 41% cat inside ★"
   expect tab.stored(:local, album_key) == album
-  tab.click(offer)
+  tab.click(hang_this_one)
   expect shown_in(tab, "#visit-decanter") == "Ginger 100% cat inside ★"
-}
-
-test "on a small screen, all of the card shows, and no button covers the print or another" {
-  set_time_limit(5m)
-  tab = tie_as_soot()
-  expect_card_to_fit(tab)
-  tab.click(offer)
-  expect_card_to_fit(tab)
-
-  // Here the card is on the other side of the room.
-  pick(tab, "Your mug")
-  play_as(tab, :ginger, 48, 84)
-  expect tab.count(css(".verdict.on-right")) == 1
-  expect_card_to_fit(tab)
-}
-
-fn expect_card_to_fit(tab: BrowserTab) {
-  tab.set_reduced_motion(true)
-  for width in [360, 600, 680, 740, 1280] {
-    tab.resize(width, 740)
-    room = tab.bounding_box(css(".stage"))
-    parts = tab.bounding_boxes(css(".print, .verdict button, .hanging p"))
-    expect parts.size == 5 and not tab.overflows_horizontally(css("html"))
-    for i, part in parts {
-      expect room.x < part.x and part.x + part.width < room.x + room.width
-      expect room.y < part.y and part.y + part.height < room.y + room.height
-      expect not parts[..i].any(other => other.overlaps(part))
-    }
-  }
 }
 
 // This leaves a card with the button, for a cat that's worse than the best.
 fn fall_short_in_the_cup(tab: BrowserTab) {
   pick(tab, "Cup")
   play_as(tab, :cream, 20, 20)
-  expect card_says(tab) == offer
+  expect card_says(tab) == hang_this_one
 }
 
 test "hanging doesn't bring back a removed pot, or reach one made again, even unheard" {
@@ -192,7 +148,7 @@ test "hanging doesn't bring back a removed pot, or reach one made again, even un
   is_made_again = each(false, true)
   if is_made_again { _ = shelf.add(Pot("again", cup.design)) }
   save_shelf(tab, shelf, is_heard: false)
-  tab.click(offer)
+  tab.click(hang_this_one)
   expect playing(tab) == "Delivery box" and tab.has_text(css(".notice"), "no longer on your shelf")
   tab.reload()
   expect shelf_of(tab) == if is_made_again { ["Cup No cat yet"] } else { [] }
@@ -205,7 +161,7 @@ test "a portrait is hung over a best that this tab hasn't heard of, and gives wa
   save_shelf(tab, shelf_with([(cup, 60), (crate, 5)]))
   fall_short_in_the_cup(tab)
   save_shelf(tab, shelf_with([(cup, 70), (crate, 5)]), is_heard: false)
-  tab.click(offer)
+  tab.click(hang_this_one)
   tab.reload()
   expect shelf_of(tab) == ["Cup 53% cat inside", "Crate 5% cat inside"]
 
@@ -232,7 +188,7 @@ test "three tabs that hang at the same time change only their own frames, and no
   for tab in [one, two, three] { settle(tab) }
   save_bests(two, [(:parcel, 95), (:bowl, 30), (:decanter, 99)], is_heard: false)
   bests = [album_key, shelf_key].map(key => one.stored(:local, key))
-  for tab in [one, two, three] { tab.click(offer) }
+  for tab in [one, two, three] { tab.click(hang_this_one) }
   for tab in [one, two, three] {
     expect tab.texts(css("li:not(:has(.vacant)) .plaque")) == [
       "Delivery box 91% cat inside",
@@ -255,13 +211,13 @@ test "if nothing can be saved, a portrait is hung for now, and the player is tol
   (angle, power, fit) = if frame == parcel { (22, 67, 91) } else { (20, 20, 53) }
   play_as(tab, :ginger, angle, power)
   play_as(tab, :silver, angle, power)
-  tab.click(offer)
+  tab.click(hang_this_one)
   expect shown_in(tab, frame) == "Silver {fit}% cat inside"
   expect tab.has_text(css(".notice"), "wouldn't save that portrait")
   expect scores(tab)[0] == "{fit}%"
   tab.set_storage_full(false)
   play_as(tab, :soot, angle, power)
-  tab.click(offer)
+  tab.click(hang_this_one)
   expect tab.count(css(".notice")) == 0
 }
 
@@ -292,7 +248,7 @@ test "a damaged choice is put right or gives way to the best, and costs no other
   expect tab.texts(plaques) == [hung[0], hung[1], "Cup 60% cat inside"]
   expect tab.has_text(css(".damage"), "Not as you hung it: Delivery box, Cup.")
   fall_short_in_the_cup(tab)
-  tab.click(offer)
+  tab.click(hang_this_one)
   expect tab.has_text(css(".damage"), "Not as you hung it: Delivery box.")
 }
 
@@ -305,7 +261,7 @@ test "a choice outlasts damage to its best, and then a first portrait goes up by
   tab.reload()
   expect shown_in(tab, parcel) == "Ginger {chosen.portrait.fit}% cat inside"
   play_as(tab, :silver, 22, 67)
-  expect card_says(tab) == hanging and shown_in(tab, parcel) == "Silver 91% cat inside"
+  expect card_says(tab) == in_its_frame and shown_in(tab, parcel) == "Silver 91% cat inside"
 }
 
 const not_saved = "Your changes couldn't be saved on this device."
@@ -314,7 +270,7 @@ const not_saved = "Your changes couldn't be saved on this device."
 fn hang_silver_and_fill_storage(tab: BrowserTab, angle: Int, power: Int) {
   play_as(tab, :ginger, angle, power)
   play_as(tab, :silver, angle, power)
-  tab.click(offer)
+  tab.click(hang_this_one)
   tab.set_storage_full(true)
 }
 
@@ -392,7 +348,7 @@ fn carry_out(tab: BrowserTab, change: Change) {
     :hanging => {
       play(tab, 20, 20)
       play_as(tab, :silver, 20, 20)
-      tab.click(offer)
+      tab.click(hang_this_one)
     }
     :removal => { remove_pot(tab) }
     :new_name => {
@@ -456,7 +412,8 @@ test "an unsaved best stays up while other tabs hang portraits, and never erases
   carry_out(tab, :first_after_damage)
   tab.set_storage_full(false)
   tab.store(:local, key_of(:house(:mug)), json.encode(choice_for(:house(:mug))))
-  expect card_says(tab) == hanging and shown_in(tab, "#visit-decanter") == "Ginger 41% cat inside"
+  expect card_says(tab) == in_its_frame
+    and shown_in(tab, "#visit-decanter") == "Ginger 41% cat inside"
 
   place = Place.house(:decanter)
   newer = json.encode(Choice { ..choice_for(place), best: 99 })

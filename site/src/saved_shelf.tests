@@ -1,6 +1,8 @@
 import test_tabs { css }
 import ./other_tab { album_key, save_shelf, shelf_key }
-import ./player { label, open_game, pick, play, playing, scores, settle, shelf_of, shown_aim, start_leap }
+import ./player {
+  label, open_game, pick, play, playing, scores, settle, shelf_of, shown_aim, start_leap,
+}
 import ./samples { crate, cup, hourglass, shelf_with }
 
 with test_tabs

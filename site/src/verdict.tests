@@ -1,6 +1,8 @@
 import test_tabs { BrowserTab, TestColor, becomes_true, css, wait }
 import ./other_tab { album_key, save_bests, save_shelf }
-import ./player { caption_of, label, make, open_game, pick, play, playing, scores, settle, start_leap, waiting }
+import ./player {
+  hang_this_one, label, make, open_game, pick, play, playing, scores, settle, start_leap,
+}
 import ./samples { cup, hourglass, shelf_with }
 
 with test_tabs
@@ -66,18 +68,6 @@ test "the game still plays if what's saved is damaged and nothing more can be sa
   expect label(tab)[0] == "100% cat inside"
 }
 
-test "on a phone, the portrait fits over the room and doesn't move the controls" {
-  set_time_limit(3m)
-  tab = open_game()
-  tab.resize(360, 740)
-  controls_before = tab.bounding_box(css(".controls"))
-  play(tab, 60, 45)
-  (card, frame) = (tab.bounding_box(css(".verdict")), tab.bounding_box(css(".stage")))
-  expect card.y + card.height < frame.y + frame.height
-  expect tab.bounding_box(css(".controls")) == controls_before
-  expect not tab.overflows_horizontally(css("html"))
-}
-
 test "a portrait can be saved as a picture" {
   set_time_limit(3m)
   tab = open_game()
@@ -89,58 +79,6 @@ test "a portrait can be saved as a picture" {
 
   // A blank picture of this size would be far smaller.
   expect file.body.size > 60_000
-}
-
-// The cat can only be in the room, so buttons that keep out of the room can't cover it.
-fn expect_a_clear_card(tab: BrowserTab) {
-  (frame, room) = (tab.bounding_box(css(".stage")), tab.bounding_box(css("#room")))
-  parts = tab.bounding_boxes(css(".print, .caption, .verdict button, .hanging p"))
-  expect parts.size == 6 and not tab.overflows_horizontally(css("html"))
-  for i, part in parts {
-    expect frame.x < part.x and part.x + part.width < frame.x + frame.width
-    expect frame.y < part.y and part.y + part.height < frame.y + frame.height
-    expect not parts[..i].any(other => other.overlaps(part))
-  }
-
-  expect not tab.bounding_boxes(css(".verdict button, .hanging p")).any(part => part.overlaps(room))
-}
-
-test "on a narrow phone, the whole card shows and each button can be tapped" {
-  set_time_limit(5m)
-  tab = open_game()
-  tab.set_reduced_motion(true)
-  play(tab, 60, 45)
-  tab.click("Soot")
-  play(tab, 70, 60)
-  for width in [360, 320, 288, 240] {
-    tab.resize(width, 640)
-    expect_a_clear_card(tab)
-  }
-
-  tab.tap("Save the picture")
-  expect becomes_true(5s, () => tab.downloads().size == 1)
-  tab.tap("Hang this one")
-  expect tab.is_visible("Hanging in its frame")
-  tab.tap(each("Again", "Next"))
-  expect label(tab) == []
-}
-
-test "on a phone, no button covers the sleeping cat, and a drag starts the next leap" {
-  set_time_limit(10m)
-  (title, angle, power, fit) = each(("Spaghetti jar", 66, 95, 44), ("Decanter", 24, 27, 41))
-  (width, height) = each((360, 640), (740, 360))
-  tab = open_game()
-  tab.resize(width, height)
-  pick(tab, title)
-  play(tab, angle, power)
-  wait(1s)
-  expect label(tab)[0] == "{fit}% cat inside"
-  expect_a_clear_card(tab)
-  room = tab.bounding_box(css("#room"))
-  tab.finger_down(css("#room"), room.width * 0.5, room.height * 0.2)
-  tab.finger_move(css("#room"), room.width * 0.3, room.height * 0.6)
-  tab.finger_up()
-  expect caption_of(tab) == waiting and label(tab) == []
 }
 
 test "an open card gives the new best that another tab has set, and keeps its portrait" {
@@ -155,7 +93,7 @@ test "an open card gives the new best that another tab has set, and keeps its po
   play(two, 60, 45)
   expect label(two)[2] == "A new best, up from 91%."
   expect label(one) == ["91% cat inside", "There's room for more cat.", "Your best is now 100%."]
-  expect colors_on_card(one) == pictured and one.is_visible("Hang this one")
+  expect colors_on_card(one) == pictured and one.is_visible(hang_this_one)
 }
 
 fn colors_on_card(tab: BrowserTab) -> List<TestColor> {

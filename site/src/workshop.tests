@@ -1,6 +1,9 @@
 import test_tabs { BrowserTab, css, role }
 import ./other_tab { save_shelf, shelf_key }
-import ./player { caption_of, fill_in, make, make_from, numbers_in, open_game, pick, play, playing, scores, shelf_of, shown_aim, waiting }
+import ./player {
+  caption_of, fill_in, make, make_from, numbers_in, open_game, pick, play, playing, scores,
+  shelf_of, shown_aim, waiting,
+}
 import ./samples { crate, cup, jar, numbers_of, shelf_with }
 
 with test_tabs
