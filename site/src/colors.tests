@@ -3,6 +3,8 @@
 import test_tabs { BrowserTab, TestColor, css }
 import ./coat { Coat }
 
+pub const parcel_frame = "#visit-parcel"
+
 // The color that's painted at a point of the room, while the camera shows all of it.
 pub fn color_in_room(tab: BrowserTab, x: F64, y: F64) -> Text {
   scale = tab.bounding_box(css("#room")).width / 900.0

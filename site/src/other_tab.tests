@@ -1,9 +1,11 @@
-// Writes to the browser's storage, as another tab would.
+// Reads and writes the browser's storage, as another tab would.
 import json
 import test_tabs { BrowserTab }
 import ./aim { Aim }
 import ./album { Album, Success }
+import ./choice { Choice, key_of, key_prefix }
 import ./level { Level }
+import ./place { Place }
 import ./samples { block_portrait }
 import ./shelf { Shelf }
 
@@ -22,4 +24,17 @@ pub fn save_bests(tab: BrowserTab, fits: [(Level, Success)], is_heard: Bool = tr
 
 pub fn save_shelf(tab: BrowserTab, shelf: Shelf, is_heard: Bool = true) {
   tab.store(:local, shelf_key, json.encode(shelf), is_heard: is_heard)
+}
+
+pub fn save_hung(tab: BrowserTab, place: Place, hung: Choice) {
+  tab.store(:local, key_of(place), json.encode(hung))
+}
+
+// How many frames have a hung portrait saved.
+pub fn hung_count(tab: BrowserTab) -> Int {
+  tab.stored_keys(:local).count(key => key.starts_with(key_prefix))
+}
+
+pub fn erase_all(tab: BrowserTab, is_heard: Bool = true) {
+  for key in tab.stored_keys(:local) { tab.store(:local, key, none, is_heard: is_heard) }
 }

@@ -1,7 +1,7 @@
 // What a player does on the page, and reads from it.
 import test_tabs { BrowserTab, becomes_true, css, open_tab, wait }
 import ./coat { Coat }
-import ./colors { shown_in }
+import ./colors { parcel_frame, shown_in }
 import ./design { Glaze }
 import ./level { Level }
 import ./pot { Pot }
@@ -47,7 +47,7 @@ pub fn tie_as_soot() -> BrowserTab {
   expect card_says(tab) == in_its_frame
   play_as(tab, :soot, 70, 60)
   expect card_says(tab) == hang_this_one
-  expect shown_in(tab, "#visit-parcel") == "Ginger 100% cat inside ★"
+  expect shown_in(tab, parcel_frame) == "Ginger 100% cat inside ★"
   tab
 }
 

@@ -1,5 +1,5 @@
 import test_tabs { wait }
-import ./colors { color_in_room, shown_in }
+import ./colors { color_in_room, parcel_frame, shown_in }
 import ./player { open_game, play }
 
 with test_tabs
@@ -14,5 +14,5 @@ test "the coat is remembered, and a portrait keeps the one that it was taken in"
   play(tab, 60, 45)
   tab.click("Ginger")
   tab.reload()
-  expect shown_in(tab, "#visit-parcel") == "Silver 100% cat inside ★"
+  expect shown_in(tab, parcel_frame) == "Silver 100% cat inside ★"
 }

@@ -2,8 +2,10 @@
 import ./aim { Aim }
 import ./album { Portrait, Success }
 import ./body { Body }
+import ./choice { Choice }
 import ./design { Design, Name }
 import ./level { Level }
+import ./place { Place }
 import ./pot { Pot }
 import ./room { Room }
 import ./shape { Shape }
@@ -33,6 +35,11 @@ fn block_in(scene: Room, fit: Success, chosen: Aim) -> Portrait {
 pub fn sunk_in(scene: Room, depth: F64) -> Portrait {
   sunk = Body.sitting(scene.container.rim().middle() + Vector(0.0, depth))
   Portrait { fit: Success(scene.container.fit(sunk.outline())), aim: Aim {}, ring: sunk.ring }
+}
+
+// A whole cat that's low in its container, as another tab would have hung it.
+pub fn choice_for(place: Place) -> Choice {
+  Choice { portrait: sunk_in(place.room(), 20.0), best: 100 }
 }
 
 pub fn pot_of(name: Str, numbers: [Int]) -> Pot {
