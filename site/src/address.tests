@@ -1,6 +1,9 @@
 import test_tabs { BrowserTab, css, open_tab, role }
-import ./player { make_from, numbers_in, open_game, pick, play, playing, shelf_of }
-import ./samples { crate, numbers_of }
+import ./player {
+  fill_in, label, make_from, numbers_in, open_game, pick, play, playing, restyle, scores, shelf_of,
+  shown_aim,
+}
+import ./samples { crate, cup, numbers_of }
 
 with test_tabs
 
@@ -46,6 +49,27 @@ test "an awkward name is kept exactly, after a reload and through its link" {
   pick(maker, name)
   expect playing(maker) == name
   expect open_tab(copy_link(maker), browser: "friend").value("Name") == name
+}
+
+test "a new glaze goes in the next link, and a link to the same shape changes nothing" {
+  set_time_limit(3m)
+  tab = open_game()
+  tab.click("Make a container")
+  fill_in(tab, "Cup", numbers_of(cup))
+  tab.click("Plum")
+  tab.click("Save and play")
+  play(tab, 20, 20)
+  expect copy_link(tab).ends_with("glaze=plum")
+  restyle(tab, "Cup", :honey)
+  expect not tab.is_visible("Link copied.") and label(tab)[0] == "53% cat inside"
+  in_honey = copy_link(tab)
+  expect in_honey.ends_with("glaze=honey")
+
+  tab.visit("/?name=Mug&shape=80-100-100-100-100-100&glaze=cherry")
+  tab.click("Save and play")
+  expect tab.texts(role(:alert)) == ["That shape is already on your shelf, as Cup."]
+  expect playing(tab) == "Cup" and shelf_of(tab) == ["Cup 53% cat inside"]
+  expect copy_link(tab) == in_honey and scores(tab) == ["53%"] and shown_aim(tab) == ["20°", "20"]
 }
 
 test "a bad link gets a message and the ordinary game" {

@@ -54,6 +54,32 @@ test "on a small screen, all of the card shows, and no button covers the print o
   expect_a_whole_card_at_each_width(tab)
 }
 
+test "Hang this one is below Again, beside the print or below the room, as the window allows" {
+  set_time_limit(5m)
+  tab = tie_as_soot()
+  tab.set_reduced_motion(true)
+  for (width, height) in [(1280, 800), (1024, 768)] {
+    tab.resize(width, height)
+    (hang, again) = (tab.bounding_box(hang_this_one), tab.bounding_box("Again"))
+    expect is_within(hang, tab.bounding_box(css("#room"))) and hang.y > again.y + again.height
+    expect hang.x <= again.x and again.x + again.width <= hang.x + hang.width
+  }
+
+  for (width, height) in [(900, 700), (768, 1024)] {
+    tab.resize(width, height)
+    (hang, print) = (tab.bounding_box(hang_this_one), tab.bounding_box(css(".print")))
+    expect is_within(hang, tab.bounding_box(css("#room"))) and hang.x > print.x + print.width
+    expect (hang.y - print.y).abs() < hang.height / 2.0
+  }
+
+  for (width, height) in [(736, 1024), (1280, 480)] {
+    tab.resize(width, height)
+    (hang, room) = (tab.bounding_box(hang_this_one), tab.bounding_box(css("#room")))
+    expect hang.y > room.y + room.height
+    expect tab.bounding_boxes(css(buttons)).map(button => button.y) == List.filled(4, hang.y)
+  }
+}
+
 test "on a phone, the portrait fits over the room and doesn't move the controls" {
   set_time_limit(3m)
   tab = open_game()

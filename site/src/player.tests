@@ -1,5 +1,5 @@
 // What a player does on the page, and reads from it.
-import test_tabs { BrowserTab, becomes_true, css, open_tab, wait }
+import test_tabs { BrowserTab, TestFile, becomes_true, css, open_tab, wait }
 import ./coat { Coat }
 import ./colors { parcel_frame, shown_in }
 import ./design { Glaze }
@@ -49,6 +49,12 @@ pub fn tie_as_soot() -> BrowserTab {
   expect card_says(tab) == hang_this_one
   expect shown_in(tab, parcel_frame) == "Ginger 100% cat inside ★"
   tab
+}
+
+pub fn save_the_picture(tab: BrowserTab) -> TestFile {
+  tab.click("Save the picture")
+  expect becomes_true(5s, () => tab.downloads().size == 1)
+  tab.downloads()[0]
 }
 
 pub fn fill_in(tab: BrowserTab, name: Str, numbers: [Int]) {

@@ -1,4 +1,4 @@
-import test_tabs { BrowserTab, css, wait }
+import test_tabs { BrowserTab, css, role, wait }
 import ./colors { all_over, colors_at, parcel_frame, shown_in }
 import ./other_tab {
   album_key, erase_all, hung_count, save_bests, save_hung, save_shelf, shelf_key,
@@ -237,4 +237,33 @@ test "a choice outlasts damage to its best, and then a first portrait goes up by
   expect shown_in(tab, parcel_frame) == "Ginger {chosen.portrait.fit}% cat inside"
   play_as(tab, :silver, 22, 67)
   expect card_says(tab) == in_its_frame and shown_in(tab, parcel_frame) == "Silver 91% cat inside"
+}
+
+fn hang_91_over_100() -> BrowserTab {
+  tab = open_game()
+  play_as(tab, :ginger, 60, 45)
+  play_as(tab, :silver, 22, 67)
+  tab.click(hang_this_one)
+  expect card_says(tab) == in_its_frame and shown_in(tab, parcel_frame) == "Silver 91% cat inside ★"
+  tab
+}
+
+test "if another tab erases all that's saved, the best is put back, and the hung portrait isn't" {
+  set_time_limit(3m)
+  tab = hang_91_over_100()
+  erase_all(tab)
+  expect shown_in(tab, parcel_frame) == "Ginger 100% cat inside ★"
+  expect card_says(tab) == hang_this_one
+  tab.reload()
+  expect shown_in(tab, parcel_frame) == "Ginger 100% cat inside ★"
+}
+
+test "a lower number for the best that was saved with a hung portrait takes it down, unnoticed" {
+  set_time_limit(3m)
+  tab = hang_91_over_100()
+  key = key_of(:house(:parcel))
+  text = tab.stored(:local, key) else panic("a portrait was just hung")
+  tab.store(:local, key, text.replace(`"best":100`, `"best":10`), is_heard: false)
+  tab.reload()
+  expect shown_in(tab, parcel_frame) == "Ginger 100% cat inside ★" and tab.count(role(:alert)) == 0
 }

@@ -52,6 +52,16 @@ test "a touch that's interrupted doesn't leap, and nor does a second finger" {
   expect shown_aim(tab) == ["60°", "25"] and caption_of(tab) != waiting
 }
 
+test "a drag is canceled by leaving the tab" {
+  tab = open_game()
+  pull_back(tab)
+  expect caption_of(tab) == "Let go to leap."
+  tab.hide()
+  tab.show()
+  tab.pointer_up()
+  expect shown_aim(tab) == ["60°", "25"] and tab.is_disabled("Call the cat back")
+}
+
 test "a drag doesn't disturb a cat that's still moving" {
   set_time_limit(3m)
   tab = open_game()

@@ -1,7 +1,8 @@
-import test_tabs { BrowserTab, TestColor, becomes_true, css, wait }
+import test_tabs { BrowserTab, TestColor, css, wait }
 import ./other_tab { album_key, save_bests, save_shelf }
 import ./player {
-  hang_this_one, label, make, open_game, pick, play, playing, scores, settle, start_leap,
+  caption_of, hang_this_one, label, make, make_from, open_game, pick, play, playing,
+  save_the_picture, scores, settle, start_leap,
 }
 import ./samples { cup, hourglass, shelf_with }
 
@@ -30,6 +31,41 @@ test "a success becomes a labeled portrait, and Next goes on to a fresh room" {
   tab.click("Next")
   expect playing(tab) == "Mixing bowl"
   expect label(tab) == [] and scores(tab) == ["None", "77%"]
+}
+
+fn highlighted(tab: BrowserTab) -> List<Text> { tab.texts(css(".verdict .primary")) }
+
+test "a gold card highlights Next, and a new aim closes it and keeps the best" {
+  set_time_limit(3m)
+  tab = open_game()
+  pick(tab, "Mixing bowl")
+  play(tab, 27, 84)
+  expect label(tab)[..2] == ["77% cat inside", "It fits, so it sits."]
+  expect highlighted(tab) == ["Next"]
+  tab.type("Power", "83")
+  expect tab.count(css(".verdict")) == 0 and scores(tab)[0] == "77%"
+  expect caption_of(tab) == "Drag back anywhere in the room to aim, and let go to leap."
+}
+
+test "the last container's card has no Next, highlights Again, and saves a picture of full size" {
+  set_time_limit(3m)
+  tab = open_game()
+  pick(tab, "The good vase")
+  play(tab, 36, 31)
+  expect label(tab)[..2] == ["22% cat inside", "A fine cork."]
+  expect not tab.is_visible("Next") and highlighted(tab) == ["Again"]
+  file = save_the_picture(tab)
+
+  // A PNG's header gives its width and then its height.
+  expect (file.name, file.body.be32(16), file.body.be32(20)) == ("cat-in-vase-22.png", 1000, 1200)
+}
+
+test "a cat that's barely in a narrow pot is technically in it" {
+  set_time_limit(3m)
+  tab = open_game()
+  make_from(tab, "Flute", [200, 70, 50, 50, 50, 50])
+  play(tab, 10, 35)
+  expect label(tab)[..2] == ["18% cat inside", "Technically in it."]
 }
 
 test "there's no portrait for a miss, or for a cat that's called back before it settles" {
@@ -72,9 +108,7 @@ test "a portrait can be saved as a picture" {
   set_time_limit(3m)
   tab = open_game()
   play(tab, 60, 45)
-  tab.click("Save the picture")
-  expect becomes_true(5s, () => tab.downloads().size == 1)
-  file = tab.downloads()[0]
+  file = save_the_picture(tab)
   expect file.name == "cat-in-parcel-100.png" and file.body[1..4] == "PNG".bytes
 
   // A blank picture of this size would be far smaller.
