@@ -1,44 +1,8 @@
-// The best portrait of the cat in each container.
+// The best portrait in each of the house's containers. The shelf has those of the player's own.
 import json { Json }
-import ./aim { Aim }
-import ./body { Body, point_count }
-import ./coat { Coat }
 import ./container { Percent }
-import ./grid { Spot }
 import ./level { Level }
-import ./room { Room }
-import ./vector { Vector }
-
-// A leap is a success if any of the cat ends up inside.
-pub type Success = Int where 1 <= it <= 100
-
-pub data Portrait { fit: Success, aim: Aim, ring: List<Spot>, coat: Coat = :ginger }
-  where ring.size == point_count
-
-pub Portrait is Json
-
-pub fn Portrait.outline(self) -> List<Vector> { @ring.map(Vector.of) }
-
-// The label is the measure of the cat that's pictured, in this room's container.
-pub spec fn Portrait.is_true_of(self, scene: Room) -> Bool {
-  @fit == scene.container.fit(@outline())
-}
-
-// If the cat is torn, it's the picture that was damaged, and that says nothing about the label.
-pub spec fn Portrait.is_mislabeled(self, scene: Room) -> Bool {
-  Body.of(@ring) is not none and not @is_true_of(scene)
-}
-
-// A whole cat can be measured again, so a damaged label needn't cost its best. This is none if no
-// part of the cat is inside.
-pub fn Portrait.remeasured(self, scene: Room) -> Portrait? {
-  claim if result is some(mended) { not mended.is_mislabeled(scene) }
-  claim (result == self) == not @is_mislabeled(scene)
-
-  measured = scene.container.fit(@outline())
-  if measured == @fit or Body.of(@ring) is none { return self }
-  Portrait { ..self, fit: try Success.of(measured) }
-}
+import ./portrait { Portrait, Standing }
 
 // What was wrong with a saved album. `lost` can only list the containers that it still named.
 pub data Damage { lost: List<Level> }
@@ -163,15 +127,6 @@ pub spec fn Album.keeps_the_bests_of(self, earlier: Album) -> Bool {
   every name, was in earlier.portraits {
     @portraits.get(name) is some(now) and (now == was or now.fit > was.fit)
   }
-}
-
-// How a leap compares with the best before it.
-pub type Standing = first | beats(Percent) | ties | short_of(Percent)
-
-pub fn Standing.of(fit: Success, best: Percent) -> Standing {
-  if fit < best { return :short_of(best) }
-  if fit == best { return :ties }
-  if best == 0 { :first } else { :beats(best) }
 }
 
 // Keeps the portrait if it's the best so far. On a tie, the earlier one stays.

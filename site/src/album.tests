@@ -1,5 +1,9 @@
+import ./aim { Aim }
+import ./body { Body }
+import ./portrait { Success }
 import ./samples { block_portrait, sunk_in }
 import ./squeeze
+import ./vector { Vector }
 
 fn portrait_of(fit: Success, angle: aim.Angle = 45) -> Portrait {
   Portrait { fit, aim: Aim { angle }, ring: Body.sitting(Vector {}).ring }

@@ -1,7 +1,8 @@
 // The album that's saved in this browser. A claim in app.stet keeps other code from writing it.
 import storage
-import ./album { Album, Portrait, Standing }
+import ./album { Album }
 import ./level { Level }
+import ./portrait { Portrait, Standing }
 
 live saved =
   storage.slot("cat-into-box.album", Album(), from_text: recover, on.outside_change: offer_again())

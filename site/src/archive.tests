@@ -1,8 +1,8 @@
 // The house's bests, among other tabs and after damage.
 import test_tabs { BrowserTab, css }
-import ./album { Success }
 import ./other_tab { album_key, save_bests }
 import ./player { open_game, pick, plaque, play, settle, start_leap }
+import ./portrait { Success }
 
 with test_tabs
 

@@ -1,9 +1,9 @@
 // A portrait that the player has hung in a frame, in place of the container's best.
 import json { Json }
-import ./album { Portrait }
 import ./body { Body }
 import ./container { Percent }
 import ./place { Place }
+import ./portrait { Portrait }
 import ./room { Room }
 
 // `best` is the container's best when the portrait was hung.

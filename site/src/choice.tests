@@ -1,5 +1,5 @@
-import ./album { Success }
 import ./level { Level }
+import ./portrait { Success }
 import ./samples { block_portrait, sunk_in }
 
 test "a chosen portrait stays up until the best that it was hung over is beaten" {

@@ -1,9 +1,9 @@
 // Saves a portrait as a picture, with its label, to show to a friend.
 import browser
-import ./album { Portrait }
 import ./paint/pen { Pen, ink }
 import ./paint/photograph
 import ./place { Place }
+import ./portrait { Portrait }
 import ./vector { Vector }
 
 const side = 900.0

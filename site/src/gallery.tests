@@ -1,10 +1,10 @@
 import test_tabs { BrowserTab, css }
-import ./album { Success }
 import ./colors { coats_at }
 import ./other_tab { save_bests }
 import ./player {
   caption_of, label, open_game, pick, plaque, play, scores, shown_aim, start_leap, waiting,
 }
+import ./portrait { Success }
 
 with test_tabs
 

@@ -1,12 +1,12 @@
 // The state of play, and all that a player can do to it.
 import ./aim { Aim, Angle, Power }
-import ./album { Portrait, Standing }
 import ./archive
 import ./choice { Choice }
 import ./container { Percent }
 import ./drag { Drag }
 import ./place { Place }
 import ./playback { Playback }
+import ./portrait { Portrait, Standing }
 import ./preferences
 import ./saved_choices
 import ./saved_shelf

@@ -2,10 +2,11 @@
 import json
 import test_tabs { BrowserTab }
 import ./aim { Aim }
-import ./album { Album, Success }
+import ./album { Album }
 import ./choice { Choice, key_of, key_prefix }
 import ./level { Level }
 import ./place { Place }
+import ./portrait { Success }
 import ./samples { block_portrait }
 import ./shelf { Shelf }
 

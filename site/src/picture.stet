@@ -1,8 +1,8 @@
 import browser
-import ./album { Portrait }
 import ./paint/pen { keep_painted }
 import ./paint/photograph
 import ./place { Place }
+import ./portrait { Portrait }
 
 const pixels = 480
 

@@ -1,6 +1,5 @@
 // A room as it plays out on the screen, in real time.
 import ./aim { Aim }
-import ./album { Portrait, Success }
 import ./body { Body }
 import ./camera { Camera }
 import ./cat { gravity, step_seconds }
@@ -10,6 +9,7 @@ import ./figure { Figure, Pose }
 import ./leap { Leap }
 import ./place { Place }
 import ./polygon
+import ./portrait { Portrait, Success }
 import ./room { Room }
 import ./vector { Vector }
 import ./wall { Wall }

@@ -1,11 +1,11 @@
 // Portraits and pots for tests that don't need a real leap or the workshop.
 import ./aim { Aim }
-import ./album { Portrait, Success }
 import ./body { Body }
 import ./choice { Choice }
 import ./design { Design, Name }
 import ./level { Level }
 import ./place { Place }
+import ./portrait { Portrait, Success }
 import ./pot { Pot }
 import ./room { Room }
 import ./shape { Shape }

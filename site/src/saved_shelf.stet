@@ -1,8 +1,8 @@
 // The shelf that's saved in this browser. It has a key of its own, apart from the house's album,
 // and a claim in app.stet keeps other code from writing it.
 import storage
-import ./album { Portrait, Standing }
 import ./design { Glaze, Name }
+import ./portrait { Portrait, Standing }
 import ./pot { Pot }
 import ./shelf { Placing, Shelf }
 

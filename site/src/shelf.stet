@@ -1,8 +1,8 @@
 // The player's own containers, and the best portrait in each.
 import json { Json }
-import ./album { Portrait, Standing }
 import ./container { Percent }
 import ./design { Design, Glaze, Name }
+import ./portrait { Portrait, Standing }
 import ./pot { Pot }
 import ./shape { Shape }
 

@@ -1,4 +1,4 @@
-import ./album { Success }
+import ./portrait { Success }
 import ./samples { crate, cup, hourglass, jar, pot_of, pot_portrait, shelf_with, sunk_in }
 
 fn three_pots() -> Shelf { shelf_with([(crate, 100), (hourglass, 63), (cup, 53)]) }

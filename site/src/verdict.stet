@@ -1,10 +1,10 @@
 // The card that appears after a success.
 import icons { Icon }
-import ./album { Success }
 import ./container { Percent }
 import ./download
 import ./game { Verdict }
 import ./picture { Picture }
+import ./portrait { Success }
 import ./stage { enter, focus_room }
 
 // A player's own container has no goal, so nothing says whether it has room for more.

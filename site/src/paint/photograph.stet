@@ -1,8 +1,8 @@
 // A square picture of a container, with the cat just as it settled there.
-import ../album { Portrait }
 import ../figure { Figure, Pose }
 import ../place { Place }
 import ../polygon
+import ../portrait { Portrait }
 import ../room
 import ../vector { Vector }
 import ./animal { Likeness }
