@@ -4,13 +4,7 @@ import ./container { Percent }
 import ./level { Level }
 import ./portrait { Portrait, Standing }
 
-// What was wrong with a saved album. `lost` can only list the containers that it still named.
-pub data Damage { lost: List<Level> }
-
-// There's nothing left to report once the last lost portrait has been replaced.
-fn Damage.after_replacing(self, place: Level) -> Damage? {
-  if @lost == [place] { none } else { Damage { lost: @lost.filter(other => other != place) } }
-}
+part album_recovery
 
 // The keys are the levels' names.
 pub type Album { portraits: Map<Text, Portrait> = Map(), pub readonly damage: Damage? = none }
@@ -19,108 +13,6 @@ pub type Album { portraits: Map<Text, Portrait> = Map(), pub readonly damage: Da
 pub Album is Json { skip damage }
 
 pub fn Album.new() -> Album { Album {} }
-
-// Reads a saved album, and mends what it can.
-pub fn Album.recover(saved: Str) -> Album {
-  claim if json.try_decode<Album>(saved) is some(whole) {
-    every name, was in whole.portraits {
-      result.portraits.get(name) == was
-        or any place: Level { place.name == name and was.is_mislabeled(place.room()) }
-    }
-  } else {
-    result.damage is not none
-  }
-
-  // Whatever was saved, no whole cat is hung with a false label.
-  claim every place: Level {
-    if result.portrait(place) is some(hung) { not hung.is_mislabeled(place.room()) }
-  }
-
-  var album = salvage(saved)
-  for i, place in Level.all {
-    invariant every done in Level.all[..i] {
-      if album.portrait(done) is some(hung) { not hung.is_mislabeled(done.room()) }
-    }
-
-    album = relabeled(album, place)
-  }
-
-  album
-}
-
-fn relabeled(take album: Album, place: Level) -> Album {
-  claim if result.portrait(place) is some(hung) { not hung.is_mislabeled(place.room()) }
-  claim every other: Level {
-    other == place or result.portrait(other) == (old album).portrait(other)
-  }
-
-  portrait = copy album.portrait(place) else return album
-  mended = portrait.remeasured(place.room())
-  if mended == portrait { return album }
-  var lost = copy album.damage?.lost else []
-  if mended is some(kept) {
-    album.portraits[place.name] = kept
-  } else {
-    _ = album.portraits.swap_remove(place.name)
-    lost.push(place)
-  }
-
-  Album { ..album, damage: Damage { lost } }
-}
-
-// Reads all that can be read, so that damage to one portrait costs no other.
-fn salvage(saved: Str) -> Album {
-  whole = json.try_decode<Album>(saved)
-  var portraits = copy whole?.portraits else Map(), lost = List<Level>()
-  for place in Level.all {
-    if portraits.has(place.name) { continue }
-    entry = entry_for(place, saved) else continue
-    if json.try_decode<Portrait>(entry) is some(portrait) {
-      portraits[place.name] = portrait
-    } else {
-      lost.push(place)
-    }
-  }
-
-  is_damaged = whole is none or not lost.is_empty()
-  Album { portraits, damage: if is_damaged { Damage { lost } } else { none } }
-}
-
-// The text that's filed under a level's name. A parser wouldn't do, since the text around it may
-// no longer be JSON. No string in a portrait has a brace.
-fn entry_for(place: Level, saved: Str) -> Str? {
-  entry = (try after_name(place, saved)).cut(':').1 else ""
-  var depth = 0
-  for i, byte in entry.bytes {
-    if byte == '{' { depth += 1 }
-    if byte == '}' {
-      depth -= 1
-      if depth <= 0 { return entry[..=i] }
-    }
-  }
-
-  entry
-}
-
-// A quote in the middle of a word doesn't begin a name, or `"fis"bowl"` would pass for the bowl.
-fn after_name(place: Level, saved: Str) -> Str? {
-  var rest = saved
-  loop {
-    (before, after) = rest.cut_text("\"{place.name}\"")
-    rest = try after
-    word = before.cut_last('"').1 else ""
-    if word.is_empty() or not word.bytes.all(byte => byte is 'a'..='z') { return rest }
-  }
-}
-
-pub fn Album.portrait(self, place: Level) -> read Portrait? { @portraits.get(place.name) }
-
-// This is 0 until there has been a success.
-pub fn Album.best(self, place: Level) -> Percent {
-  claim result == (@portraits.get(place.name)?.fit else 0)
-
-  @portrait(place)?.fit else 0
-}
 
 // Nobody ever loses a portrait, except to a better one.
 pub spec fn Album.keeps_the_bests_of(self, earlier: Album) -> Bool {
@@ -155,6 +47,15 @@ pub fn Album.offer(edit self, place: Level, take portrait: Portrait) -> Standing
   @portraits[place.name] = portrait
   @damage = @damage?.after_replacing(place)
   standing
+}
+
+pub fn Album.portrait(self, place: Level) -> read Portrait? { @portraits.get(place.name) }
+
+// This is 0 until there has been a success.
+pub fn Album.best(self, place: Level) -> Percent {
+  claim result == (@portraits.get(place.name)?.fit else 0)
+
+  @portrait(place)?.fit else 0
 }
 
 pub fn Album.has_gold(self, place: Level) -> Bool { @best(place) >= place.goal }
