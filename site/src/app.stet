@@ -1,5 +1,4 @@
 import widgets/dialog
-import ./archive
 import ./controls { Controls }
 import ./download
 import ./gallery { DamageNotice, Gallery, Tally, YourShelf }
@@ -7,6 +6,7 @@ import ./game
 import ./keys
 import ./paint/pen { Pen }
 import ./preferences
+import ./saved_album
 import ./saved_choices
 import ./saved_shelf
 import ./sound
@@ -17,7 +17,7 @@ import ./workshop { MakeButton, Workshop }
 // No handler, now or later, saves anything except through these. All but the first change only the
 // shelf, one frame or one preference, so the album is only ever changed by offering it a portrait.
 claim never uses Storage.set except [
-  archive.offer,
+  saved_album.offer,
   saved_shelf.change,
   saved_choices.set,
   saved_choices.erase,
@@ -56,7 +56,7 @@ view Page() {
   </main>
 }
 
-live caption: Text = match game.stage.fit() {
+live caption: Text = match game.playback.fit() {
   some(0) => "None of the cat is inside. It meant to do that."
   some(fit) => "Settled, with {fit}% of the cat inside."
   none if game.is_moving => "Waiting for the cat to settle…"

@@ -5,6 +5,7 @@ import ./help { Help }
 import ./level { Level }
 import ./pot_tools { PotTools }
 import ./preferences { CoatPicker }
+import ./saved_album
 import ./sound { SoundButton }
 import ./stage { focus_room }
 
@@ -35,7 +36,7 @@ pub view Controls() {
         </dd>
       </div>
       if game.place is :house(stock) {
-        <div class.gold={game.portraits.has_gold(stock)}>
+        <div class.gold={saved_album.album.has_gold(stock)}>
           <dt>"For a gold frame"</dt><dd>"{stock.goal}%"</dd>
         </div>
       }
@@ -78,7 +79,7 @@ pub view Controls() {
         <Icon name={icons.paw_print}/>"Leap"
       </button>
       <button
-        disabled={game.stage.leap is none}
+        disabled={game.playback.leap is none}
         on.click={
           game.call_back()
           focus_room()

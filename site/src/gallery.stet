@@ -3,7 +3,9 @@ import ./game
 import ./level { Level }
 import ./picture { Picture }
 import ./place { Place }
+import ./saved_album
 import ./saved_choices
+import ./saved_shelf
 import ./shelf { capacity }
 import ./stage { enter }
 
@@ -12,7 +14,7 @@ pub view Gallery() {
     <header>
       <h2 id="gallery">"The gallery"</h2>
       <p class="hint">
-        if game.portraits.gold_count() == Level.all.size {
+        if saved_album.album.gold_count() == Level.all.size {
           "Every frame is gold. The house is now officially full of cat."
         } else {
           "Each container's best portrait hangs here, or the one you chose. Pick any one to play it."
@@ -32,16 +34,16 @@ pub view YourShelf() {
     <header>
       <h2 id="shelf">"Your shelf"</h2>
       <p class="hint">
-        if game.pots.entries.is_empty() {
+        if saved_shelf.shelf.entries.is_empty() {
           "What else would the cat fit? Containers that you make will hang here."
         } else {
-          "{game.pots.entries.size} of {capacity} containers of your own. Pick any one to play it."
+          "{saved_shelf.shelf.entries.size} of {capacity} containers of your own. Pick any one to play it."
         }
       </p>
     </header>
-    if not game.pots.entries.is_empty() {
+    if not saved_shelf.shelf.entries.is_empty() {
       <ul>
-        for entry in game.pots.entries key entry.shape().code() {
+        for entry in saved_shelf.shelf.entries key entry.shape().code() {
           <li><Frame place={:own(entry.pot)}/></li>
         }
       </ul>
@@ -70,17 +72,20 @@ view Frame(place: Place, ...button) {
 }
 
 pub view DamageNotice() {
-  live places = Level.all.map(Place.house) + game.pots.entries.map(entry => Place.own(entry.pot))
+  live places =
+    Level.all.map(Place.house) + saved_shelf.shelf.entries.map(entry => Place.own(entry.pot))
   live spoiled = @places.filter(place => saved_choices.is_damaged(place)).map(Place.title)
 
-  if game.portraits.damage is none and not game.pots.is_damaged and @spoiled.is_empty() { return }
+  if saved_album.album.damage is none and not saved_shelf.shelf.is_damaged and @spoiled.is_empty() {
+    return
+  }
 
-  titles = (game.portraits.damage?.lost else []).map(place => place.title).join(", ")
+  titles = (saved_album.album.damage?.lost else []).map(place => place.title).join(", ")
 
   <p class="alert warning damage" role="alert">
     "The gallery that was saved in this browser was damaged. "
     if not titles.is_empty() { "Couldn't be read: {titles}. " }
-    if game.pots.is_damaged { "Part of your shelf couldn't be read as it was saved. " }
+    if saved_shelf.shelf.is_damaged { "Part of your shelf couldn't be read as it was saved. " }
     if not @spoiled.is_empty() { "Not as you hung it: {@spoiled.join(", ")}. " }
     "Any portrait that could be read is still there."
   </p>
@@ -88,6 +93,6 @@ pub view DamageNotice() {
 
 pub view Tally() {
   <a class="tally" href="#gallery">
-    "{game.portraits.portrait_count()} of {Level.all.size} portraits · {game.portraits.gold_count()} gold"
+    "{saved_album.album.portrait_count()} of {Level.all.size} portraits · {saved_album.album.gold_count()} gold"
   </a>
 }

@@ -1,6 +1,5 @@
 // The state of play, and all that a player can do to it.
 import ./aim { Aim, Angle, Power }
-import ./archive
 import ./choice { Choice }
 import ./container { Percent }
 import ./drag { Drag }
@@ -8,6 +7,7 @@ import ./place { Place }
 import ./playback { Playback }
 import ./portrait { Portrait, Standing }
 import ./preferences
+import ./saved_album
 import ./saved_choices
 import ./saved_shelf
 import ./sound
@@ -15,34 +15,31 @@ import ./vector { Vector }
 
 pub data Verdict { portrait: Portrait, standing: Standing }
 
-pub live portraits = archive.portraits
-pub live pots = saved_shelf.pots
-
-pub var stage = Playback(:house(:parcel))
+pub var playback = Playback(:house(:parcel))
 pub var pull: Drag? = none
 pub var verdict: Verdict? = none
 pub var notice: Text? = none
 var set_aim = Aim {}
 
 // A pot's name and glaze may have changed since its room was set up.
-pub live place: Place = match @stage.place {
-  :own(made) if @pots.entry(made) is some(entry) => :own(entry.pot)
-  else => @stage.place
+pub live place: Place = match @playback.place {
+  :own(made) if saved_shelf.shelf.entry(made) is some(entry) => :own(entry.pot)
+  else => @playback.place
 }
 
 // This is none at the end of the house or of the shelf.
 pub live following: Place? = match @place {
   :house(stock) => stock.next().map(Place.house)
-  :own(made) => @pots.after(made).map(Place.own)
+  :own(made) => saved_shelf.shelf.after(made).map(Place.own)
 }
 
 // The start of the house or of the shelf, whichever is being played.
 pub live first_place: Place = match @place {
-  :own(_) if @pots.entries.first() is some(oldest) => :own(oldest.pot)
+  :own(_) if saved_shelf.shelf.entries.first() is some(oldest) => :own(oldest.pot)
   else => :house(:parcel)
 }
 
-pub live is_moving = @stage.is_moving()
+pub live is_moving = @playback.is_moving()
 
 // A drag only becomes the set aim when it's let go, so one that's canceled changes nothing.
 pub live pulled_aim = @pull?.aim(@place.room().facing())
@@ -50,8 +47,8 @@ pub live plan = @pulled_aim else @set_aim
 
 pub fn best_portrait(chosen: Place) -> Portrait? {
   match chosen {
-    :house(stock) => @portraits.portrait(stock)
-    :own(made) => @pots.entry(made)?.best
+    :house(stock) => saved_album.album.portrait(stock)
+    :own(made) => saved_shelf.shelf.entry(made)?.best
   }
 }
 
@@ -65,16 +62,16 @@ pub fn framed_portrait(chosen: Place) -> Portrait? {
 // The aim starts from the best leap so far, so that it can be improved on.
 pub fn visit(chosen: Place) {
   call_back()
-  @stage = Playback(chosen)
+  @playback = Playback(chosen)
   @set_aim = best_portrait(chosen)?.aim else Aim {}
 }
 
-fn visit_the_house() { visit(:house(@portraits.suggestion())) }
+fn visit_the_house() { visit(:house(saved_album.album.suggestion())) }
 
 task carry_on { visit_the_house() }
 
 task leave_a_pot_that_has_gone {
-  run while @stage.place is :own(made) and @pots.entry(made) is none
+  run while @playback.place is :own(made) and saved_shelf.shelf.entry(made) is none
 
   @notice = "That container is no longer on your shelf, so the cat has gone back to the house."
   visit_the_house()
@@ -95,7 +92,7 @@ fn set_plan(chosen: Aim) {
 pub fn leap() {
   if @is_moving { return }
   set_plan(@plan)
-  @stage.launch(@set_aim)
+  @playback.launch(@set_aim)
   sound.chirrup()
 }
 
@@ -107,7 +104,7 @@ pub fn call_back() {
 
 fn clear_leap() {
   @verdict = none
-  @stage.return_to_perch()
+  @playback.return_to_perch()
 }
 
 pub fn start_pull(pointer_id: Int, point: Vector) {
@@ -130,24 +127,24 @@ pub fn cancel_pull() { @pull = none }
 
 pub fn advance(seconds: F64) {
   was_moving = @is_moving
-  @stage.advance(seconds)
-  if @stage.impact is some(speed) { sound.thump(speed) }
+  @playback.advance(seconds)
+  if @playback.impact is some(speed) { sound.thump(speed) }
   if was_moving and not @is_moving { take_portrait() }
 }
 
 fn take_portrait() {
-  portrait = @stage.portrait(@set_aim, preferences.chosen_coat) else {
+  portrait = @playback.portrait(@set_aim, preferences.chosen_coat) else {
     sound.grumble()
     return
   }
 
-  standing = match @stage.place {
-    :house(stock) => archive.offer(stock, portrait)
+  standing = match @playback.place {
+    :house(stock) => saved_album.offer(stock, portrait)
     // This tab may only now learn that another has removed the pot.
     :own(made) => saved_shelf.offer(made, portrait) else return
   }
 
-  if standing is :first | :beats(_) { saved_choices.take_down(@stage.place) }
+  if standing is :first | :beats(_) { saved_choices.take_down(@playback.place) }
   @verdict = Verdict { portrait, standing }
   sound.purr()
 }
@@ -156,8 +153,8 @@ const not_saved = "This browser wouldn't save that portrait, so it won't stay in
 
 // Puts the card's portrait in its container's frame.
 pub fn hang() {
-  if @place is :house(_) { archive.catch_up() } else { saved_shelf.catch_up() }
-  if @place is :own(made) and @pots.entry(made) is none { return }
+  if @place is :house(_) { saved_album.catch_up() } else { saved_shelf.catch_up() }
+  if @place is :own(made) and saved_shelf.shelf.entry(made) is none { return }
   shown = @verdict else return
   chosen = Choice { portrait: shown.portrait, best: @best }
   is_saved = saved_choices.set(@place, chosen)

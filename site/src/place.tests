@@ -5,11 +5,11 @@ import ./samples { cup, numbers_of, pot_of }
 
 test "a pot is played under its own name, and never wins gold" {
   mine = Place.own(cup)
-  var stage = Playback(mine)
+  var playback = Playback(mine)
   chosen = Aim { angle: 20, power: 20 }
-  stage.launch(chosen)
-  while stage.is_moving() { stage.advance(0.1) }
-  expect stage.portrait(chosen, Coat.ginger)?.fit == 53
+  playback.launch(chosen)
+  while playback.is_moving() { playback.advance(0.1) }
+  expect playback.portrait(chosen, Coat.ginger)?.fit == 53
   expect mine.title() == "Cup" and not mine.is_gold(100)
 }
 

@@ -2,9 +2,9 @@
 // the album and the shelf, so tabs that save at once can't write over a best or another frame.
 import json
 import storage
-import ./archive
 import ./choice { Choice, key_of, key_prefix }
 import ./place { Place }
+import ./saved_album
 import ./saved_shelf
 
 var texts = read_all()
@@ -60,7 +60,7 @@ pub fn take_down(place: Place) {
 
 // Whether all that this tab has done to the container and its best is saved.
 fn is_up_to_date(place: Place) -> Bool {
-  if place is :house(_) { archive.is_saved } else { saved_shelf.is_saved }
+  if place is :house(_) { saved_album.is_saved } else { saved_shelf.is_saved }
 }
 
 task erase_outgoing {

@@ -9,7 +9,7 @@ import ./shelf { Placing, Shelf }
 live saved =
   storage.slot("cat-into-box.shelf", Shelf(), from_text: recover, on.outside_change: mend())
 
-pub live pots = @saved.value
+pub live shelf = @saved.value
 
 // This is false from a save that fails until one that doesn't, which includes the earlier change.
 pub live is_saved = not @saved.has_failed
@@ -31,16 +31,16 @@ fn change<R: Owned>(make_change: pure fn(edit Shelf) -> R) -> R {
     make_change(edit latest)
   })
 
-  @known = @pots
+  @known = @shelf
   answer
 }
 
 fn mend() {
   // No tab saves damage, and saving over it now would hide it from the player.
-  if @pots.is_damaged { return }
-  var mended = copy @pots
+  if @shelf.is_damaged { return }
+  var mended = copy @shelf
   mended.take_in(@known)
-  if mended == @pots {
+  if mended == @shelf {
     @known = mended
   } else {
     change(_ => {})

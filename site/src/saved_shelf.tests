@@ -98,13 +98,13 @@ test "a best survives a worse leap that another tab saves at the same moment" {
 test "a leap isn't judged if its pot was removed and made again, even unheard" {
   set_time_limit(3m)
   tab = open_game()
-  var shelf = shelf_with([(cup, 10)])
-  save_shelf(tab, shelf)
+  var theirs = shelf_with([(cup, 10)])
+  save_shelf(tab, theirs)
   pick(tab, "Cup")
   start_leap(tab, 20, 20)
-  shelf.remove(cup.id)
-  _ = shelf.add(Pot("again", cup.design))
-  save_shelf(tab, shelf, is_heard: each(true, false))
+  theirs.remove(cup.id)
+  _ = theirs.add(Pot("again", cup.design))
+  save_shelf(tab, theirs, is_heard: each(true, false))
   settle(tab)
   expect playing(tab) == "Delivery box" and tab.count(css(".verdict")) == 0
   tab.reload()

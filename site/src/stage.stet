@@ -74,13 +74,13 @@ fn height_for(width: Int) -> Int {
 
 fn paint(pen: Pen, scale: F64) {
   is_calm = Window.matches_media("(prefers-reduced-motion: reduce)")
-  lens = if is_calm { Camera {} } else { game.stage.camera }
+  lens = if is_calm { Camera {} } else { game.playback.camera }
   cat = likeness()
   pen.at(-lens.corner * (lens.zoom * scale), scale: lens.zoom * scale, () => {
     scene.paint(pen, game.place, cat)
     guides.overhead_marker(pen, cat.figure.outline, cat.coat)
-    if game.stage.leap is none {
-      guides.arc(pen, game.stage.forecast(game.plan), cat.figure.outline)
+    if game.playback.leap is none {
+      guides.arc(pen, game.playback.forecast(game.plan), cat.figure.outline)
     }
   })
 
@@ -90,11 +90,11 @@ fn paint(pen: Pen, scale: F64) {
 }
 
 fn likeness() -> Likeness {
-  heading = game.stage.leap?.cat.velocity() else game.plan.velocity(game.stage.room.facing())
+  heading = game.playback.leap?.cat.velocity() else game.plan.velocity(game.playback.room.facing())
   Likeness {
-    figure: game.stage.figure(crouch: F64(game.pulled_aim?.power else 0) / 100.0),
+    figure: game.playback.figure(crouch: F64(game.pulled_aim?.power else 0) / 100.0),
     coat: preferences.chosen_coat,
-    mood: if game.pulled_aim is none { game.stage.mood() } else { :intent },
+    mood: if game.pulled_aim is none { game.playback.mood() } else { :intent },
     gaze: heading.with_length(1.0),
   }
 }

@@ -1,4 +1,5 @@
-// The album that's saved in this browser. A claim in app.stet keeps other code from writing it.
+// The album that's saved in this browser, which is to the house what saved_shelf.stet is to the
+// player's own containers. A claim in app.stet keeps other code from writing it.
 import storage
 import ./album { Album }
 import ./level { Level }
@@ -7,7 +8,7 @@ import ./portrait { Portrait, Standing }
 live saved =
   storage.slot("cat-into-box.album", Album(), from_text: recover, on.outside_change: offer_again())
 
-pub live portraits = @saved.value
+pub live album = @saved.value
 
 // This is false from a save that fails until one that doesn't, which includes the earlier change.
 pub live is_saved = not @saved.has_failed
@@ -35,6 +36,6 @@ pub fn offer(place: Level, portrait: Portrait) -> Standing {
 
 fn offer_again() {
   for own in @own_bests.values() {
-    if own.portrait.fit > @portraits.best(own.place) { _ = offer(own.place, own.portrait) }
+    if own.portrait.fit > @album.best(own.place) { _ = offer(own.place, own.portrait) }
   }
 }

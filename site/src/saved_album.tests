@@ -30,7 +30,7 @@ test "three tabs that leap at the same time keep each other's bests" {
   }
 }
 
-// These two may save without going through the archive, and no claim can see which key they use.
+// These two may save without going through saved_album, and no claim can see which key they use.
 test "choosing a coat or turning the sound off leaves the saved album alone" {
   tab = open_game()
   save_bests(tab, [(:mug, 30)])
