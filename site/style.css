@@ -178,16 +178,16 @@ h1, h2 { font-family: var(--font-heading); font-weight: 700 }
 }
 .verdict.on-right { left: 59% }
 .verdict .print { margin-bottom: 0.6em; rotate: -2.5deg }
-.choices { display: flex; gap: 0.5rem }
-.choices button {
+.buttons { display: flex; gap: 0.5rem }
+.buttons button {
   flex: 1;
   height: 2.6rem;
   padding-inline: 0.5rem;
   font-weight: 700;
   box-shadow: 0 0 0 2px var(--ink);
 }
-.choices .save { flex: none; aspect-ratio: 1 }
-.choices button:not(.primary) { background: var(--paper); color: var(--ink) }
+.buttons .save { flex: none; aspect-ratio: 1 }
+.buttons button:not(.primary) { background: var(--paper); color: var(--ink) }
 .hanging:has(p) { pointer-events: none }
 .hanging p {
   flex: 1;
@@ -212,8 +212,8 @@ h1, h2 { font-family: var(--font-heading); font-weight: 700 }
   .verdict.on-right { left: 57% }
   .print { padding: 0.5em }
   .print strong { font-size: 1.25em }
-  .print em, .choices :not(.save) svg { display: none }
-  .choices button { height: 2.1rem; min-height: 0; padding-inline: 0.2rem; font-size: 0.8rem }
+  .print em, .buttons :not(.save) svg { display: none }
+  .buttons button { height: 2.1rem; min-height: 0; padding-inline: 0.2rem; font-size: 0.8rem }
   .hanging { width: 8.5rem }
   .hanging p { line-height: 2.1rem; font-size: 0.8rem }
 }
@@ -379,16 +379,16 @@ button:hover .frame { rotate: -2deg }
   /* In a very small room, the picture gives way to its label. */
   .print .picture { max-width: calc(59cqw - 4rem); margin-inline: auto }
 
-  .verdict .choices { position: static; flex: 1 1 0; gap: 0.4rem; width: auto }
-  .choices button, .hanging p { height: auto; min-height: 2.3rem; line-height: 1.1 }
-  .choices .save { width: 2.3rem; aspect-ratio: auto }
+  .verdict .buttons { position: static; flex: 1 1 0; gap: 0.4rem; width: auto }
+  .buttons button, .hanging p { height: auto; min-height: 2.3rem; line-height: 1.1 }
+  .buttons .save { width: 2.3rem; aspect-ratio: auto }
   .hanging :is(button, p) { padding-inline: 0.2rem; white-space: normal }
   .hanging p { align-content: center }
 
   @container (max-width: 18rem) {
     .stage > * { --caption-height: 2.7rem }
     .print strong { font-size: 1em }
-    .verdict, .verdict .choices { gap: 0.25rem }
+    .verdict, .verdict .buttons { gap: 0.25rem }
   }
 }
 

@@ -1,16 +1,16 @@
 // What's shown, and what stays saved, when the browser will save nothing more.
 import json
 import test_tabs { BrowserTab, css }
-import ./choice { Choice, key_of }
 import ./colors { parcel_frame, shown_in }
 import ./container { Percent }
+import ./hung_portrait { HungPortrait, key_of }
 import ./other_tab { hung_count, save_bests, save_hung, save_shelf }
 import ./place { Place }
 import ./player {
   card_says, hang_this_one, in_its_frame, make, open_game, pick, play, play_as, remove_pot, scores,
   shelf_of,
 }
-import ./samples { choice_for, crate, cup, hourglass, shelf_with }
+import ./samples { crate, cup, hourglass, low_cat_for, shelf_with }
 
 with test_tabs
 
@@ -97,7 +97,9 @@ fn open_with_hung_portraits() -> BrowserTab {
   save_bests(tab, [(:parcel, 60)])
   save_shelf(tab, shelf_with([(cup, 40)]))
   hung: List<(Place, Percent)> = [(:house(:parcel), 60), (:house(:decanter), 100), (:own(cup), 40)]
-  for (place, best) in hung { save_hung(tab, place, Choice { ..choice_for(place), best }) }
+  for (place, best) in hung {
+    save_hung(tab, place, HungPortrait { ..low_cat_for(place), best })
+  }
 
   tab
 }
@@ -179,12 +181,12 @@ test "an unsaved best stays up while other tabs hang portraits, and never erases
   tab.set_storage_full(true)
   carry_out(tab, :first_after_damage)
   tab.set_storage_full(false)
-  save_hung(tab, :house(:mug), choice_for(:house(:mug)))
+  save_hung(tab, :house(:mug), low_cat_for(:house(:mug)))
   expect card_says(tab) == in_its_frame
     and shown_in(tab, "#visit-decanter") == "Ginger 41% cat inside"
 
   place = Place.house(:decanter)
-  newer = json.encode(Choice { ..choice_for(place), best: 99 })
+  newer = json.encode(HungPortrait { ..low_cat_for(place), best: 99 })
   tab.store(:local, key_of(place), newer, is_heard: each(true, false))
   free_storage_and_save(tab, place)
   expect tab.stored(:local, key_of(place)) == newer

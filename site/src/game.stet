@@ -1,8 +1,8 @@
 // The state of play, and all that a player can do to it.
 import ./aim { Aim, Angle, Power }
-import ./choice { Choice }
 import ./container { Percent }
 import ./drag { Drag }
+import ./hung_portrait { HungPortrait }
 import ./place { Place }
 import ./playback { Playback }
 import ./portrait { Portrait, Standing }
@@ -56,7 +56,7 @@ pub fn best_portrait(chosen: Place) -> Portrait? {
 pub live best: Percent = best_portrait(@place)?.fit else 0
 
 pub fn framed_portrait(chosen: Place) -> Portrait? {
-  choice.framed(best_portrait(chosen), saved_choices.choice_at(chosen))
+  hung_portrait.framed(best_portrait(chosen), saved_choices.hung_at(chosen))
 }
 
 // The aim starts from the best leap so far, so that it can be improved on.
@@ -156,7 +156,7 @@ pub fn hang() {
   if @place is :house(_) { saved_album.catch_up() } else { saved_shelf.catch_up() }
   if @place is :own(made) and saved_shelf.shelf.entry(made) is none { return }
   shown = @verdict else return
-  chosen = Choice { portrait: shown.portrait, best: @best }
+  chosen = HungPortrait { portrait: shown.portrait, best: @best }
   is_saved = saved_choices.set(@place, chosen)
   if not is_saved { @notice = not_saved } else if @notice == not_saved { @notice = none }
 }

@@ -3,7 +3,7 @@ import json
 import test_tabs { BrowserTab }
 import ./aim { Aim }
 import ./album { Album }
-import ./choice { Choice, key_of, key_prefix }
+import ./hung_portrait { HungPortrait, key_of, key_prefix }
 import ./level { Level }
 import ./place { Place }
 import ./portrait { Success }
@@ -27,7 +27,7 @@ pub fn save_shelf(tab: BrowserTab, shelf: Shelf, is_heard: Bool = true) {
   tab.store(:local, shelf_key, json.encode(shelf), is_heard: is_heard)
 }
 
-pub fn save_hung(tab: BrowserTab, place: Place, hung: Choice) {
+pub fn save_hung(tab: BrowserTab, place: Place, hung: HungPortrait) {
   tab.store(:local, key_of(place), json.encode(hung))
 }
 

@@ -1,8 +1,8 @@
 // Portraits and pots for tests that don't need a real leap or the workshop.
 import ./aim { Aim }
 import ./body { Body }
-import ./choice { Choice }
 import ./design { Design, Name }
+import ./hung_portrait { HungPortrait }
 import ./level { Level }
 import ./place { Place }
 import ./portrait { Portrait, Success }
@@ -38,8 +38,8 @@ pub fn sunk_in(scene: Room, depth: F64) -> Portrait {
 }
 
 // A whole cat that's low in its container, as another tab would have hung it.
-pub fn choice_for(place: Place) -> Choice {
-  Choice { portrait: sunk_in(place.room(), 20.0), best: 100 }
+pub fn low_cat_for(place: Place) -> HungPortrait {
+  HungPortrait { portrait: sunk_in(place.room(), 20.0), best: 100 }
 }
 
 pub fn pot_of(name: Str, numbers: [Int]) -> Pot {

@@ -2,7 +2,7 @@
 // the album and the shelf, so tabs that save at once can't write over a best or another frame.
 import json
 import storage
-import ./choice { Choice, key_of, key_prefix }
+import ./hung_portrait { HungPortrait, key_of, key_prefix }
 import ./place { Place }
 import ./saved_album
 import ./saved_shelf
@@ -29,21 +29,21 @@ fn read_again() {
   @texts.retain((key, text) => @outgoing.get(key)?.text != text)
 }
 
-pub fn choice_at(place: Place) -> Choice? {
-  Choice.recover(try @texts.get(key_of(place)), place.room())
+pub fn hung_at(place: Place) -> HungPortrait? {
+  HungPortrait.recover(try @texts.get(key_of(place)), place.room())
 }
 
 pub fn is_damaged(place: Place) -> Bool {
   text = @texts.get(key_of(place)) else return false
-  mended = choice_at(place) else return true
-  json.try_decode<Choice>(text) != mended
+  mended = hung_at(place) else return true
+  json.try_decode<HungPortrait>(text) != mended
 }
 
 // Returns false if the browser wouldn't save it, and then only this tab shows it.
-pub fn set(place: Place, chosen: Choice) -> Bool {
+pub fn set(place: Place, hung: HungPortrait) -> Bool {
   claim before Storage.set(_, key, text) { key == key_of(place) and text is not none }
 
-  (key, text) = (key_of(place), json.encode(chosen))
+  (key, text) = (key_of(place), json.encode(hung))
   @texts[key] = text
   is_saved = Storage.set(:local, key, text)
   if is_saved { _ = @outgoing.swap_remove(key) }

@@ -8,7 +8,7 @@ import ./player {
   remove_pot, restyle, scores, settle, shelf_of, shown_aim, start_leap, tie_as_soot,
 }
 import ./pot { Pot }
-import ./samples { choice_for, crate, cup, shelf_with }
+import ./samples { crate, cup, low_cat_for, shelf_with }
 
 with test_tabs
 
@@ -55,7 +55,7 @@ test "the keyboard hangs the card's coat and not the one that's since been chose
   expect caption_of(tab) == "Settled, with 100% of the cat inside." and tab.is_focused(css("#room"))
 }
 
-test "a new best takes a chosen portrait's place, and a miss doesn't" {
+test "a new best takes a hung portrait's place, and a miss doesn't" {
   set_time_limit(5m)
   tab = open_game()
   play_as(tab, :ginger, 22, 67)
@@ -69,7 +69,7 @@ test "a new best takes a chosen portrait's place, and a miss doesn't" {
   expect tab.count(css(".verdict")) == 0 and shown_in(tab, parcel_frame) == "Soot 100% cat inside ★"
 }
 
-test "a pot's chosen portrait outlasts a new name and glaze, but not the pot" {
+test "a pot's hung portrait outlasts a new name and glaze, but not the pot" {
   set_time_limit(5m)
   tab = open_game()
   make(tab, cup)
@@ -167,7 +167,7 @@ test "a portrait is hung over a best that this tab hasn't heard of, and gives wa
   tab.reload()
   expect shelf_of(tab) == ["Cup 53% cat inside", "Crate 5% cat inside"]
 
-  // A tab that's running an earlier version knows nothing of the choice.
+  // A tab that's running an earlier version knows nothing of hanging.
   save_shelf(tab, shelf_with([(cup, 71), (crate, 5)]))
   expect shelf_of(tab) == ["Cup 71% cat inside", "Crate 5% cat inside"]
 }
@@ -204,18 +204,18 @@ test "three tabs that hang at the same time change only their own frames, and no
   expect [album_key, shelf_key].map(key => one.stored(:local, key)) == bests
 }
 
-test "a damaged choice is put right or gives way to the best, and costs no other frame" {
+test "a damaged hung portrait is put right or gives way to the best, and costs no other frame" {
   set_time_limit(3m)
   tab = open_game()
   save_bests(tab, [(:parcel, 100), (:bowl, 77)])
   save_shelf(tab, shelf_with([(cup, 60)]))
   places: List<Place> = [:house(:parcel), :house(:bowl), :own(cup)]
-  for place in places { save_hung(tab, place, choice_for(place)) }
+  for place in places { save_hung(tab, place, low_cat_for(place)) }
 
   hung = filled_frames(tab)
   expect tab.count(css(".damage")) == 0 and hung[2] != "Cup 60% cat inside"
 
-  var relabeled = choice_for(:house(:parcel))
+  var relabeled = low_cat_for(:house(:parcel))
   relabeled.portrait.fit = 97
   save_hung(tab, :house(:parcel), relabeled)
   tab.store(:local, key_of(:own(cup)), "hairball")
@@ -227,14 +227,14 @@ test "a damaged choice is put right or gives way to the best, and costs no other
   expect tab.has_text(css(".damage"), "Not as you hung it: Delivery box.")
 }
 
-test "a choice outlasts damage to its best, and then a first portrait goes up by itself" {
+test "a hung portrait outlasts damage to its best, and then a first portrait goes up by itself" {
   set_time_limit(3m)
   tab = open_game()
-  chosen = choice_for(:house(:parcel))
-  save_hung(tab, :house(:parcel), chosen)
+  hung = low_cat_for(:house(:parcel))
+  save_hung(tab, :house(:parcel), hung)
   tab.store(:local, album_key, "hairball")
   tab.reload()
-  expect shown_in(tab, parcel_frame) == "Ginger {chosen.portrait.fit}% cat inside"
+  expect shown_in(tab, parcel_frame) == "Ginger {hung.portrait.fit}% cat inside"
   play_as(tab, :silver, 22, 67)
   expect card_says(tab) == in_its_frame and shown_in(tab, parcel_frame) == "Silver 91% cat inside"
 }

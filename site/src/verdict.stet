@@ -44,7 +44,7 @@ pub view VerdictCard(shown: Verdict) {
         <small>{comparison(shown, game.best)}</small>
       </figcaption>
     </figure>
-    <div class="choices">
+    <div class="buttons">
       <button
         class="save"
         aria-label="Save the picture"
@@ -68,7 +68,7 @@ pub view VerdictCard(shown: Verdict) {
         </button>
       }
     </div>
-    <div class="choices hanging" role="status">
+    <div class="buttons hanging" role="status">
       if @is_hanging {
         <p>"Hanging in its frame"</p>
       } else {

@@ -17,7 +17,7 @@ test "a new container is played at once, and hangs on the shelf after a reload" 
   expect playing(tab) == "Crate" and tab.is_focused(css("#room"))
   play(tab, 30, 25)
   expect tab.texts(css(".print strong")) == ["100% cat inside"] and tab.count(css(".gold")) == 0
-  expect tab.texts(css(".choices button")) == ["", "Again"]
+  expect tab.texts(css(".buttons button")) == ["", "Again"]
   play(tab, 90, 0)
   expect caption_of(tab) == "None of the cat is inside. It meant to do that."
   tab.reload()

@@ -7,12 +7,13 @@ import ./portrait { Portrait }
 import ./room { Room }
 
 // `best` is the container's best when the portrait was hung.
-pub data Choice { portrait: Portrait, best: Percent }
-pub Choice is Json { is_saved = true }
+pub data HungPortrait { portrait: Portrait, best: Percent }
+pub HungPortrait is Json { is_saved = true }
 
 pub const key_prefix = "cat-into-box.frame."
 
-// Where a frame's choice is saved. A pot's id outlasts its name and glaze, but not its removal.
+// Where a frame's hung portrait is saved. A pot's id outlasts its name and glaze, but not its
+// removal.
 pub fn key_of(place: Place) -> Text {
   claim result != "cat-into-box.album" and result != "cat-into-box.shelf"
 
@@ -41,30 +42,31 @@ proof fn key_reads_back(place: Place) {
   }
 }
 
-// Reads a saved choice, and puts its label right. A torn cat has no fit that a plaque could give,
-// so it's dropped, which costs no score.
-pub fn Choice.recover(saved: Str, scene: Room) -> Choice? {
+// Reads one that was saved, and puts its label right. A torn cat has no fit that a plaque could
+// give, so it's dropped, which costs no score.
+pub fn HungPortrait.recover(saved: Str, scene: Room) -> HungPortrait? {
   claim if result is some(kept) { kept.portrait.is_true_of(scene) }
-  claim if json.try_decode<Choice>(saved) is some(was) and Body.of(was.portrait.ring) is not none {
+  claim if json.try_decode<HungPortrait>(saved) is some(was)
+      and Body.of(was.portrait.ring) is not none {
     if was.portrait.is_true_of(scene) { result == was }
   }
 
-  found = try json.try_decode<Choice>(saved)
+  found = try json.try_decode<HungPortrait>(saved)
   if Body.of(found.portrait.ring) is none { return none }
-  Choice { ..found, portrait: try found.portrait.remeasured(scene) }
+  HungPortrait { ..found, portrait: try found.portrait.remeasured(scene) }
 }
 
-// What a frame shows. A new best goes up even if the tab that set it left the choice behind, as one
-// that's still running an earlier version would.
-pub fn framed(best: Portrait?, chosen: Choice?) -> Portrait? {
-  claim match chosen {
-    some(hung) if (best?.fit else 0) <= hung.best => result == hung.portrait
+// What a frame shows. A new best goes up even if the tab that set it left the hung portrait saved,
+// as one that's still running an earlier version would.
+pub fn framed(best: Portrait?, hung: HungPortrait?) -> Portrait? {
+  claim match hung {
+    some(up) if (best?.fit else 0) <= up.best => result == up.portrait
     else => result == best
   }
 
-  // No frame is emptied by a choice.
+  // No frame is emptied by hanging.
   claim best is none or result is not none
 
-  hung = chosen else return best
-  if best is some(record) and record.fit > hung.best { best } else { hung.portrait }
+  up = hung else return best
+  if best is some(record) and record.fit > up.best { best } else { up.portrait }
 }
