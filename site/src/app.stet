@@ -4,6 +4,7 @@ import ./download
 import ./gallery { DamageNotice, Gallery, Tally, YourShelf }
 import ./game
 import ./keys
+import ./notice { NoticeBar }
 import ./paint/pen { Pen }
 import ./preferences
 import ./saved_album
@@ -40,7 +41,7 @@ view Page() {
       <MakeButton/>
     </header>
     <DamageNotice/>
-    if game.notice is some(words) { <p class="alert notice" role="alert">{words}</p> }
+    <NoticeBar/>
     <div class="play">
       <div class="stage">
         <Stage/>

@@ -3,6 +3,7 @@ import ./aim { Aim, Angle, Power }
 import ./container { Percent }
 import ./drag { Drag }
 import ./hung_portrait { HungPortrait }
+import ./notice
 import ./place { Place }
 import ./playback { Playback }
 import ./portrait { Portrait, Standing }
@@ -18,7 +19,6 @@ pub data Verdict { portrait: Portrait, standing: Standing }
 pub var playback = Playback(:house(:parcel))
 pub var pull: Drag? = none
 pub var verdict: Verdict? = none
-pub var notice: Text? = none
 var set_aim = Aim {}
 
 // A pot's name and glaze may have changed since its room was set up.
@@ -73,11 +73,9 @@ task carry_on { visit_the_house() }
 task leave_a_pot_that_has_gone {
   run while @playback.place is :own(made) and saved_shelf.shelf.entry(made) is none
 
-  @notice = "That container is no longer on your shelf, so the cat has gone back to the house."
+  notice.show(:pot_gone)
   visit_the_house()
 }
-
-pub fn set_notice(words: Text?) { @notice = words }
 
 pub fn set_angle(angle: Angle) { set_plan(Aim { ..@plan, angle }) }
 pub fn set_power(power: Power) { set_plan(Aim { ..@plan, power }) }
@@ -149,8 +147,6 @@ fn take_portrait() {
   sound.purr()
 }
 
-const not_saved = "This browser wouldn't save that portrait, so it won't stay in its frame."
-
 // Puts the card's portrait in its container's frame.
 pub fn hang() {
   if @place is :house(_) { saved_album.catch_up() } else { saved_shelf.catch_up() }
@@ -158,5 +154,5 @@ pub fn hang() {
   shown = @verdict else return
   chosen = HungPortrait { portrait: shown.portrait, best: @best }
   is_saved = saved_choices.set(@place, chosen)
-  if not is_saved { @notice = not_saved } else if @notice == not_saved { @notice = none }
+  if is_saved { notice.withdraw(:hanging_not_saved) } else { notice.show(:hanging_not_saved) }
 }

@@ -2,6 +2,7 @@
 import browser
 import ./camera { Camera }
 import ./game
+import ./notice
 import ./paint/animal { Likeness }
 import ./paint/guides
 import ./paint/pen { Pen }
@@ -30,7 +31,7 @@ pub view Stage() {
 pub fn focus_room() { Window.focus("room") }
 
 pub fn enter(place: Place) {
-  game.set_notice(none)
+  notice.clear()
   game.visit(place)
   window.scroll_to(0, 0)
   focus_room()

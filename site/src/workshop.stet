@@ -6,7 +6,7 @@ import ./address
 import ./bench { Bench }
 import ./design { Design, Glaze, longest_name }
 import ./draft { Draft, Flaw }
-import ./game
+import ./notice
 import ./pot { Pot }
 import ./saved_shelf
 import ./shape { Measure }
@@ -42,9 +42,7 @@ task follow_link {
     :no_link => return
     :design(sent) => open(Draft.of(sent))
     :broken => {
-      game.set_notice(
-        "That link doesn't describe a container that can be made, so nothing was saved."
-      )
+      notice.show(:broken_link)
       address.forget_link()
     }
   }
@@ -62,7 +60,7 @@ fn add(made: Pot) {
     :added => go_to(made)
     :already_there(twin) => {
       go_to(twin)
-      game.set_notice("That shape is already on your shelf, as {twin.design.name}.")
+      notice.show(:already_on_shelf(twin.design.name))
     }
     :full => @refusal = "Your shelf is full. It holds {capacity} containers, so remove one first."
     :was_removed => panic("a new pot has a new id")
