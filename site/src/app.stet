@@ -1,6 +1,7 @@
 import widgets/dialog
 import ./controls { Controls }
 import ./download
+import ./frames
 import ./gallery { DamageNotice, Gallery, Tally, YourShelf }
 import ./game
 import ./keys
@@ -8,7 +9,6 @@ import ./notice { NoticeBar }
 import ./paint/pen { Pen }
 import ./preferences
 import ./saved_album
-import ./saved_choices
 import ./saved_shelf
 import ./sound
 import ./stage { Stage }
@@ -20,11 +20,16 @@ import ./workshop { MakeButton, Workshop }
 claim never uses Storage.set except [
   saved_album.offer,
   saved_shelf.change,
-  saved_choices.set,
-  saved_choices.erase,
+  frames.put_up,
+  frames.erase,
   preferences.choose_coat,
   sound.toggle,
 ]
+
+// A new best or a removal has to take down the hung portrait, so neither goes around frames.stet.
+claim never uses saved_album.offer except [frames.offer, saved_album.offer_again]
+claim never uses saved_shelf.offer except [frames.offer]
+claim never uses saved_shelf.remove except [frames.remove]
 
 // The browser may wipe a canvas at any time, so nothing on the page is painted just once. The room
 // is painted for every frame, and a picture that's saved is gone as soon as it's made.

@@ -1,10 +1,10 @@
 // The wall of portraits, which is also how a container is chosen.
+import ./frames
 import ./game
 import ./level { Level }
 import ./picture { Picture }
 import ./place { Place }
 import ./saved_album
-import ./saved_choices
 import ./saved_shelf
 import ./shelf { capacity }
 import ./stage { enter }
@@ -52,10 +52,10 @@ pub view YourShelf() {
 }
 
 view Frame(place: Place, ...button) {
-  live portrait = game.framed_portrait(place)
+  live portrait = frames.portrait_at(place)
   live fit = @portrait?.fit else 0
   // The gold is the frame's, so it stays whichever portrait is hung there.
-  live is_gold = place.is_gold(game.best_portrait(place)?.fit else 0)
+  live is_gold = place.is_gold(frames.best_at(place)?.fit else 0)
 
   <button class="plain" aria-current={place == game.place} on.click={enter(place)} ...>
     <span class="frame" class.vacant={@fit == 0} class.gold={@is_gold}>
@@ -74,7 +74,7 @@ view Frame(place: Place, ...button) {
 pub view DamageNotice() {
   live places =
     Level.all.map(Place.house) + saved_shelf.shelf.entries.map(entry => Place.own(entry.pot))
-  live spoiled = @places.filter(place => saved_choices.is_damaged(place)).map(Place.title)
+  live spoiled = @places.filter(place => frames.is_hung_portrait_damaged(place)).map(Place.title)
 
   if saved_album.album.damage is none and not saved_shelf.shelf.is_damaged and @spoiled.is_empty() {
     return

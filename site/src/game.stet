@@ -2,14 +2,13 @@
 import ./aim { Aim, Angle, Power }
 import ./container { Percent }
 import ./drag { Drag }
-import ./hung_portrait { HungPortrait }
+import ./frames
 import ./notice
 import ./place { Place }
 import ./playback { Playback }
 import ./portrait { Portrait, Standing }
 import ./preferences
 import ./saved_album
-import ./saved_choices
 import ./saved_shelf
 import ./sound
 import ./vector { Vector }
@@ -45,25 +44,14 @@ pub live is_moving = @playback.is_moving()
 pub live pulled_aim = @pull?.aim(@place.room().facing())
 pub live plan = @pulled_aim else @set_aim
 
-pub fn best_portrait(chosen: Place) -> Portrait? {
-  match chosen {
-    :house(stock) => saved_album.album.portrait(stock)
-    :own(made) => saved_shelf.shelf.entry(made)?.best
-  }
-}
-
 // This is 0 until there has been a success where the cat is now.
-pub live best: Percent = best_portrait(@place)?.fit else 0
-
-pub fn framed_portrait(chosen: Place) -> Portrait? {
-  hung_portrait.framed(best_portrait(chosen), saved_choices.hung_at(chosen))
-}
+pub live best: Percent = frames.best_at(@place)?.fit else 0
 
 // The aim starts from the best leap so far, so that it can be improved on.
 pub fn visit(chosen: Place) {
   call_back()
   @playback = Playback(chosen)
-  @set_aim = best_portrait(chosen)?.aim else Aim {}
+  @set_aim = frames.best_at(chosen)?.aim else Aim {}
 }
 
 fn visit_the_house() { visit(:house(saved_album.album.suggestion())) }
@@ -136,23 +124,12 @@ fn take_portrait() {
     return
   }
 
-  standing = match @playback.place {
-    :house(stock) => saved_album.offer(stock, portrait)
-    // This tab may only now learn that another has removed the pot.
-    :own(made) => saved_shelf.offer(made, portrait) else return
-  }
-
-  if standing is :first | :beats(_) { saved_choices.take_down(@playback.place) }
+  standing = frames.offer(@playback.place, portrait) else return
   @verdict = Verdict { portrait, standing }
   sound.purr()
 }
 
 // Puts the card's portrait in its container's frame.
 pub fn hang() {
-  if @place is :house(_) { saved_album.catch_up() } else { saved_shelf.catch_up() }
-  if @place is :own(made) and saved_shelf.shelf.entry(made) is none { return }
-  shown = @verdict else return
-  chosen = HungPortrait { portrait: shown.portrait, best: @best }
-  is_saved = saved_choices.set(@place, chosen)
-  if is_saved { notice.withdraw(:hanging_not_saved) } else { notice.show(:hanging_not_saved) }
+  if @verdict is some(shown) { frames.hang(@place, shown.portrait) }
 }

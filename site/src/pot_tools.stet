@@ -3,9 +3,8 @@ import icons { Icon }
 import widgets/dialog
 import ./address
 import ./draft { Draft }
+import ./frames
 import ./pot { Pot }
-import ./saved_choices
-import ./saved_shelf
 import ./stage { focus_room }
 import ./workshop
 
@@ -21,8 +20,7 @@ action ask_to_remove(chosen: Pot) {
   )
 
   if not is_sure { return }
-  saved_shelf.remove(chosen)
-  saved_choices.take_down(:own(chosen))
+  frames.remove(chosen)
   focus_room()
 }
 

@@ -2,6 +2,7 @@
 import icons { Icon }
 import ./container { Percent }
 import ./download
+import ./frames
 import ./game { Verdict }
 import ./picture { Picture }
 import ./portrait { Success }
@@ -31,7 +32,7 @@ fn comparison(shown: Verdict, best_now: Percent) -> Text {
 }
 
 pub view VerdictCard(shown: Verdict) {
-  live is_hanging = game.framed_portrait(game.place) == shown.portrait
+  live is_hanging = frames.portrait_at(game.place) == shown.portrait
 
   is_gold = game.place.is_gold(shown.portrait.fit)
 
