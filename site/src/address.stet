@@ -4,7 +4,7 @@ import router
 import ./design { Design }
 import ./link
 
-pub fn link_to(made: Design) -> Text { "{window.origin}/?{link.query_for(made)}" }
+pub fn link_to(design: Design) -> Text { "{window.origin}/?{link.query_for(design)}" }
 
 pub live reading = link.read_query(router.url.cut('#').0.cut('?').1 else "")
 

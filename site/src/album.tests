@@ -28,8 +28,8 @@ test "gold takes the container's own goal" {
 
 test "once every container has a portrait, the first without gold is suggested" {
   var album = Album()
-  for place in Level.all {
-    _ = album.offer(place, portrait_of(if place == :boot { 5 } else { 100 }))
+  for level in Level.all {
+    _ = album.offer(level, portrait_of(if level == :boot { 5 } else { 100 }))
   }
 
   expect album.suggestion() == :boot

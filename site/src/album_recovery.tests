@@ -3,19 +3,19 @@ import ./samples { block_portrait, sunk_in }
 import ./squeeze
 
 // "bowl" is part of "fishbowl", so this has both.
-const hung = [Level.parcel, Level.fishbowl, Level.bowl, Level.decanter]
+const filled = [Level.parcel, Level.fishbowl, Level.bowl, Level.decanter]
 
 fn four_portraits() -> Album {
   var album = Album()
-  for i, place in hung { _ = album.offer(place, block_portrait(place, 75 + i)) }
+  for i, level in filled { _ = album.offer(level, block_portrait(level, 75 + i)) }
   album
 }
 
-fn bests(album: Album) -> List<Int> { hung.map(place => Int(album.best(place))) }
+fn bests(album: Album) -> List<Int> { filled.map(level => Int(album.best(level))) }
 
 test "a sound album reads back as it was saved" (offers: List<(Level, Success)>) {
   var album = Album()
-  for (place, fit) in offers { _ = album.offer(place, block_portrait(place, fit)) }
+  for (level, fit) in offers { _ = album.offer(level, block_portrait(level, fit)) }
   expect Album.recover(json.encode(album)) == album
 }
 
@@ -66,7 +66,7 @@ fn expect_little_harm(position: Int, wrong: u8) {
   var saved = json.encode(album).into_bytes()
   saved[position % saved.size] = wrong
   recovered = Album.recover(saved.utf8_lossy())
-  expect hung.count(place => recovered.portrait(place) != album.portrait(place)) <= 1
+  expect filled.count(level => recovered.portrait(level) != album.portrait(level)) <= 1
 }
 
 test "one wrong character anywhere costs at most one portrait" (position: u16, wrong: Ascii) {
@@ -104,29 +104,29 @@ test "a stray quote in the fishbowl's name doesn't hang its cat in the bowl's fr
   expect bests(Album.recover(saved)) == [75, 0, 77, 78]
 }
 
-fn sunk_portrait(place: Level, depth: F64) -> Portrait { sunk_in(place.room(), depth) }
+fn sunk_portrait(level: Level, depth: F64) -> Portrait { sunk_in(level.room(), depth) }
 
-fn read_back(place: Level, portrait: Portrait) -> Album {
+fn read_back(level: Level, portrait: Portrait) -> Album {
   var album = Album()
-  _ = album.offer(place, portrait)
+  _ = album.offer(level, portrait)
   Album.recover(json.encode(album))
 }
 
 test "a cat is read back with its true label, whatever label was saved" (
-  place: Level,
+  level: Level,
   depth: Percent,
   label: Success,
 ) {
-  taken = sunk_portrait(place, 10.0 + F64(depth))
-  album = read_back(place, Portrait { ..taken, fit: label })
-  expect album.best(place) == taken.fit and album.portrait(place) == taken
+  taken = sunk_portrait(level, 10.0 + F64(depth))
+  album = read_back(level, Portrait { ..taken, fit: label })
+  expect album.best(level) == taken.fit and album.portrait(level) == taken
   expect (album.damage is none) == (label == taken.fit)
 }
 
-test "a best is kept if it's the picture that was damaged" (place: Level, point: squeeze.Index) {
-  var torn = sunk_portrait(place, 60.0)
+test "a best is kept if it's the picture that was damaged" (level: Level, point: squeeze.Index) {
+  var torn = sunk_portrait(level, 60.0)
   torn.ring[point].y += 300_000
-  expect read_back(place, torn).best(place) == torn.fit
+  expect read_back(level, torn).best(level) == torn.fit
 }
 
 test "a cat that's nowhere near its container has no portrait, and the player is told" {
@@ -140,6 +140,6 @@ const real_album: [u8] = embed "real_album.json"
 test "a real album that was saved earlier keeps all twelve bests" {
   album = Album.recover(real_album.utf8_lossy())
   expect album.damage is none
-  expect Level.all.map(place => Int(album.best(place)))
+  expect Level.all.map(level => Int(album.best(level)))
     == [81, 77, 25, 60, 84, 84, 76, 94, 66, 93, 1, 100]
 }

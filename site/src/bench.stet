@@ -52,7 +52,7 @@ pub view Bench(edit sketch: Draft, has_handles: Bool) {
           <line x1={rung.left} y1={rung.y} x2={rung.right} y2={rung.y}/>
         }
         for part in Measure.all {
-          spot = handle.place_of(part, @sketch.shape)
+          spot = handle.position_of(part, @sketch.shape)
           <circle
             class="handle-{part.name}"
             class.held={@grip?.part == part}

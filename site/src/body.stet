@@ -123,7 +123,7 @@ pub spec fn stays_clear(before: Body, after: Body, wall: Line) -> Bool {
     or every i in 0..point_count { never_meets(edge(before.ring, i), edge(after.ring, i), wall) }
 }
 
-// Moves each point straight to its new place, unless some of the skin could touch a wall on the
+// Moves each point straight to its new position, unless some of the skin could touch a wall on the
 // way.
 pub fn Body.move_to(edit self, take next: Body, walls: [Line]) -> Bool {
   claim if result { @ring == old next.ring } else { identical(self, old self) }

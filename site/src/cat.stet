@@ -78,14 +78,14 @@ pub fn Cat.step(edit self, walls: [Wall]) -> Bool {
   @accelerate(outline)
   var skin = List.filled_by(point_count, i => Particle {
     start: outline[i],
-    place: outline[i] + @velocities[i] * step_seconds,
+    position: outline[i] + @velocities[i] * step_seconds,
   })
 
   middle = polygon.average(outline)
   nearby = wall.near(walls, outline, squeeze.contact_range)
   squeeze.solve(edit skin, nearby.map(each => each.as_met_from(middle)))
 
-  proposal = Body.of(skin.map(particle => particle.place.nearest_spot()))
+  proposal = Body.of(skin.map(particle => particle.position.nearest_spot()))
   if proposal is some(moved) and @body.move_to(moved, walls.map(each => each.line())) {
     @follow(skin)
 
@@ -150,7 +150,7 @@ fn pressure(outline: [Vector], i: Index, middle: Vector, weight: Vector) -> Vect
 fn Cat.follow(edit self, skin: [Particle]) {
   slip = 1.0 - @muscle().drag * step_seconds
   for i, particle in skin {
-    velocity = (particle.place - particle.start) / step_seconds
+    velocity = (particle.position - particle.start) / step_seconds
     @velocities[i] = if particle.is_touching() { velocity * slip } else { velocity }
   }
 

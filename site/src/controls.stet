@@ -13,18 +13,16 @@ pub view Controls() {
   <section class="controls" aria-label="This leap">
     <hgroup>
       match game.place {
-        :house(stock) => {
-          <p class="eyebrow">"Container {Int(stock) + 1} of {Level.all.size}"</p>
-          <h2>{stock.title}</h2>
-          <p class="hint">{stock.hint}</p>
+        :house(level) => {
+          <p class="eyebrow">"Container {Int(level) + 1} of {Level.all.size}"</p>
+          <h2>{level.title}</h2>
+          <p class="hint">{level.hint}</p>
         }
-        :own(made) => {
-          widths = made.design.shape.widths.map(width => "{width}").join(", ")
+        :own(pot) => {
+          widths = pot.design.shape.widths.map(width => "{width}").join(", ")
           <p class="eyebrow">"From your shelf"</p>
-          <h2>{made.design.name}</h2>
-          <p class="hint">
-            "Height {made.design.shape.height}. Widths from rim to base: {widths}."
-          </p>
+          <h2>{pot.design.name}</h2>
+          <p class="hint">"Height {pot.design.shape.height}. Widths from rim to base: {widths}."</p>
         }
       }
     </hgroup>
@@ -35,9 +33,9 @@ pub view Controls() {
           if game.best == 0 { "None" } else { "{game.best}%" }
         </dd>
       </div>
-      if game.place is :house(stock) {
-        <div class.gold={saved_album.album.has_gold(stock)}>
-          <dt>"For a gold frame"</dt><dd>"{stock.goal}%"</dd>
+      if game.place is :house(level) {
+        <div class.gold={saved_album.album.has_gold(level)}>
+          <dt>"For a gold frame"</dt><dd>"{level.goal}%"</dd>
         </div>
       }
     </dl>
@@ -88,7 +86,7 @@ pub view Controls() {
         <Icon name={icons.rotate_ccw}/>"Call the cat back"
       </button>
     </div>
-    if game.place is :own(made) { <PotTools key={made.id} chosen={made}/> }
+    if game.place is :own(pot) { <PotTools key={pot.id} pot={pot}/> }
     <div class="extras">
       <CoatPicker/>
       <Help/>

@@ -14,8 +14,8 @@ pub fn Draft.new(start: Shape = Shape { height: 160, widths: [130, 90, 140, 160,
   Draft { shape: start, typed: start.numbers().map(number => "{number}") }
 }
 
-pub fn Draft.of(made: Design) -> Draft {
-  Draft { ..Draft(start: made.shape), name: made.name, glaze: made.glaze }
+pub fn Draft.of(design: Design) -> Draft {
+  Draft { ..Draft(start: design.shape), name: design.name, glaze: design.glaze }
 }
 
 pub fn Draft.field(self, part: Measure) -> Str { @typed[Int(part)] }

@@ -22,8 +22,8 @@ pub view Gallery() {
       </p>
     </header>
     <ul>
-      for stock in Level.all {
-        <li><Frame place={:house(stock)} id="visit-{stock.name}"/></li>
+      for level in Level.all {
+        <li><Frame place={:house(level)} id="visit-{level.name}"/></li>
       }
     </ul>
   </section>
@@ -80,7 +80,7 @@ pub view DamageNotice() {
     return
   }
 
-  titles = (saved_album.album.damage?.lost else []).map(place => place.title).join(", ")
+  titles = (saved_album.album.damage?.lost else []).map(level => level.title).join(", ")
 
   <p class="alert warning damage" role="alert">
     "The gallery that was saved in this browser was damaged. "

@@ -34,9 +34,9 @@ test "the plaques and the tally show what's saved" {
   expect tab.is_visible("0 of 12 portraits · 0 gold")
   save_bests(tab, [(:parcel, 99), (:bowl, 77), (:vase, 1)])
   expect tab.is_visible("3 of 12 portraits · 1 gold")
-  shown = [Level.parcel, Level.bowl, Level.mug, Level.vase].map(place => plaque(tab, place))
+  shown = [Level.parcel, Level.bowl, Level.mug, Level.vase].map(level => plaque(tab, level))
   expect shown == ["99% cat inside", "77% cat inside ★", "No cat yet", "1% cat inside"]
-  save_bests(tab, Level.all.map(place => (place, Success(100))))
+  save_bests(tab, Level.all.map(level => (level, Success(100))))
   expect tab.is_visible("Every frame is gold. The house is now officially full of cat.")
 }
 

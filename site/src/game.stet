@@ -22,14 +22,14 @@ var set_aim = Aim {}
 
 // A pot's name and glaze may have changed since its room was set up.
 pub live place: Place = match @playback.place {
-  :own(made) if saved_shelf.shelf.entry(made) is some(entry) => :own(entry.pot)
+  :own(pot) if saved_shelf.shelf.entry(pot) is some(entry) => :own(entry.pot)
   else => @playback.place
 }
 
 // This is none at the end of the house or of the shelf.
 pub live following: Place? = match @place {
-  :house(stock) => stock.next().map(Place.house)
-  :own(made) => saved_shelf.shelf.after(made).map(Place.own)
+  :house(level) => level.next().map(Place.house)
+  :own(pot) => saved_shelf.shelf.after(pot).map(Place.own)
 }
 
 // The start of the house or of the shelf, whichever is being played.
@@ -48,10 +48,10 @@ pub live plan = @pulled_aim else @set_aim
 pub live best: Percent = frames.best_at(@place)?.fit else 0
 
 // The aim starts from the best leap so far, so that it can be improved on.
-pub fn visit(chosen: Place) {
+pub fn visit(destination: Place) {
   call_back()
-  @playback = Playback(chosen)
-  @set_aim = frames.best_at(chosen)?.aim else Aim {}
+  @playback = Playback(destination)
+  @set_aim = frames.best_at(destination)?.aim else Aim {}
 }
 
 fn visit_the_house() { visit(:house(saved_album.album.suggestion())) }
@@ -59,7 +59,7 @@ fn visit_the_house() { visit(:house(saved_album.album.suggestion())) }
 task carry_on { visit_the_house() }
 
 task leave_a_pot_that_has_gone {
-  run while @playback.place is :own(made) and saved_shelf.shelf.entry(made) is none
+  run while @playback.place is :own(pot) and saved_shelf.shelf.entry(pot) is none
 
   notice.show(:pot_gone)
   visit_the_house()

@@ -10,7 +10,7 @@ fn side_of(part: Measure) -> F64 {
   if Int(part) % 2 == 1 { 1.0 } else { -1.0 }
 }
 
-pub fn place_of(part: Measure, outline: Shape) -> Vector {
+pub fn position_of(part: Measure, outline: Shape) -> Vector {
   profile = outline.profile()
   if part == :height { return profile.rim().middle() }
   rung = profile.rungs[Int(part) - 1]
@@ -21,8 +21,8 @@ pub fn place_of(part: Measure, outline: Shape) -> Vector {
 pub data Grip { pointer_id: Int, part: Measure, from: Vector, number: Int }
 
 pub fn Grip.near(pointer_id: Int, point: Vector, outline: Shape) -> Grip? {
-  part = try Measure.all.min_by(each_part => (place_of(each_part, outline) - point).length())
-  if (place_of(part, outline) - point).length() > reach { return none }
+  part = try Measure.all.min_by(each_part => (position_of(each_part, outline) - point).length())
+  if (position_of(part, outline) - point).length() > reach { return none }
   Grip { pointer_id, part, from: point, number: outline.numbers()[Int(part)] }
 }
 

@@ -18,8 +18,8 @@ pub fn key_of(place: Place) -> Text {
   claim result != "cat-into-box.album" and result != "cat-into-box.shelf"
 
   match place {
-    :house(stock) => "{key_prefix}house.{stock.name}"
-    :own(made) => "{key_prefix}own.{made.id}"
+    :house(level) => "{key_prefix}house.{level.name}"
+    :own(pot) => "{key_prefix}own.{pot.id}"
   }
 }
 
@@ -37,8 +37,8 @@ pub proof fn frames_share_no_key(one: Place, other: Place) {
 // The numbers are where "house." or "own." begins, and where it ends.
 proof fn key_reads_back(place: Place) {
   claim match place {
-    :house(stock) => key_of(place)[19] == 'h' and key_of(place).bytes[25..] == stock.name.bytes
-    :own(made) => key_of(place)[19] == 'o' and key_of(place).bytes[23..] == made.id.bytes
+    :house(level) => key_of(place)[19] == 'h' and key_of(place).bytes[25..] == level.name.bytes
+    :own(pot) => key_of(place)[19] == 'o' and key_of(place).bytes[23..] == pot.id.bytes
   }
 }
 

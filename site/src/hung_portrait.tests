@@ -13,13 +13,13 @@ test "a hung portrait stays up until the best that it was hung over is beaten" {
 }
 
 test "a hung portrait is read back with its true label, whatever label was saved" (
-  place: Level,
+  level: Level,
   depth: Percent,
   label: Success,
 ) {
-  taken = Portrait { ..sunk_in(place.room(), 10.0 + F64(depth)), coat: :soot }
+  taken = Portrait { ..sunk_in(level.room(), 10.0 + F64(depth)), coat: :soot }
   saved = json.encode(HungPortrait { portrait: Portrait { ..taken, fit: label }, best: 100 })
-  expect HungPortrait.recover(saved, place.room()) == HungPortrait { portrait: taken, best: 100 }
+  expect HungPortrait.recover(saved, level.room()) == HungPortrait { portrait: taken, best: 100 }
 }
 
 test "a hung portrait is dropped if it's unreadable, torn or nowhere near its container" {

@@ -6,8 +6,8 @@ import ./vector { Vector }
 // `deepest` is the most that was inside at any time.
 data Outcome { fit: Percent, deepest: Percent }
 
-fn play(chosen: Level, angle: Angle, power: Power) -> Outcome {
-  var leap = Leap(chosen.room(), Aim { angle, power }), deepest: Percent = 0
+fn play(level: Level, angle: Angle, power: Power) -> Outcome {
+  var leap = Leap(level.room(), Aim { angle, power }), deepest: Percent = 0
   for step in 0..20 * steps_a_second {
     expect leap.step()
     if step % 24 == 0 {
@@ -20,7 +20,7 @@ fn play(chosen: Level, angle: Angle, power: Power) -> Outcome {
   panic("the cat didn't settle in 20 seconds")
 }
 
-table solution(chosen: Level) -> (Angle, Power) {
+table solution(level: Level) -> (Angle, Power) {
   :parcel    => (60, 45)
   :bowl      => (27, 84)
   :fishbowl  => (42, 99)
@@ -37,9 +37,9 @@ table solution(chosen: Level) -> (Angle, Power) {
 
 test "every container's goal can be reached" {
   set_time_limit(5m)
-  chosen = each(Level.all)
-  (angle, power) = solution(chosen)
-  expect play(chosen, angle, power).fit >= chosen.goal
+  level = each(Level.all)
+  (angle, power) = solution(level)
+  expect play(level, angle, power).fit >= level.goal
 }
 
 test "a slow cat only corks the decanter" { expect 20 < play(:decanter, 24, 27).fit < 50 }

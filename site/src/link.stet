@@ -7,8 +7,8 @@ pub type Reading = no_link | broken | design(Design)
 const fields = ["name", "shape", "glaze"]
 
 // The glaze comes last, since a name or a number that was cut short could pass for a whole one.
-pub fn query_for(made: Design) -> Text {
-  "name={made.name.percent_encode()}&shape={made.shape.code()}&glaze={made.glaze.name}"
+pub fn query_for(design: Design) -> Text {
+  "name={design.name.percent_encode()}&shape={design.shape.code()}&glaze={design.glaze.name}"
 }
 
 // Other parameters are ignored, since apps add their own to the links that people send.

@@ -8,29 +8,29 @@ pub type Place = house(Level) | own(Pot)
 
 pub fn Place.room(self) -> Room {
   match self {
-    :house(stock) => stock.room()
-    :own(made) => made.design.shape.room()
+    :house(level) => level.room()
+    :own(pot) => pot.design.shape.room()
   }
 }
 
 pub fn Place.title(self) -> Text {
   match self {
-    :house(stock) => stock.title
-    :own(made) => made.design.name
+    :house(level) => level.title
+    :own(pot) => pot.design.name
   }
 }
 
 // Only the house's containers have gold frames.
-pub fn Place.is_gold(self, fit: Percent) -> Bool { self is :house(stock) and fit >= stock.goal }
+pub fn Place.is_gold(self, fit: Percent) -> Bool { self is :house(level) and fit >= level.goal }
 
 const punctuation = ascii_set_where(byte => not (byte is 'a'..='z' | 'A'..='Z' | '0'..='9'))
 
 // The container's name in a file's, where ASCII's punctuation isn't safe on every system.
 pub fn Place.slug(self) -> Text {
   match self {
-    :house(stock) => stock.name
-    :own(made) => {
-      words = made.design.name.split_in(punctuation).list().filter(word => not word.is_empty())
+    :house(level) => level.name
+    :own(pot) => {
+      words = pot.design.name.split_in(punctuation).list().filter(word => not word.is_empty())
       slug = words.join("-").lower_ascii()
       if slug.is_empty() { "container" } else { slug }
     }

@@ -8,7 +8,7 @@ pub data Pot { id: Text, design: Design, seal: Text } where seal == design.shape
 
 pub Pot is Json
 
-pub fn Pot.new(id: Str, made: Design) -> Pot { Pot { id, design: made, seal: made.shape.code() } }
+pub fn Pot.new(id: Str, design: Design) -> Pot { Pot { id, design, seal: design.shape.code() } }
 
 // Whether these are one container, even if its name or glaze has changed.
 pub fn Pot.is_same(self, other: Pot) -> Bool {

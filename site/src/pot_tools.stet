@@ -8,11 +8,11 @@ import ./pot { Pot }
 import ./stage { focus_room }
 import ./workshop
 
-action ask_to_remove(chosen: Pot) {
+action ask_to_remove(pot: Pot) {
   skip if running
 
   is_sure = await dialog.confirm(
-    "Remove {chosen.design.name}?",
+    "Remove {pot.design.name}?",
     detail: "Its best portrait goes with it, and can't be brought back.",
     accept: "Remove it",
     decline: "Keep it",
@@ -20,16 +20,16 @@ action ask_to_remove(chosen: Pot) {
   )
 
   if not is_sure { return }
-  frames.remove(chosen)
+  frames.remove(pot)
   focus_room()
 }
 
 data Copying { link: Text, is_done: Bool }
 
-pub view PotTools(chosen: Pot) {
+pub view PotTools(pot: Pot) {
   // What was said about an earlier link goes when the name or the glaze changes.
   var latest_copy: Copying? = none
-  live link = address.link_to(chosen.design)
+  live link = address.link_to(pot.design)
   live has_copied = if @latest_copy?.link == @link { @latest_copy?.is_done } else { none }
 
   action copy_link() {
@@ -41,14 +41,14 @@ pub view PotTools(chosen: Pot) {
   }
 
   <div class="tools" role="group" aria-label="This container">
-    <button class="small" on.click={workshop.open(Draft.of(chosen.design))}>
+    <button class="small" on.click={workshop.open(Draft.of(pot.design))}>
       <Icon name={icons.copy_plus}/>"Make one like this"
     </button>
     <button class="small" on.click={copy_link()}><Icon name={icons.link}/>"Copy link"</button>
-    <button class="small" on.click={workshop.open_to_restyle(chosen)}>
+    <button class="small" on.click={workshop.open_to_restyle(pot)}>
       <Icon name={icons.pencil}/>"Change name or glaze"
     </button>
-    <button class="small" on.click={ask_to_remove(chosen)}>
+    <button class="small" on.click={ask_to_remove(pot)}>
       <Icon name={icons.trash}/>"Remove"
     </button>
     <p role="status">

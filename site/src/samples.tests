@@ -13,12 +13,12 @@ import ./shelf { Shelf }
 import ./vector { Vector }
 
 // A small block stands in for the cat, and is dipped into the container as far as its label says.
-pub fn block_portrait(place: Level, fit: Success, chosen: Aim = Aim {}) -> Portrait {
-  block_in(place.room(), fit, chosen)
+pub fn block_portrait(level: Level, fit: Success, chosen: Aim = Aim {}) -> Portrait {
+  block_in(level.room(), fit, chosen)
 }
 
-pub fn pot_portrait(made: Pot, fit: Success) -> Portrait {
-  block_in(made.design.shape.room(), fit, Aim { angle: 11, power: 22 })
+pub fn pot_portrait(pot: Pot, fit: Success) -> Portrait {
+  block_in(pot.design.shape.room(), fit, Aim { angle: 11, power: 22 })
 }
 
 fn block_in(scene: Room, fit: Success, chosen: Aim) -> Portrait {
@@ -43,8 +43,8 @@ pub fn low_cat_for(place: Place) -> HungPortrait {
 }
 
 pub fn pot_of(name: Str, numbers: [Int]) -> Pot {
-  made = Shape.of(numbers) else panic("a sample has a real shape")
-  Pot("id of {made.code()}", Design { shape: made, name: Name(name), glaze: :plum })
+  shape = Shape.of(numbers) else panic("a sample has a real shape")
+  Pot("id of {shape.code()}", Design { shape, name: Name(name), glaze: :plum })
 }
 
 pub const crate = pot_of("Crate", [160, 140, 140, 140, 140, 140])
@@ -58,11 +58,11 @@ pub fn jar(number: Int) -> Pot { pot_of("Jar {number}", [100 + number, 90, 90, 9
 
 // A fit of 0 is a pot with no best.
 pub fn shelf_with(fits: [(Pot, Int)]) -> Shelf {
-  var stocked = Shelf()
-  for (made, fit) in fits {
-    expect stocked.add(made) == :added
-    if fit > 0 { _ = stocked.offer(made, pot_portrait(made, Success(fit))) }
+  var shelf = Shelf()
+  for (pot, fit) in fits {
+    expect shelf.add(pot) == :added
+    if fit > 0 { _ = shelf.offer(pot, pot_portrait(pot, Success(fit))) }
   }
 
-  stocked
+  shelf
 }

@@ -13,8 +13,8 @@ pub live album = @saved.value
 // This is false from a save that fails until one that doesn't, which includes the earlier change.
 pub live is_saved = not @saved.has_failed
 
-type Best { place: Level, portrait: Portrait }
-  claim @portrait.is_true_of(@place.room())
+type Best { level: Level, portrait: Portrait }
+  claim @portrait.is_true_of(@level.room())
 
 // The portraits that this tab has saved. Storage has no lock, so another tab may write over one
 // that it hasn't seen. It's then offered again.
@@ -26,16 +26,16 @@ fn recover(text: Str) -> Album? { Album.recover(text) }
 pub fn catch_up() { @saved.read_again() }
 
 // This starts from the newest album that's saved, even if another tab saved it.
-pub fn offer(place: Level, portrait: Portrait) -> Standing {
-  proved require portrait.is_true_of(place.room())
+pub fn offer(level: Level, portrait: Portrait) -> Standing {
+  proved require portrait.is_true_of(level.room())
 
-  standing = @saved.change(latest => latest.offer(place, portrait))
-  if standing is :first | :beats(_) { @own_bests[place] = Best { place, portrait } }
+  standing = @saved.change(latest => latest.offer(level, portrait))
+  if standing is :first | :beats(_) { @own_bests[level] = Best { level, portrait } }
   standing
 }
 
 fn offer_again() {
   for own in @own_bests.values() {
-    if own.portrait.fit > @album.best(own.place) { _ = offer(own.place, own.portrait) }
+    if own.portrait.fit > @album.best(own.level) { _ = offer(own.level, own.portrait) }
   }
 }

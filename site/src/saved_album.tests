@@ -65,7 +65,7 @@ test "one damaged portrait loses no other best, and the player is told" {
   play(tab, 24, 27)
   expect tab.is_visible("Your best is still 100%.") and tab.texts(css(".damage")) == [bowl_notice]
   tab.reload()
-  shown = [Level.parcel, Level.bowl, Level.decanter].map(place => plaque(tab, place))
+  shown = [Level.parcel, Level.bowl, Level.decanter].map(level => plaque(tab, level))
   expect shown == ["100% cat inside ★", "No cat yet", "100% cat inside ★"]
 }
 
@@ -133,12 +133,12 @@ test "whatever another tab saves over this one's portraits, each container ends 
   pick(tab, "Decanter")
   play(tab, 24, 27)
   ours = [(Level.parcel, 100), (Level.decanter, 41), (Level.mug, 0)]
-  for (their_place, _) in ours {
+  for (their_level, _) in ours {
     for their_fit in [1, 40, 41, 42, 100] {
-      save_bests(tab, [(their_place, Success(their_fit))])
+      save_bests(tab, [(their_level, Success(their_fit))])
       stored = Album.recover(tab.stored(:local, album_key) else "")
-      for (place, fit) in ours {
-        expect stored.best(place) == if place == their_place { max(fit, their_fit) } else { fit }
+      for (level, fit) in ours {
+        expect stored.best(level) == if level == their_level { max(fit, their_fit) } else { fit }
       }
     }
   }

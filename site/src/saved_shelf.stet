@@ -47,17 +47,17 @@ fn mend() {
   }
 }
 
-pub fn add(made: Pot) -> Placing { change(latest => latest.add(made)) }
+pub fn add(pot: Pot) -> Placing { change(latest => latest.add(pot)) }
 
 // This does nothing if the pot has gone.
-pub fn restyle(chosen: Pot, name: Name, glaze: Glaze) {
-  _ = change(latest => latest.restyle(chosen, name, glaze))
+pub fn restyle(pot: Pot, name: Name, glaze: Glaze) {
+  _ = change(latest => latest.restyle(pot, name, glaze))
 }
 
-pub fn remove(chosen: Pot) { change(latest => latest.remove(chosen.id)) }
+pub fn remove(pot: Pot) { change(latest => latest.remove(pot.id)) }
 
-pub fn offer(chosen: Pot, portrait: Portrait) -> Standing? {
-  proved require portrait.is_true_of(chosen.design.shape.room())
+pub fn offer(pot: Pot, portrait: Portrait) -> Standing? {
+  proved require portrait.is_true_of(pot.design.shape.room())
 
-  change(latest => latest.offer(chosen, portrait))
+  change(latest => latest.offer(pot, portrait))
 }

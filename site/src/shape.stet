@@ -29,7 +29,7 @@ pub fn Shape.numbers(self) -> List<Int> {
 
 // Returns none unless these are just the numbers of a shape. None is ever adjusted to fit.
 pub fn Shape.of(numbers: [Int]) -> Shape? {
-  claim if result is some(made) { made.numbers() == numbers }
+  claim if result is some(shape) { shape.numbers() == numbers }
   claim (result is not none)
     == (numbers.size == 6
       and 80 <= numbers[0] <= 240
@@ -55,10 +55,10 @@ pub fn Shape.code(self) -> Text { @numbers().map(number => "{number}").join("-")
 
 // Only a shape's own code is read, so a number that's skipped or oddly written spoils it.
 pub fn Shape.from_code(code: Str) -> Shape? {
-  claim if result is some(found) { found.code() == code }
+  claim if result is some(shape) { shape.code() == code }
 
-  made = try Shape.of(code.split('-').list().filter_map(word => word.to_int()))
-  if made.code() == code { made } else { none }
+  shape = try Shape.of(code.split('-').list().filter_map(word => word.to_int()))
+  if shape.code() == code { shape } else { none }
 }
 
 // The container before its sides are rounded, standing where the Decanter does.

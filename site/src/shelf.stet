@@ -64,37 +64,37 @@ pub fn Shelf.after(self, current: Pot) -> Pot? { @entries.get((try @position(cur
 
 pub type Placing = added | already_there(Pot) | full | was_removed
 
-pub fn Shelf.add(edit self, made: Pot) -> Placing {
-  spec is_new = every entry in old @entries { entry.pot.design.shape != made.design.shape }
+pub fn Shelf.add(edit self, pot: Pot) -> Placing {
+  spec is_new = every entry in old @entries { entry.pot.design.shape != pot.design.shape }
   claim match result {
-    :added => is_new and @entries == old @entries + [Entry { pot: made, best: none }]
-    :already_there(twin) => twin.design.shape == made.design.shape
+    :added => is_new and @entries == old @entries + [Entry { pot, best: none }]
+    :already_there(twin) => twin.design.shape == pot.design.shape
       and any entry in @entries { entry.pot == twin }
     :full => is_new and @entries.size == 12
-    :was_removed => @removed.has(made.id)
+    :was_removed => @removed.has(pot.id)
   }
 
   claim result == :added or identical(self, old self)
   claim @removed == old @removed
 
-  if @removed.has(made.id) { return :was_removed }
-  if @entries.first_where(entry => entry.shape() == made.design.shape) is some(twin) {
+  if @removed.has(pot.id) { return :was_removed }
+  if @entries.first_where(entry => entry.shape() == pot.design.shape) is some(twin) {
     return :already_there(twin.pot)
   }
 
   if @entries.size == capacity { return :full }
-  @entries.push(Entry { pot: made })
+  @entries.push(Entry { pot })
   :added
 }
 
 // Returns false if the pot has gone.
-pub fn Shelf.restyle(edit self, chosen: Pot, name: Name, glaze: Glaze) -> Bool {
-  claim result == any entry in old @entries { entry.pot.is_same(chosen) }
+pub fn Shelf.restyle(edit self, pot: Pot, name: Name, glaze: Glaze) -> Bool {
+  claim result == any entry in old @entries { entry.pot.is_same(pot) }
   claim @removed == old @removed and @entries.size == old @entries.size
   claim every i, was in old @entries {
-    if was.pot.is_same(chosen) {
+    if was.pot.is_same(pot) {
       @entries[i].best == was.best
-        and @entries[i].pot.is_same(chosen)
+        and @entries[i].pot.is_same(pot)
         and @entries[i].pot.design.name == name
         and @entries[i].pot.design.glaze == glaze
     } else {
@@ -102,8 +102,8 @@ pub fn Shelf.restyle(edit self, chosen: Pot, name: Name, glaze: Glaze) -> Bool {
     }
   }
 
-  at = @position(chosen) else return false
-  @entries[at].pot = Pot(chosen.id, Design { shape: chosen.design.shape, name, glaze })
+  at = @position(pot) else return false
+  @entries[at].pot = Pot(pot.id, Design { shape: pot.design.shape, name, glaze })
   true
 }
 
@@ -118,22 +118,22 @@ pub fn Shelf.remove(edit self, id: Str) {
 }
 
 // Keeps the portrait if it's the pot's best so far, or returns none if the pot has gone.
-pub fn Shelf.offer(edit self, chosen: Pot, portrait: Portrait) -> Standing? {
-  claim (result is not none) == any entry in old @entries { entry.pot.is_same(chosen) }
+pub fn Shelf.offer(edit self, pot: Pot, portrait: Portrait) -> Standing? {
+  claim (result is not none) == any entry in old @entries { entry.pot.is_same(pot) }
   claim @removed == old @removed and @entries.size == old @entries.size
 
   // No other pot, and so no other shape, ever gets the portrait.
   claim every i, was in old @entries {
-    is_chosen = was.pot.id == chosen.id and was.pot.design.shape == chosen.design.shape
+    is_chosen = was.pot.id == pot.id and was.pot.design.shape == pot.design.shape
     is_best = is_chosen and portrait.fit > (was.best?.fit else 0)
     @entries[i] == if is_best { Entry { pot: was.pot, best: portrait } } else { was }
   }
 
   claim every was in old @entries {
-    if was.pot.is_same(chosen) { result == Standing.of(portrait.fit, was.fit()) }
+    if was.pot.is_same(pot) { result == Standing.of(portrait.fit, was.fit()) }
   }
 
-  at = try @position(chosen)
+  at = try @position(pot)
   best = @entries[at].fit()
   if portrait.fit > best { @entries[at].best = portrait }
   Standing.of(portrait.fit, best)

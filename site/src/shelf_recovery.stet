@@ -3,9 +3,9 @@ part of shelf
 
 // Reads a saved shelf, and mends what it can.
 pub fn Shelf.recover(saved: Str) -> Shelf {
-  // Whatever was saved, no whole cat is hung with a label that's false of the shape it's shown in.
+  // Whatever was saved, no whole cat is kept with a label that's false of the shape it's shown in.
   claim every entry in result.entries {
-    if entry.best is some(hung) { not hung.is_mislabeled(entry.shape().room()) }
+    if entry.best is some(best) { not best.is_mislabeled(entry.shape().room()) }
   }
 
   // A lenient reader would skip a misspelled "best", and lose a portrait with no notice.

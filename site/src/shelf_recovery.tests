@@ -8,10 +8,10 @@ fn damaged(sound: Str, wrong: Str) -> Shelf {
 }
 
 test "a sound shelf reads back as it was saved" {
-  var stocked = three_pots()
-  stocked.remove(crate.id)
-  expect Shelf.recover(json.encode(stocked)) == stocked
-  expect Shelf.recover(json.pretty(json.encode(stocked))) == stocked
+  var shelf = three_pots()
+  shelf.remove(crate.id)
+  expect Shelf.recover(json.encode(shelf)) == shelf
+  expect Shelf.recover(json.pretty(json.encode(shelf))) == shelf
 }
 
 // 201 is a height that can be made, but not the one that the best was won in.
@@ -28,30 +28,30 @@ test "a pot whose portrait is damaged stays, with no best" {
 
 test "no name confuses the salvage, and a removal outlasts damage" {
   name = each(`Zoë's "pot" {1} & #2`, `"pot":{"id":`, `}}],"removed":["`, `\`, "pot")
-  var stocked = three_pots()
-  expect stocked.restyle(crate, Name(name), :honey)
-  stocked.remove(cup.id)
-  found = Shelf.recover(json.encode(stocked).replace(`"height":200`, `"height":999`))
-  expect found.entries == stocked.entries[..1] and found.removed == [cup.id]
+  var shelf = three_pots()
+  expect shelf.restyle(crate, Name(name), :honey)
+  shelf.remove(cup.id)
+  found = Shelf.recover(json.encode(shelf).replace(`"height":200`, `"height":999`))
+  expect found.entries == shelf.entries[..1] and found.removed == [cup.id]
 }
 
-fn sunk_portrait(made: Pot) -> Portrait { sunk_in(made.design.shape.room(), 60.0) }
+fn sunk_portrait(pot: Pot) -> Portrait { sunk_in(pot.design.shape.room(), 60.0) }
 
 // The middle pot has no best, and mustn't be given its neighbor's.
 fn two_whole_cats() -> Shelf {
-  var stocked = Shelf()
-  for made in [crate, hourglass, cup] { _ = stocked.add(made) }
-  for made in [crate, cup] { _ = stocked.offer(made, sunk_portrait(made)) }
-  stocked
+  var shelf = Shelf()
+  for pot in [crate, hourglass, cup] { _ = shelf.add(pot) }
+  for pot in [crate, cup] { _ = shelf.offer(pot, sunk_portrait(pot)) }
+  shelf
 }
 
-fn expect_little_harm(stocked: Shelf, position: Int, wrong: u8) {
-  var saved = json.encode(stocked).into_bytes()
+fn expect_little_harm(shelf: Shelf, position: Int, wrong: u8) {
+  var saved = json.encode(shelf).into_bytes()
   saved[position % saved.size] = wrong
   found = Shelf.recover(saved.utf8_lossy())
-  expect stocked.entries.count(entry => not found.entries.has(entry)) <= 1
-  expect found.entries.all(entry => stocked.entries.any(was => was.shape() == entry.shape()))
-  expect found.is_damaged or found.entries.map(Entry.fit) == stocked.entries.map(Entry.fit)
+  expect shelf.entries.count(entry => not found.entries.has(entry)) <= 1
+  expect found.entries.all(entry => shelf.entries.any(was => was.shape() == entry.shape()))
+  expect found.is_damaged or found.entries.map(Entry.fit) == shelf.entries.map(Entry.fit)
 }
 
 test "one wrong character anywhere costs at most one pot" (position: u16, wrong: u8) {
@@ -60,13 +60,13 @@ test "one wrong character anywhere costs at most one pot" (position: u16, wrong:
 
 test "any of JSON's marks, at any position outside the outlines, costs at most one pot" {
   set_time_limit(3m)
-  stocked = two_whole_cats()
-  saved = json.encode(stocked)
+  shelf = two_whole_cats()
+  saved = json.encode(shelf)
   var is_in_outline = false
   for position, byte in saved.bytes {
     if byte == ']' { is_in_outline = false }
     if is_in_outline { continue }
-    for wrong in `"{}[]:,\ 1x`.bytes { expect_little_harm(stocked, position, wrong) }
+    for wrong in `"{}[]:,\ 1x`.bytes { expect_little_harm(shelf, position, wrong) }
     is_in_outline = saved.bytes[..=position].ends_with(`"ring":[`)
   }
 }
@@ -83,13 +83,13 @@ test "a whole cat is read back with its true label, and a torn one keeps its bes
   label: Success,
 ) {
   taken = sunk_portrait(cup)
-  var stocked = Shelf(), torn = Portrait { ..taken, fit: label }
+  var shelf = Shelf(), torn = Portrait { ..taken, fit: label }
   torn.ring[3].y += 300_000
-  _ = stocked.add(cup)
-  _ = stocked.add(crate)
-  _ = stocked.offer(cup, Portrait { ..taken, fit: label })
-  _ = stocked.offer(crate, torn)
-  found = Shelf.recover(json.encode(stocked))
+  _ = shelf.add(cup)
+  _ = shelf.add(crate)
+  _ = shelf.offer(cup, Portrait { ..taken, fit: label })
+  _ = shelf.offer(crate, torn)
+  found = Shelf.recover(json.encode(shelf))
   expect found.entries.map(entry => entry.best) == [taken, torn]
   expect found.is_damaged == (label != taken.fit)
 }

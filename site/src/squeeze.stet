@@ -1,5 +1,5 @@
-// Takes the places that the skin is heading for, and nudges them until they make a possible cat.
-// This is position-based dynamics.
+// Takes the positions that the skin is heading for, and nudges them until they make a possible
+// cat. This is position-based dynamics.
 import ./body { point_count }
 import ./polygon
 import ./vector { Vector }
@@ -25,7 +25,7 @@ pub type Index = Int where 0 <= it < point_count
 
 pub data Particle {
   start: Vector,
-  place: Vector,
+  position: Vector,
   // The sum of all that walls have pushed it by in this step.
   push: Vector = Vector {},
   springiness: F64 = 0.0,
@@ -98,25 +98,25 @@ fn least_distance(i: Index, j: Index) -> F64 {
 }
 
 fn missing_area(skin: [Particle]) -> F64 {
-  F64(body.area) - polygon.area(skin.map(particle => particle.place))
+  F64(body.area) - polygon.area(skin.map(particle => particle.position))
 }
 
 // Swells or shrinks the cat. Skin that's pressed on a wall has nowhere to go, so it does less.
 fn restore_area(edit skin: List<Particle>) {
   var moves = List<Vector>(), gain = 0.0
   for i, particle in skin {
-    outward = (skin[next(i)].place - skin[previous(i)].place).turned_left() / 2.0
+    outward = (skin[next(i)].position - skin[previous(i)].position).turned_left() / 2.0
     freedom = if particle.is_touching() { 0.3 } else { 1.0 }
     moves.push(outward * freedom)
     gain += outward.dot(outward) * freedom
   }
 
   pressure = missing_area(skin) / gain
-  for i, move in moves { skin[i].place += move * pressure }
+  for i, move in moves { skin[i].position += move * pressure }
 }
 
 fn shorten_link(edit skin: List<Particle>, i: Index) {
-  gap = skin[next(i)].place - skin[i].place
+  gap = skin[next(i)].position - skin[i].position
   if gap.dot(gap) > longest_link * longest_link {
     set_distance(edit skin, i, next(i), longest_link)
   }
@@ -124,45 +124,45 @@ fn shorten_link(edit skin: List<Particle>, i: Index) {
 
 // Skin that turns by more than a right angle at one point is about to fold through itself.
 fn blunt_crease(edit skin: List<Particle>, i: Index) {
-  (behind, point, ahead) = (skin[previous(i)].place, skin[i].place, skin[next(i)].place)
+  (behind, point, ahead) = (skin[previous(i)].position, skin[i].position, skin[next(i)].position)
   if (point - behind).dot(ahead - point) < 0.0 {
-    skin[i].place = point.toward(behind.toward(ahead, 0.5), 0.5)
+    skin[i].position = point.toward(behind.toward(ahead, 0.5), 0.5)
   }
 }
 
 fn hold_apart(edit skin: List<Particle>, i: Index, j: Index) {
-  gap = skin[j].place - skin[i].place
+  gap = skin[j].position - skin[i].position
   least = least_distance(i, j)
   if gap.dot(gap) < least * least { set_distance(edit skin, i, j, least) }
 }
 
 fn set_distance(edit skin: List<Particle>, i: Index, j: Index, distance: F64) {
-  gap = skin[j].place - skin[i].place
+  gap = skin[j].position - skin[i].position
   half = (gap - gap.with_length(distance)) / 2.0
-  skin[i].place += half
-  skin[j].place -= half
+  skin[i].position += half
+  skin[j].position -= half
 }
 
 fn Particle.limit_move(edit self) {
-  move = @place - @start
+  move = @position - @start
   if move.dot(move) > longest_move * longest_move {
-    @place = @start + move.with_length(longest_move)
+    @position = @start + move.with_length(longest_move)
   }
 }
 
 // Pushes a point out of a wall. The harder it was pressed in, the less it slides.
 fn Particle.leave(edit self, obstacle: Wall) {
-  push = push_out(obstacle.offset_to(@place)) else return
+  push = push_out(obstacle.offset_to(@position)) else return
   sideways = push.turned_left().with_length(1.0)
   grip = friction * push.length()
-  @place += push - sideways * (@place - @start).dot(sideways).clamp(-grip, grip)
+  @position += push - sideways * (@position - @start).dot(sideways).clamp(-grip, grip)
   @push += push
   @springiness = obstacle.springiness
 }
 
 // Keeps the end of a wall, such as a rim, from slipping between the two ends of a link.
 fn bend_around(edit skin: List<Particle>, i: Index, tip: Vector) {
-  (from, to) = (skin[i].place, skin[next(i)].place)
+  (from, to) = (skin[i].position, skin[next(i)].position)
   share = tip.share_along(from, to)
   if share == 0.0 or share == 1.0 { return }
   push = push_out(from.toward(to, share) - tip) else return
@@ -172,7 +172,7 @@ fn bend_around(edit skin: List<Particle>, i: Index, tip: Vector) {
 }
 
 fn Particle.shove(edit self, push: Vector) {
-  @place += push
+  @position += push
   @push += push
 }
 

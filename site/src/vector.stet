@@ -1,6 +1,6 @@
 import ./grid { Spot }
 
-// A place or a velocity in the room, with y pointing down.
+// A position or a velocity in the room, with y pointing down.
 pub data Vector { x: F64 = 0.0, y: F64 = 0.0 }
 pub Vector is vector
 

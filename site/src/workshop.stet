@@ -27,9 +27,9 @@ pub fn open(start: Draft) {
   @is_open = true
 }
 
-pub fn open_to_restyle(chosen: Pot) {
-  open(Draft.of(chosen.design))
-  @restyled = chosen
+pub fn open_to_restyle(pot: Pot) {
+  open(Draft.of(pot.design))
+  @restyled = pot
 }
 
 fn close() {
@@ -49,15 +49,15 @@ task follow_link {
 }
 
 fn save() {
-  chosen = @sketch.finished() catch flaw { return point_out(flaw) }
-  original = @restyled else return add(Pot(page.uuid(), chosen))
-  saved_shelf.restyle(original, chosen.name, chosen.glaze)
+  design = @sketch.finished() catch flaw { return point_out(flaw) }
+  original = @restyled else return add(Pot(page.uuid(), design))
+  saved_shelf.restyle(original, design.name, design.glaze)
   close()
 }
 
-fn add(made: Pot) {
-  match saved_shelf.add(made) {
-    :added => go_to(made)
+fn add(pot: Pot) {
+  match saved_shelf.add(pot) {
+    :added => go_to(pot)
     :already_there(twin) => {
       go_to(twin)
       notice.show(:already_on_shelf(twin.design.name))
@@ -67,9 +67,9 @@ fn add(made: Pot) {
   }
 }
 
-fn go_to(chosen: Pot) {
+fn go_to(pot: Pot) {
   close()
-  enter(:own(chosen))
+  enter(:own(pot))
 }
 
 fn point_out(flaw: Flaw) {

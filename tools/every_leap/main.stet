@@ -68,10 +68,10 @@ fn main() -> u8 {
 
   var fouls = 0
   if is_house {
-    for place in Level.all { fouls += survey(place.title, place.room(), aims(stride)) }
+    for level in Level.all { fouls += survey(level.title, level.room(), aims(stride)) }
   } else {
-    for made in shapes.extremes() + shapes.drawn(64) {
-      fouls += survey(made.code(), made.room(), aims(stride))
+    for shape in shapes.extremes() + shapes.drawn(64) {
+      fouls += survey(shape.code(), shape.room(), aims(stride))
     }
   }
 

@@ -2,9 +2,9 @@ import /site/src/aim { Angle, Power }
 import /site/src/body { Body }
 import /site/src/level { Level }
 
-test "any leap that a player can set is fair" (place: Level, angle: Angle, power: Power) {
+test "any leap that a player can set is fair" (level: Level, angle: Angle, power: Power) {
   set_time_limit(5m)
-  expect play(place.room(), Aim { angle, power }) succeeds
+  expect play(level.room(), Aim { angle, power }) succeeds
 }
 
 test "gentle and middling leaps are fair in every room" {
@@ -16,9 +16,9 @@ test "gentle and middling leaps are fair in every room" {
 // Few leaps end on an edge, so a random sample may have none. These sweep across edges.
 test "leaps that land on a ledge, at its edge and past it are all fair" {
   set_time_limit(5m)
-  (place, angle, power) = each((Level.mug, 51, 38), (Level.carton, 33, 92), (Level.glass, 48, 59))
+  (level, angle, power) = each((Level.mug, 51, 38), (Level.carton, 33, 92), (Level.glass, 48, 59))
   chosen = Aim { angle: Angle(angle), power: Power(power + each(0..8)) }
-  expect play(place.room(), chosen) succeeds
+  expect play(level.room(), chosen) succeeds
 }
 
 test "a cat that hangs on a rim's tip, between two of its points, isn't in midair" {

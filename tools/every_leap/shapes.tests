@@ -1,9 +1,9 @@
 import /site/src/aim { Aim, Angle, Power }
 import ./referee { play }
 
-test "any leap at any shape is fair" (made: Shape, angle: Angle, power: Power) {
+test "any leap at any shape is fair" (shape: Shape, angle: Angle, power: Power) {
   set_time_limit(5m)
-  expect play(made.room(), Aim { angle, power }) succeeds
+  expect play(shape.room(), Aim { angle, power }) succeeds
 }
 
 // Most leaps miss, so a random sample says little about the inside. This leap fills the Decanter.

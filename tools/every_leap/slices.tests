@@ -11,10 +11,10 @@ test "a triangle's tip is a quarter of it, and counts only between the walls" {
 }
 
 // The game's fit for a leap, and then the slices'.
-fn both_fits(place: Level, angle: Angle, power: Power) -> (Int?, Int?) {
-  var attempt = Leap(place.room(), Aim { angle, power })
+fn both_fits(level: Level, angle: Angle, power: Power) -> (Int?, Int?) {
+  var attempt = Leap(level.room(), Aim { angle, power })
   while attempt.fit is none { expect attempt.step() }
-  sliced = percent_inside(attempt.cat.body.outline(), place.room().container.rungs)
+  sliced = percent_inside(attempt.cat.body.outline(), level.room().container.rungs)
   (attempt.fit.map(fit => Int(fit)), sliced.floor().to_int())
 }
 

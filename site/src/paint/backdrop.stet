@@ -17,7 +17,7 @@ table Decor | pattern: Pattern | paper: Str | print: Str | trim: Str | sky: Str 
 type Ornament = clock | fish_print | lamp
 
 // The numbers are how far across the room the window and the ornament are.
-table dressing(place: Level) -> (Decor, F64, Ornament, F64) {
+table dressing(level: Level) -> (Decor, F64, Ornament, F64) {
   :parcel    => (:hall, 430.0, :fish_print, 740.0)
   :bowl      => (:kitchen, 300.0, :lamp, 660.0)
   :fishbowl  => (:parlor, 300.0, :fish_print, 780.0)
@@ -32,8 +32,8 @@ table dressing(place: Level) -> (Decor, F64, Ornament, F64) {
   :vase      => (:parlor, 500.0, :fish_print, 120.0)
 }
 
-pub fn paint(pen: Pen, place: Level) {
-  (decor, window_x, ornament, ornament_x) = dressing(place)
+pub fn paint(pen: Pen, level: Level) {
+  (decor, window_x, ornament, ornament_x) = dressing(level)
   wallpaper(pen, decor)
   floorboards(pen, decor)
   pen.at(Vector(window_x, 70.0), () => curtained_window(pen, decor))

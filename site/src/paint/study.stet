@@ -14,7 +14,7 @@ import ./vessel
 pub const corner = Vector(320.0, 240.0)
 pub const size = Vector(460.0, 300.0)
 
-pub fn paint(pen: Pen, made: Shape, glaze: Glaze, fur: Coat, pixels: F64) {
+pub fn paint(pen: Pen, shape: Shape, glaze: Glaze, fur: Coat, pixels: F64) {
   scale = pixels / size.x
   outline = Body.sitting(Vector(445.0, floor - 3.5)).outline()
   sitter = Figure(outline, Pose.best(outline, [], 1.0), [], 1.0, swish: 2.0)
@@ -29,6 +29,6 @@ pub fn paint(pen: Pen, made: Shape, glaze: Glaze, fur: Coat, pixels: F64) {
       gaze: Vector(1.0, 0.0),
     })
 
-    vessel.paint_empty(pen, glaze, made.room().container)
+    vessel.paint_empty(pen, glaze, shape.room().container)
   })
 }

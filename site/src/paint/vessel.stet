@@ -11,7 +11,7 @@ data Finish { glaze: Str, edge: Str }
 
 const glass = Finish { glaze: "#f1fdff99", edge: "#e3f6fb" }
 
-table finish(place: Level) -> Finish {
+table finish(level: Level) -> Finish {
   :parcel                                  => Finish { glaze: "#d9ab72", edge: "#e6bf8b" }
   :bowl                                    => Finish { glaze: "#f6efdf", edge: "#fffaf0" }
   :mug                                     => Finish { glaze: "#d9574e", edge: "#f0857b" }
@@ -25,18 +25,18 @@ table finish(place: Level) -> Finish {
 
 fn finish_of(place: Place) -> Finish {
   match place {
-    :house(stock) => finish(stock)
-    :own(made) => Finish { glaze: made.design.glaze.color, edge: made.design.glaze.edge }
+    :house(level) => finish(level)
+    :own(pot) => Finish { glaze: pot.design.glaze.color, edge: pot.design.glaze.edge }
   }
 }
 
 // Only the house's containers have fittings and markings.
 pub fn paint_back(pen: Pen, place: Place, shape: Container) {
   (outline, foot) = (through(shape.outline()), shape.bottom().middle())
-  if place is :house(stock) { pen.at(foot, () => fittings(pen, stock)) }
+  if place is :house(level) { pen.at(foot, () => fittings(pen, level)) }
   pen.fill(outline, finish_of(place).glaze)
-  if place is :house(stock) {
-    pen.inside(outline, () => pen.at(foot, () => markings(pen, stock)))
+  if place is :house(level) {
+    pen.inside(outline, () => pen.at(foot, () => markings(pen, level)))
   }
 }
 
@@ -66,10 +66,10 @@ fn gleam(pen: Pen, shape: Container) {
 }
 
 // The handles, stems and feet. These and the markings are drawn from the middle of the bottom.
-fn fittings(pen: Pen, place: Level) {
-  match place {
+fn fittings(pen: Pen, level: Level) {
+  match level {
     :parcel => pen.mirrored(() => pen.patch("M64-123L100-92L96-86L64-110Z", "#c79a63"))
-    :mug => pen.tube(Path2D("M-44-84C-84-90-84-24-44-28"), finish(place).glaze, 13.0)
+    :mug => pen.tube(Path2D("M-44-84C-84-90-84-24-44-28"), finish(level).glaze, 13.0)
     :saucepan => pen.tube(Path2D("M74-56L150-64"), "#5b514e", 14.0)
     :boot => pen.block(-80.0, -2.0, 160.0, 9.0, "#6b5530")
     :glass => pen.shape("M-4 0V68L-38 76V80H38V76L4 68V0Z", glass.edge)
@@ -77,8 +77,8 @@ fn fittings(pen: Pen, place: Level) {
   }
 }
 
-fn markings(pen: Pen, place: Level) {
-  match place {
+fn markings(pen: Pen, level: Level) {
+  match level {
     :parcel => {
       pen.rectangle(-11.0, -123.0, 22.0, 34.0, "#f0d9ac")
       pen.write("FRAGILE", 0.0, -54.0, 17.0, "#b5453c")
