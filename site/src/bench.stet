@@ -10,27 +10,27 @@ import ./vector { Vector }
 
 const pixels = size * 2.0
 
-pub view Bench(edit sketch: Draft, has_handles: Bool) {
+pub view Bench(edit draft: Draft, has_handles: Bool) {
   var canvas: HTMLCanvasElement? = none
   var grip: Grip? = none
 
   task repaint {
     run while @canvas is not none
-    restart on @sketch.shape, @sketch.glaze, preferences.chosen_coat
+    restart on @draft.shape, @draft.glaze, preferences.chosen_coat
 
     await keep_painted(@canvas else return, pen => {
-      study.paint(pen, @sketch.shape, @sketch.glaze, preferences.chosen_coat, pixels.x)
+      study.paint(pen, @draft.shape, @draft.glaze, preferences.chosen_coat, pixels.x)
     })
   }
 
   fn take_hold(press: PointerEvent) {
     if press.button != 0 or @grip is not none { return }
-    @grip = Grip.near(press.id, in_room(press), @sketch.shape)
+    @grip = Grip.near(press.id, in_room(press), @draft.shape)
   }
 
   fn follow(move: PointerEvent) {
     if @grip is some(held) and held.pointer_id == move.id {
-      @sketch.set_field(held.part, "{held.number_at(in_room(move))}")
+      @draft.set_field(held.part, "{held.number_at(in_room(move))}")
     }
   }
 
@@ -48,11 +48,11 @@ pub view Bench(edit sketch: Draft, has_handles: Bool) {
         on.pointerup={let_go(event.id)}
         on.pointercancel={let_go(event.id)}
       >
-        for i, rung in @sketch.shape.profile().rungs key i {
+        for i, rung in @draft.shape.profile().rungs key i {
           <line x1={rung.left} y1={rung.y} x2={rung.right} y2={rung.y}/>
         }
         for part in Measure.all {
-          spot = handle.position_of(part, @sketch.shape)
+          spot = handle.position_of(part, @draft.shape)
           <circle
             class="handle-{part.name}"
             class.held={@grip?.part == part}

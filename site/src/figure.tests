@@ -14,9 +14,9 @@ test "a sitting cat has its head up and forward, both ears pricked and its tail 
 }
 
 test "the ears and the tail stay on the cat's side of a container" {
-  scene = each(Level.vase, Level.decanter).room()
-  (walls, facing) = (scene.walls(), scene.facing())
-  var attempt = Leap(scene, Aim { angle: 78, power: 75 })
+  room = each(Level.vase, Level.decanter).room()
+  (walls, facing) = (room.walls(), room.facing())
+  var attempt = Leap(room, Aim { angle: 78, power: 75 })
   while attempt.fit is none {
     for _ in 0..48 { expect attempt.step() }
     outline = attempt.cat.body.outline()

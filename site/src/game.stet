@@ -69,10 +69,10 @@ pub fn set_angle(angle: Angle) { set_plan(Aim { ..@plan, angle }) }
 pub fn set_power(power: Power) { set_plan(Aim { ..@plan, power }) }
 
 // Changing the plan after a leap brings the cat back, so that the new arc can be seen.
-fn set_plan(chosen: Aim) {
+fn set_plan(aim: Aim) {
   if @is_moving { return }
   call_back()
-  @set_aim = chosen
+  @set_aim = aim
 }
 
 pub fn leap() {

@@ -10,8 +10,8 @@ fn side_of(part: Measure) -> F64 {
   if Int(part) % 2 == 1 { 1.0 } else { -1.0 }
 }
 
-pub fn position_of(part: Measure, outline: Shape) -> Vector {
-  profile = outline.profile()
+pub fn position_of(part: Measure, shape: Shape) -> Vector {
+  profile = shape.profile()
   if part == :height { return profile.rim().middle() }
   rung = profile.rungs[Int(part) - 1]
   Vector(if side_of(part) > 0.0 { rung.right } else { rung.left }, rung.y)
@@ -20,10 +20,10 @@ pub fn position_of(part: Measure, outline: Shape) -> Vector {
 // A handle that's held, and its number when it was taken.
 pub data Grip { pointer_id: Int, part: Measure, from: Vector, number: Int }
 
-pub fn Grip.near(pointer_id: Int, point: Vector, outline: Shape) -> Grip? {
-  part = try Measure.all.min_by(each_part => (position_of(each_part, outline) - point).length())
-  if (position_of(part, outline) - point).length() > reach { return none }
-  Grip { pointer_id, part, from: point, number: outline.numbers()[Int(part)] }
+pub fn Grip.near(pointer_id: Int, point: Vector, shape: Shape) -> Grip? {
+  part = try Measure.all.min_by(each_part => (position_of(each_part, shape) - point).length())
+  if (position_of(part, shape) - point).length() > reach { return none }
+  Grip { pointer_id, part, from: point, number: shape.numbers()[Int(part)] }
 }
 
 // A handle stops at the end of its range. Both sides move, so a width changes twice as fast.

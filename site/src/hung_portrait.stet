@@ -44,16 +44,16 @@ proof fn key_reads_back(place: Place) {
 
 // Reads one that was saved, and puts its label right. A torn cat has no fit that a plaque could
 // give, so it's dropped, which costs no score.
-pub fn HungPortrait.recover(saved: Str, scene: Room) -> HungPortrait? {
-  claim if result is some(kept) { kept.portrait.is_true_of(scene) }
+pub fn HungPortrait.recover(saved: Str, room: Room) -> HungPortrait? {
+  claim if result is some(kept) { kept.portrait.is_true_of(room) }
   claim if json.try_decode<HungPortrait>(saved) is some(was)
       and Body.of(was.portrait.ring) is not none {
-    if was.portrait.is_true_of(scene) { result == was }
+    if was.portrait.is_true_of(room) { result == was }
   }
 
   found = try json.try_decode<HungPortrait>(saved)
   if Body.of(found.portrait.ring) is none { return none }
-  HungPortrait { ..found, portrait: try found.portrait.remeasured(scene) }
+  HungPortrait { ..found, portrait: try found.portrait.remeasured(room) }
 }
 
 // What a frame shows. A new best goes up even if the tab that set it left the hung portrait saved,

@@ -23,12 +23,12 @@ test "a hung portrait is read back with its true label, whatever label was saved
 }
 
 test "a hung portrait is dropped if it's unreadable, torn or nowhere near its container" {
-  scene = Level.parcel.room()
-  var hung = HungPortrait { portrait: sunk_in(scene, 60.0), best: 100 }
+  room = Level.parcel.room()
+  var hung = HungPortrait { portrait: sunk_in(room, 60.0), best: 100 }
   saved = json.encode(hung)
-  expect HungPortrait.recover(saved, scene) == hung
-  expect HungPortrait.recover(saved[..saved.size - 1], scene) is none
+  expect HungPortrait.recover(saved, room) == hung
+  expect HungPortrait.recover(saved[..saved.size - 1], room) is none
   expect HungPortrait.recover(saved, Level.vase.room()) is none
   hung.portrait.ring[3].y += 300_000
-  expect HungPortrait.recover(json.encode(hung), scene) is none
+  expect HungPortrait.recover(json.encode(hung), room) is none
 }

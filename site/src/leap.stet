@@ -41,17 +41,17 @@ pub type Leap {
     }
   }
 
-pub fn Leap.new(scene: Room, chosen: Aim) -> Leap {
+pub fn Leap.new(room: Room, aim: Aim) -> Leap {
   claim result.fit is none
-  claim identical(result.container, scene.container) and identical(result.walls, scene.walls())
+  claim identical(result.container, room.container) and identical(result.walls, room.walls())
   claim result.stillness.steps == 0
 
-  leaper = Cat(scene.seat(), chosen.velocity(scene.facing()))
+  leaper = Cat(room.seat(), aim.velocity(room.facing()))
   Leap {
     stillness: Stillness(leaper.body),
     cat: leaper,
-    container: scene.container,
-    walls: scene.walls(),
+    container: room.container,
+    walls: room.walls(),
   }
 }
 

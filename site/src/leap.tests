@@ -57,9 +57,9 @@ test "a cat isn't judged at the top of its leap, where it's still for an instant
 
 test "a cat that's stuck in midair is never judged" {
   // No real room is like this. The cat starts skewered on the rim, so every move is refused.
-  scene = Room { ..Level.parcel.room(), perch: Vector(590.0, 440.0) }
-  var leap = Leap(scene, Aim {})
-  expect scene.container.fit(leap.cat.body.outline()) > 0
+  room = Room { ..Level.parcel.room(), perch: Vector(590.0, 440.0) }
+  var leap = Leap(room, Aim {})
+  expect room.container.fit(leap.cat.body.outline()) > 0
   for _ in 0..2 * steps_a_second { expect not leap.step() }
   expect leap.fit is none
 }
@@ -82,9 +82,9 @@ fn expect_in_the_open(outline: [Vector], sides: [Wall]) {
 
 test "the hardest leaps settle, and the physics never proposes a move that's refused" {
   set_time_limit(5m)
-  scene = each(Level.all).room()
-  var leap = Leap(scene, Aim { angle: each(0, 45, 80), power: 100 })
-  sides = wall.along(scene.container.outline())
+  room = each(Level.all).room()
+  var leap = Leap(room, Aim { angle: each(0, 45, 80), power: 100 })
+  sides = wall.along(room.container.outline())
   for step in 0..20 * steps_a_second {
     expect leap.step()
     if step % 8 == 0 { expect_in_the_open(leap.cat.body.outline(), sides) }

@@ -1,11 +1,11 @@
 import ./body { Body }
 
 test "the cat starts on its perch, outside the container and clear of every wall" {
-  scene = each(Level.all).room()
-  outline = Body.sitting(scene.seat()).outline()
-  gaps = scene.walls().flat_map(wall => outline.map(point => wall.offset_to(point).length()))
+  room = each(Level.all).room()
+  outline = Body.sitting(room.seat()).outline()
+  gaps = room.walls().flat_map(wall => outline.map(point => wall.offset_to(point).length()))
   expect (gaps.min() else 0.0).is_near(6.5, 0.01)
-  expect scene.container.fit(outline) == 0
+  expect room.container.fit(outline) == 0
 }
 
 // Measuring a fit relies on this.

@@ -17,7 +17,7 @@ pub const shelf_key = "cat-into-box.shelf"
 pub fn save_bests(tab: BrowserTab, fits: [(Level, Success)], is_heard: Bool = true) {
   var saved = Album()
   for (level, fit) in fits {
-    _ = saved.offer(level, block_portrait(level, fit, chosen: Aim { angle: 11, power: 22 }))
+    _ = saved.offer(level, block_portrait(level, fit, aim: Aim { angle: 11, power: 22 }))
   }
 
   tab.store(:local, album_key, json.encode(saved), is_heard: is_heard)

@@ -6,10 +6,10 @@ import ./samples { cup, numbers_of, pot_of }
 test "a pot is played under its own name, and never wins gold" {
   mine = Place.own(cup)
   var playback = Playback(mine)
-  chosen = Aim { angle: 20, power: 20 }
-  playback.launch(chosen)
+  aim = Aim { angle: 20, power: 20 }
+  playback.launch(aim)
   while playback.is_moving() { playback.advance(0.1) }
-  expect playback.portrait(chosen, Coat.ginger)?.fit == 53
+  expect playback.portrait(aim, Coat.ginger)?.fit == 53
   expect mine.title() == "Cup" and not mine.is_gold(100)
 }
 

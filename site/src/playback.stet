@@ -39,12 +39,12 @@ pub type Playback {
 pub fn Playback.new(place: Place) -> Playback {
   claim result.place == place and result.leap is none
 
-  scene = place.room()
-  Playback { place, walls: scene.walls(), pose: sitting_pose(scene), room: scene }
+  room = place.room()
+  Playback { place, walls: room.walls(), pose: sitting_pose(room), room }
 }
 
-fn sitting_pose(scene: Room) -> Pose {
-  Pose.best(Body.sitting(scene.seat()).outline(), scene.walls(), scene.facing())
+fn sitting_pose(room: Room) -> Pose {
+  Pose.best(Body.sitting(room.seat()).outline(), room.walls(), room.facing())
 }
 
 pub fn Playback.return_to_perch(edit self) {
@@ -52,28 +52,23 @@ pub fn Playback.return_to_perch(edit self) {
   @pose = sitting_pose(@room)
 }
 
-pub fn Playback.launch(edit self, chosen: Aim) {
+pub fn Playback.launch(edit self, aim: Aim) {
   @return_to_perch()
-  @leap = Leap(@room, chosen)
+  @leap = Leap(@room, aim)
 }
 
 pub fn Playback.fit(self) -> Percent? { @leap?.fit }
 pub fn Playback.is_moving(self) -> Bool { @leap is not none and @fit() is none }
 
 // There's a portrait just when the cat has settled with some of it inside.
-pub fn Playback.portrait(self, chosen: Aim, fur: Coat) -> Portrait? {
+pub fn Playback.portrait(self, aim: Aim, coat: Coat) -> Portrait? {
   claim (result is not none) == ((@fit() else 0) >= 1)
   claim if result is some(taken) {
     taken.ring == @leap?.cat.body.ring and taken.is_true_of(@place.room())
   }
 
   attempt = try @leap
-  Portrait {
-    fit: try Success.of(try attempt.fit),
-    aim: chosen,
-    ring: attempt.cat.body.ring,
-    coat: fur,
-  }
+  Portrait { fit: try Success.of(try attempt.fit), aim, ring: attempt.cat.body.ring, coat }
 }
 
 pub fn Playback.outline(self) -> List<Vector> {
@@ -139,9 +134,9 @@ pub fn Playback.mood(self) -> Mood {
 }
 
 // Where the cat's middle would be, at even times, until the cat first runs into something.
-pub fn Playback.forecast(self, chosen: Aim) -> List<Vector> {
+pub fn Playback.forecast(self, aim: Aim) -> List<Vector> {
   start = polygon.average(Body.sitting(@room.seat()).outline())
-  velocity = chosen.velocity(@room.facing())
+  velocity = aim.velocity(@room.facing())
   var path = List<Vector>()
   for tick in 1..64 {
     time = F64(tick) / 20.0

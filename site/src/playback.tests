@@ -13,9 +13,9 @@ test "a leap ends the same way at any frame rate" {
 
 test "the cat flies along the forecast, which ends where it meets the box" {
   var playback = Playback(:house(:parcel))
-  chosen = Aim { angle: 60, power: 45 }
-  path = playback.forecast(chosen)
-  playback.launch(chosen)
+  aim = Aim { angle: 60, power: 45 }
+  path = playback.forecast(aim)
+  playback.launch(aim)
   for point in path {
     playback.advance(1.0 / 20.0)
     expect (polygon.average(playback.outline()) - point).length() < 10.0
@@ -37,15 +37,15 @@ test "a cat that leaps straight up lands with one thump, at the speed that it le
 
 test "there's no portrait until the cat settles, and then it's of that cat, with its fit" {
   var playback = Playback(:house(:fishbowl))
-  chosen = Aim { angle: 43, power: 56 }
-  playback.launch(chosen)
+  aim = Aim { angle: 43, power: 56 }
+  playback.launch(aim)
   while playback.is_moving() {
-    expect playback.portrait(chosen, :soot) is none
+    expect playback.portrait(aim, :soot) is none
     playback.advance(0.1)
   }
 
-  taken = playback.portrait(chosen, :soot) else panic("a quarter of a cat is a success")
-  expect (taken.fit, taken.aim, taken.coat) == (25, chosen, :soot)
+  taken = playback.portrait(aim, :soot) else panic("a quarter of a cat is a success")
+  expect (taken.fit, taken.aim, taken.coat) == (25, aim, :soot)
   expect taken.outline() == playback.outline()
 }
 

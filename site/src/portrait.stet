@@ -19,22 +19,20 @@ pub Portrait is Json
 pub fn Portrait.outline(self) -> List<Vector> { @ring.map(Vector.of) }
 
 // The label is the measure of the cat that's pictured, in this room's container.
-pub spec fn Portrait.is_true_of(self, scene: Room) -> Bool {
-  @fit == scene.container.fit(@outline())
-}
+pub spec fn Portrait.is_true_of(self, room: Room) -> Bool { @fit == room.container.fit(@outline()) }
 
 // If the cat is torn, it's the picture that was damaged, and that says nothing about the label.
-pub spec fn Portrait.is_mislabeled(self, scene: Room) -> Bool {
-  Body.of(@ring) is not none and not @is_true_of(scene)
+pub spec fn Portrait.is_mislabeled(self, room: Room) -> Bool {
+  Body.of(@ring) is not none and not @is_true_of(room)
 }
 
 // A whole cat can be measured again, so a damaged label needn't cost its best. This is none if no
 // part of the cat is inside.
-pub fn Portrait.remeasured(self, scene: Room) -> Portrait? {
-  claim if result is some(mended) { not mended.is_mislabeled(scene) }
-  claim (result == self) == not @is_mislabeled(scene)
+pub fn Portrait.remeasured(self, room: Room) -> Portrait? {
+  claim if result is some(mended) { not mended.is_mislabeled(room) }
+  claim (result == self) == not @is_mislabeled(room)
 
-  measured = scene.container.fit(@outline())
+  measured = room.container.fit(@outline())
   if measured == @fit or Body.of(@ring) is none { return self }
   Portrait { ..self, fit: try Success.of(measured) }
 }

@@ -13,28 +13,28 @@ import ./shelf { Shelf }
 import ./vector { Vector }
 
 // A small block stands in for the cat, and is dipped into the container as far as its label says.
-pub fn block_portrait(level: Level, fit: Success, chosen: Aim = Aim {}) -> Portrait {
-  block_in(level.room(), fit, chosen)
+pub fn block_portrait(level: Level, fit: Success, aim: Aim = Aim {}) -> Portrait {
+  block_in(level.room(), fit, aim)
 }
 
 pub fn pot_portrait(pot: Pot, fit: Success) -> Portrait {
   block_in(pot.design.shape.room(), fit, Aim { angle: 11, power: 22 })
 }
 
-fn block_in(scene: Room, fit: Success, chosen: Aim) -> Portrait {
-  corner = scene.container.rim().middle() + Vector(-20.0, F64(fit) / 2.0 - 50.0)
+fn block_in(room: Room, fit: Success, aim: Aim) -> Portrait {
+  corner = room.container.rim().middle() + Vector(-20.0, F64(fit) / 2.0 - 50.0)
   path = [Vector {}, Vector(40.0, 0.0), Vector(40.0, 50.0), Vector(0.0, 50.0), Vector {}]
   ring = List.filled_by(56, i => {
     (corner + path[i / 14].toward(path[i / 14 + 1], F64(i % 14) / 14.0)).nearest_spot()
   })
 
-  Portrait { fit, aim: chosen, ring }
+  Portrait { fit, aim, ring }
 }
 
 // A whole cat that's sunk into the container's mouth.
-pub fn sunk_in(scene: Room, depth: F64) -> Portrait {
-  sunk = Body.sitting(scene.container.rim().middle() + Vector(0.0, depth))
-  Portrait { fit: Success(scene.container.fit(sunk.outline())), aim: Aim {}, ring: sunk.ring }
+pub fn sunk_in(room: Room, depth: F64) -> Portrait {
+  sunk = Body.sitting(room.container.rim().middle() + Vector(0.0, depth))
+  Portrait { fit: Success(room.container.fit(sunk.outline())), aim: Aim {}, ring: sunk.ring }
 }
 
 // A whole cat that's low in its container, as another tab would have hung it.

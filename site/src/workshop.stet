@@ -14,14 +14,14 @@ import ./shelf { capacity }
 import ./stage { enter }
 
 pub var is_open = false
-var sketch = Draft()
+var draft = Draft()
 var refusal: Text? = none
 
 // This is none while a new container is being made.
 var restyled: Pot? = none
 
 pub fn open(start: Draft) {
-  @sketch = start
+  @draft = start
   @refusal = none
   @restyled = none
   @is_open = true
@@ -49,7 +49,7 @@ task follow_link {
 }
 
 fn save() {
-  design = @sketch.finished() catch flaw { return point_out(flaw) }
+  design = @draft.finished() catch flaw { return point_out(flaw) }
   original = @restyled else return add(Pot(page.uuid(), design))
   saved_shelf.restyle(original, design.name, design.glaze)
   close()
@@ -108,13 +108,13 @@ pub view Workshop() {
       }
     </p>
     <form novalidate on.submit={save()} on.input={@refusal = none}>
-      <Bench sketch={edit @sketch} has_handles={is_new}/>
+      <Bench draft={edit @draft} has_handles={is_new}/>
       <div class="fields">
         if is_new { <Numbers/> }
         <Glazes/>
         <label>
           "Name"
-          <input id="draft-name" autocomplete="off" value={edit @sketch.name}/>
+          <input id="draft-name" autocomplete="off" value={edit @draft.name}/>
         </label>
       </div>
       if @refusal is some(words) { <p class="alert warning" role="alert">{words}</p> }
@@ -140,8 +140,8 @@ view Numbers() {
           aria-label={part.title}
           min={part.least}
           max={part.most}
-          value={@sketch.field(part)}
-          on.input={@sketch.set_field(part, value)}
+          value={@draft.field(part)}
+          on.input={@draft.set_field(part, value)}
         />
         <small>"{part.least} to {part.most}"</small>
       </label>
@@ -151,15 +151,15 @@ view Numbers() {
 
 view Glazes() {
   <fieldset class="coats">
-    <legend>"Glaze: {@sketch.glaze.title}"</legend>
+    <legend>"Glaze: {@draft.glaze.title}"</legend>
     for choice in Glaze.all {
       <input
         type="radio"
         name="glaze"
         aria-label={choice.title}
         style.background-color={choice.color}
-        checked={choice == @sketch.glaze}
-        on.change={@sketch.glaze = choice}
+        checked={choice == @draft.glaze}
+        on.change={@draft.glaze = choice}
       />
     }
   </fieldset>

@@ -23,14 +23,14 @@ fn aims(stride: Int) -> List<Aim> {
 
 expect aims(1).size * Level.all.size == 110_292
 
-fn rule_on(scene: Room, chosen: Aim) -> Ruling {
-  :fair(referee.play(scene, chosen) catch foul { return :foul(foul) })
+fn rule_on(room: Room, aim: Aim) -> Ruling {
+  :fair(referee.play(room, aim) catch foul { return :foul(foul) })
 }
 
 // Prints each foul and then a line for the container, and returns the number of fouls.
-fn survey(title: Str, scene: Room, tried: [Aim]) -> Int {
+fn survey(title: Str, room: Room, tried: [Aim]) -> Int {
   var fouls = 0, best = 0, longest = 0.0
-  for i, ruling in parallel.map(tried, chosen => rule_on(scene, chosen)) {
+  for i, ruling in parallel.map(tried, aim => rule_on(room, aim)) {
     match ruling {
       :fair(outcome) => {
         best = max(best, outcome.fit)

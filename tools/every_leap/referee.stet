@@ -24,9 +24,9 @@ pub type Foul =
   | judged_while_toppling
   | wrong_fit
 
-pub fn play(scene: Room, chosen: Aim) -> Outcome fails Foul {
-  walls = scene.walls()
-  var attempt = Leap(scene, chosen), film = List<List<Vector>>()
+pub fn play(room: Room, aim: Aim) -> Outcome fails Foul {
+  walls = room.walls()
+  var attempt = Leap(room, aim), film = List<List<Vector>>()
   film.push(attempt.cat.body.outline())
   for step in 1..=most_steps {
     if not attempt.step() { fail Foul.refused_step }
@@ -35,7 +35,7 @@ pub fn play(scene: Room, chosen: Aim) -> Outcome fails Foul {
     if attempt.fit is some(fit) {
       check_stillness(film)
       check_support(film[step], walls)
-      check_fit(fit, slices.percent_inside(film[step], scene.container.rungs))
+      check_fit(fit, slices.percent_inside(film[step], room.container.rungs))
       return Outcome { fit, seconds: F64(step) / F64(steps_a_second) }
     }
   }

@@ -17,8 +17,8 @@ test "gentle and middling leaps are fair in every room" {
 test "leaps that land on a ledge, at its edge and past it are all fair" {
   set_time_limit(5m)
   (level, angle, power) = each((Level.mug, 51, 38), (Level.carton, 33, 92), (Level.glass, 48, 59))
-  chosen = Aim { angle: Angle(angle), power: Power(power + each(0..8)) }
-  expect play(level.room(), chosen) succeeds
+  aim = Aim { angle: Angle(angle), power: Power(power + each(0..8)) }
+  expect play(level.room(), aim) succeeds
 }
 
 test "a cat that hangs on a rim's tip, between two of its points, isn't in midair" {

@@ -21,6 +21,6 @@ test "a crate, an hourglass and a cup give the fits that the owner expects" {
     ([80, 100, 100, 100, 100, 100], 20, 20, 53),
   )
 
-  chosen = Aim { angle: Angle(angle), power: Power(power) }
-  expect play(shape_of(numbers).room(), chosen).fit == fit
+  aim = Aim { angle: Angle(angle), power: Power(power) }
+  expect play(shape_of(numbers).room(), aim).fit == fit
 }

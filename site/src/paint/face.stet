@@ -7,11 +7,11 @@ import ./pen { Pen, ink }
 pub const pink = "#f09aa0"
 
 // `gaze` is the way that the cat is looking, and is no longer than 1.
-pub fn paint(pen: Pen, colors: Coat, mood: Mood, gaze: Vector) {
-  pen.line("M0-33v11M-9-32l2 8M9-32l-2 8", color: colors.stripe, width: 4.0)
-  pen.oval(0.0, 11.0, 16.0, 11.5, colors.bib)
+pub fn paint(pen: Pen, coat: Coat, mood: Mood, gaze: Vector) {
+  pen.line("M0-33v11M-9-32l2 8M9-32l-2 8", color: coat.stripe, width: 4.0)
+  pen.oval(0.0, 11.0, 16.0, 11.5, coat.bib)
   for side in [-1.0, 1.0] {
-    pen.at(Vector(17.0 * side, -5.0), () => eye(pen, colors, mood, gaze, side))
+    pen.at(Vector(17.0 * side, -5.0), () => eye(pen, coat, mood, gaze, side))
   }
 
   if mood == :thrilled { pen.shape("M-5 13Q0 27 5 13L0 10Z", "#c9505e") }
@@ -25,24 +25,24 @@ pub fn paint(pen: Pen, colors: Coat, mood: Mood, gaze: Vector) {
   pen.patch("M-5 2Q0 0 5 2Q3 7 0 8Q-3 7-5 2Z", "#e57f8a")
 }
 
-fn eye(pen: Pen, colors: Coat, mood: Mood, gaze: Vector, side: F64) {
+fn eye(pen: Pen, coat: Coat, mood: Mood, gaze: Vector, side: F64) {
   match mood {
-    :watchful => open_eye(pen, colors, gaze * 2.0, 4.0)
-    :intent | :thrilled => open_eye(pen, colors, gaze * 1.5, 6.5)
+    :watchful => open_eye(pen, coat, gaze * 2.0, 4.0)
+    :intent | :thrilled => open_eye(pen, coat, gaze * 1.5, 6.5)
     :squashed => pen.line("M{6.0 * side} -6L{-6.0 * side} 0L{6.0 * side} 5", width: 2.8)
     :content => pen.line("M-7 3Q0-7 7 3", width: 2.8)
     :asleep => pen.line("M-7 0Q0 7 7 0", width: 2.8)
     :unimpressed => {
-      open_eye(pen, colors, Vector {}, 2.5)
-      pen.rectangle(-10.5, -11.0, 21.0, 10.0, colors.fur)
+      open_eye(pen, coat, Vector {}, 2.5)
+      pen.rectangle(-10.5, -11.0, 21.0, 10.0, coat.fur)
       pen.line("M-10-1H10")
     }
   }
 }
 
-fn open_eye(pen: Pen, colors: Coat, look: Vector, pupil_width: F64) {
+fn open_eye(pen: Pen, coat: Coat, look: Vector, pupil_width: F64) {
   pen.dot(0.0, 0.0, 9.8, ink)
-  pen.dot(0.0, 0.0, 8.2, colors.iris)
+  pen.dot(0.0, 0.0, 8.2, coat.iris)
   pen.oval(look.x, look.y, pupil_width, 6.6, "#2b1f1d")
   pen.dot(look.x - 2.0, look.y - 3.0, 2.2, "#ffffff")
 }

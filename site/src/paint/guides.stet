@@ -24,13 +24,13 @@ pub fn band(pen: Pen, held: Drag) {
 }
 
 // Shows where the cat is while it's above the top of the picture.
-pub fn overhead_marker(pen: Pen, outline: [Vector], colors: Coat) {
+pub fn overhead_marker(pen: Pen, outline: [Vector], coat: Coat) {
   middle = polygon.average(outline)
   if middle.y > -60.0 { return }
   pen.at(Vector(middle.x, 42.0), scale: 0.55 + middle.y / 4000.0, () => {
     pen.patch("M0-74L20-44H-20Z", ink)
     pen.dot(0.0, 0.0, 50.0, ink)
-    pen.dot(0.0, 0.0, 45.0, colors.fur)
-    face.paint(pen, colors, :thrilled, Vector(0.0, 1.0))
+    pen.dot(0.0, 0.0, 45.0, coat.fur)
+    face.paint(pen, coat, :thrilled, Vector(0.0, 1.0))
   })
 }

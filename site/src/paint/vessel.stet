@@ -31,8 +31,8 @@ fn finish_of(place: Place) -> Finish {
 }
 
 // Only the house's containers have fittings and markings.
-pub fn paint_back(pen: Pen, place: Place, shape: Container) {
-  (outline, foot) = (through(shape.outline()), shape.bottom().middle())
+pub fn paint_back(pen: Pen, place: Place, container: Container) {
+  (outline, foot) = (through(container.outline()), container.bottom().middle())
   if place is :house(level) { pen.at(foot, () => fittings(pen, level)) }
   pen.fill(outline, finish_of(place).glaze)
   if place is :house(level) {
@@ -41,26 +41,26 @@ pub fn paint_back(pen: Pen, place: Place, shape: Container) {
 }
 
 // The front is only a tint, so that the squeeze can be seen even in cardboard or china.
-pub fn paint_front(pen: Pen, place: Place, shape: Container) {
-  pen.faded(0.15, () => pen.fill(through(shape.outline()), finish_of(place).glaze))
-  sides(pen, shape, finish_of(place).edge)
+pub fn paint_front(pen: Pen, place: Place, container: Container) {
+  pen.faded(0.15, () => pen.fill(through(container.outline()), finish_of(place).glaze))
+  sides(pen, container, finish_of(place).edge)
 }
 
 // This is for a shape that's still in the workshop.
-pub fn paint_empty(pen: Pen, glaze: Glaze, shape: Container) {
-  pen.fill(through(shape.outline()), glaze.color)
-  sides(pen, shape, glaze.edge)
+pub fn paint_empty(pen: Pen, glaze: Glaze, container: Container) {
+  pen.fill(through(container.outline()), glaze.color)
+  sides(pen, container, glaze.edge)
 }
 
-fn sides(pen: Pen, shape: Container, edge: Str) {
-  gleam(pen, shape)
-  pen.tube(through(shape.outline()), edge, wall.thickness + 1.0)
+fn sides(pen: Pen, container: Container, edge: Str) {
+  gleam(pen, container)
+  pen.tube(through(container.outline()), edge, wall.thickness + 1.0)
 }
 
-fn gleam(pen: Pen, shape: Container) {
-  (rim, bottom) = (shape.rim(), shape.bottom())
+fn gleam(pen: Pen, container: Container) {
+  (rim, bottom) = (container.rim(), container.bottom())
   pen.line("M{rim.left} {rim.y}H{rim.right}", color: "#43302b55", width: 1.5)
-  left_side = shape.outline().filter(corner => corner.x < rim.middle().x)
+  left_side = container.outline().filter(corner => corner.x < rim.middle().x)
   middle = rim.middle().toward(bottom.middle(), 0.5)
   pen.stroke(through(left_side.map(corner => corner.toward(middle, 0.24))), "#ffffff38", 5.0)
 }
