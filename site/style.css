@@ -106,7 +106,7 @@ h1, h2 { font-family: var(--font-heading); font-weight: 700 }
   margin-top: auto;
 }
 
-.coats {
+.swatches {
   display: flex;
   flex-direction: row;
   gap: 0.7rem;
@@ -115,8 +115,8 @@ h1, h2 { font-family: var(--font-heading); font-weight: 700 }
   padding: 0;
   border: 0;
 }
-.coats legend { margin-bottom: 0.5rem; padding: 0; font-weight: 400 }
-.coats input {
+.swatches legend { margin-bottom: 0.5rem; padding: 0; font-weight: 400 }
+.swatches input {
   appearance: none;
   width: 2rem;
   height: 2rem;
@@ -126,14 +126,14 @@ h1, h2 { font-family: var(--font-heading); font-weight: 700 }
   background-image: none;
   cursor: pointer;
 }
-.coats input::before, .coats input::after { content: none }
-.coats input:checked { box-shadow: 0 0 0 2px var(--paper), 0 0 0 4px var(--primary) }
+.swatches input::before, .swatches input::after { content: none }
+.swatches input:checked { box-shadow: 0 0 0 2px var(--paper), 0 0 0 4px var(--primary) }
 
 /* High contrast would take away both the color, which is what's being chosen, and the ring. */
 @media (forced-colors: active) {
-  .coats input { forced-color-adjust: none; border-color: CanvasText }
-  .coats input:checked { box-shadow: 0 0 0 2px Canvas, 0 0 0 6px CanvasText }
-  .coats input:focus-visible { outline: 2px solid Highlight; outline-offset: 7px }
+  .swatches input { forced-color-adjust: none; border-color: CanvasText }
+  .swatches input:checked { box-shadow: 0 0 0 2px Canvas, 0 0 0 6px CanvasText }
+  .swatches input:focus-visible { outline: 2px solid Highlight; outline-offset: 7px }
 }
 
 .help h2 { outline: none }
@@ -238,7 +238,7 @@ h1, h2 { font-family: var(--font-heading); font-weight: 700 }
 }
 .workshop form > :is(.alert, footer) { grid-column: 1 / -1; margin: 0 }
 .workshop .fields { display: grid; gap: 1rem; align-content: start }
-.workshop .coats { margin: 0 }
+.workshop .swatches { margin: 0 }
 .numbers {
   display: grid;
   grid-template-columns: repeat(3, minmax(0, 1fr));

@@ -1,23 +1,19 @@
 import storage
 import ./coat { Coat }
+import ./swatches { Swatch, Swatches }
 
 live saved_coat = storage.slot("cat-into-box.coat", Coat.ginger)
 pub live chosen_coat = @saved_coat.value
 
-pub fn choose_coat(choice: Coat) { @saved_coat.set(choice) }
+pub fn choose_coat(coat: Coat) { @saved_coat.set(coat) }
 
 pub view CoatPicker() {
-  <fieldset class="coats">
-    <legend>"Your cat: {@chosen_coat.title}"</legend>
-    for choice in Coat.all {
-      <input
-        type="radio"
-        name="coat"
-        aria-label={choice.title}
-        style.background-color={choice.fur}
-        checked={choice == @chosen_coat}
-        on.change={choose_coat(choice)}
-      />
-    }
-  </fieldset>
+  <Swatches
+    label="Your cat"
+    group="coat"
+    options={Coat.all}
+    chosen={@chosen_coat}
+    swatch_of={coat => Swatch { title: coat.title, color: coat.fur }}
+    on.choose={choose_coat(value)}
+  />
 }

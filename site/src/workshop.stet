@@ -12,6 +12,7 @@ import ./saved_shelf
 import ./shape { Measure }
 import ./shelf { capacity }
 import ./stage { enter }
+import ./swatches { Swatch, Swatches }
 
 pub var is_open = false
 var draft = Draft()
@@ -111,7 +112,7 @@ pub view Workshop() {
       <Bench draft={edit @draft} has_handles={is_new}/>
       <div class="fields">
         if is_new { <Numbers/> }
-        <Glazes/>
+        <GlazePicker/>
         <label>
           "Name"
           <input id="draft-name" autocomplete="off" value={edit @draft.name}/>
@@ -149,18 +150,13 @@ view Numbers() {
   </div>
 }
 
-view Glazes() {
-  <fieldset class="coats">
-    <legend>"Glaze: {@draft.glaze.title}"</legend>
-    for choice in Glaze.all {
-      <input
-        type="radio"
-        name="glaze"
-        aria-label={choice.title}
-        style.background-color={choice.color}
-        checked={choice == @draft.glaze}
-        on.change={@draft.glaze = choice}
-      />
-    }
-  </fieldset>
+view GlazePicker() {
+  <Swatches
+    label="Glaze"
+    group="glaze"
+    options={Glaze.all}
+    chosen={@draft.glaze}
+    swatch_of={glaze => Swatch { title: glaze.title, color: glaze.color }}
+    on.choose={@draft.glaze = value}
+  />
 }
