@@ -3,6 +3,7 @@ import ./container { Percent }
 import ./level { Level }
 import ./pot { Pot }
 import ./room { Room }
+import ./shape
 
 pub type Place = house(Level) | own(Pot)
 
@@ -10,6 +11,14 @@ pub fn Place.room(self) -> Room {
   match self {
     :house(level) => level.room()
     :own(pot) => pot.design.shape.room()
+  }
+}
+
+// The level whose room this stands in.
+pub fn Place.setting(self) -> Level {
+  match self {
+    :house(level) => level
+    :own(_) => shape.host
   }
 }
 

@@ -13,6 +13,7 @@ test "a pot is played under its own name, and never wins gold" {
   expect mine.title() == "Cup" and not mine.is_gold(100)
 }
 
+expect Place.own(cup).setting() == :decanter and Place.house(:bowl).setting() == :bowl
 expect Place.house(:bowl).is_gold(77) and not Place.house(:bowl).is_gold(76)
 
 fn slug_of(name: Str) -> Text { Place.own(pot_of(name, numbers_of(cup))).slug() }

@@ -1,8 +1,8 @@
 // The six numbers that make one of the player's own containers.
 import json { Json }
 import ./container { Container }
+import ./level { Level }
 import ./room { Room }
-import ./rooms
 
 pub type Height = Int where 80 <= it <= 240
 pub type Width = Int where 50 <= it <= 220
@@ -61,9 +61,14 @@ pub fn Shape.from_code(code: Str) -> Shape? {
   if shape.code() == code { shape } else { none }
 }
 
-// The container before its sides are rounded, standing where the Decanter does.
+// A shape has no room of its own, so it borrows this level's, and stands where that container does.
+// Saved portraits were taken there and are measured again as they're read, so it has to stay.
+pub const host = Level.decanter
+const host_room = host.room()
+
+// The container before its sides are rounded.
 pub fn Shape.profile(self) -> Container {
-  foot = rooms.decanter.container.bottom().middle()
+  foot = host_room.container.bottom().middle()
   Container.turned(
     foot.x,
     List.filled_by(5, i => (foot.y - F64(@height) * F64(4 - i) / 4.0, F64(@widths[i]))),
@@ -71,4 +76,4 @@ pub fn Shape.profile(self) -> Container {
 }
 
 // Saved portraits are measured again as they're read, so changing this would change players' bests.
-pub fn Shape.room(self) -> Room { Room { ..rooms.decanter, container: @profile().rounded() } }
+pub fn Shape.room(self) -> Room { Room { ..host_room, container: @profile().rounded() } }

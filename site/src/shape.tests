@@ -1,3 +1,5 @@
+import ./rooms
+
 test "a shape stands in the Decanter's place, with its widths evenly spaced and its sides rounded" {
   hourglass = Shape { height: 200, widths: [160, 60, 60, 160, 200] }
   expect hourglass.profile().rungs.map(rung => (rung.y, rung.left, rung.right)) == [

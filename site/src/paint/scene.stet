@@ -8,7 +8,7 @@ import ./vessel
 // Paints a whole room, in the room's own units.
 pub fn paint(pen: Pen, place: Place, cat: read Likeness?) {
   room = place.room()
-  backdrop.paint(pen, if place is :house(level) { level } else { :decanter })
+  backdrop.paint(pen, place.setting())
   for piece in room.furniture { furniture.paint(pen, piece) }
   vessel.paint_back(pen, place, room.container)
   if cat is some(present) { animal.paint(pen, present) }
