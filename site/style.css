@@ -2,6 +2,16 @@
 
 @palette { color: #c4501b; gray: warm }
 
+/* Two things choose a layout, and neither depends on the other.
+
+   The page goes by rem, since large text needs more space. It's narrow up to 46rem wide, and short
+   up to 30rem high. Those rules are at the end of this file.
+
+   The card goes by pixels, since large text doesn't make a desktop a phone. A phone is any window
+   up to 736px wide or 480px high. Those rules are under "Where the card goes".
+
+   At the usual font size of 16, these are the same limits. At any other, they're meant to part. */
+
 :root {
   --radius: 12px;
   --font-heading: Georgia, "Times New Roman", serif;
@@ -140,16 +150,26 @@ h1, h2 { font-family: var(--font-heading); font-weight: 700 }
 .help p { color: inherit }
 .help kbd { font-size: 0.95rem; color: var(--foreground) }
 
-/* A portrait */
+/* A portrait, on the card or in a frame */
 
 .picture { display: block; width: 100%; height: auto; outline: 1px solid #43302b55 }
 
+.gold {
+  background-image: linear-gradient(135deg, #f0c455, #fdeeb0 35%, #e9b945 65%, #f9e192);
+  color: var(--ink);
+}
+
+/* How the card looks, wherever it goes */
+
+.verdict { font-size: max(0.75rem, 1.75cqw) }
+
 .print {
-  margin: 0;
+  margin: 0 0 0.6em;
   padding: 0.7em;
   background-color: var(--paper);
   color: var(--ink);
   box-shadow: 0 10px 28px #2a171066;
+  rotate: -2.5deg;
 }
 .print figcaption {
   display: grid;
@@ -162,60 +182,35 @@ h1, h2 { font-family: var(--font-heading); font-weight: 700 }
 .print em { font: italic 1.05em/1.4 var(--font-heading) }
 .print small { font-size: 0.85em; color: inherit }
 
-.gold {
-  background-image: linear-gradient(135deg, #f0c455, #fdeeb0 35%, #e9b945 65%, #f9e192);
-  color: var(--ink);
-}
-
-.verdict {
-  position: absolute;
-  top: 5%;
-  left: 8%;
-  display: grid;
-  gap: 0.6rem;
-  width: 33%;
-  font-size: max(0.75rem, 1.75cqw);
-}
-.verdict.on-right { left: 59% }
-.verdict .print { margin-bottom: 0.6em; rotate: -2.5deg }
-.buttons { display: flex; gap: 0.5rem }
+/* The card has two of these. The second is .hanging, with a button or the words in its place. */
+.buttons { display: flex }
 .buttons button {
   flex: 1;
-  height: 2.6rem;
   padding-inline: 0.5rem;
   font-weight: 700;
   box-shadow: 0 0 0 2px var(--ink);
 }
-.buttons .save { flex: none; aspect-ratio: 1 }
+.buttons .save { flex: none }
 .buttons button:not(.primary) { background: var(--paper); color: var(--ink) }
 .hanging:has(p) { pointer-events: none }
 .hanging p {
   flex: 1;
   margin: 0;
   border-radius: var(--radius);
-  line-height: 2.6rem;
   text-align: center;
-  white-space: nowrap;
   background: var(--ink);
   color: var(--paper);
 }
 
-/* A small room has no height for a second row of buttons, so this one goes beside the print. */
-@container (max-width: 40rem) {
-  .hanging { position: absolute; top: 0.2rem; left: calc(100% + 0.8rem); width: 100% }
-  .on-right .hanging { left: auto; right: calc(100% + 0.8rem) }
-}
-
+/* Each @container measures the room. A small room has smaller type, and no remark. */
 @container (max-width: 36rem) {
   .caption { padding-inline: 0.2rem; font-size: 0.78rem }
-  .verdict { top: 3%; left: 5%; gap: 0.1em; width: 38%; font-size: max(0.7rem, 2.5cqw) }
-  .verdict.on-right { left: 57% }
+  .verdict { font-size: max(0.7rem, 2.5cqw) }
   .print { padding: 0.5em }
   .print strong { font-size: 1.25em }
   .print em, .buttons :not(.save) svg { display: none }
-  .buttons button { height: 2.1rem; min-height: 0; padding-inline: 0.2rem; font-size: 0.8rem }
-  .hanging { width: 8.5rem }
-  .hanging p { line-height: 2.1rem; font-size: 0.8rem }
+  .buttons button { padding-inline: 0.2rem }
+  .buttons button, .hanging p { font-size: 0.8rem }
 }
 
 @media (prefers-reduced-motion: no-preference) {
@@ -224,6 +219,88 @@ h1, h2 { font-family: var(--font-heading); font-weight: 700 }
 }
 @keyframes drop-in { from { opacity: 0; scale: 1.25; rotate: 7deg } }
 @keyframes develop { from { filter: brightness(2.2) sepia(1) } }
+
+/* Where the card goes
+
+   Window       Room            Save, Again and Next   Hang this one
+   not a phone  over 40rem      below the print        below those
+   not a phone  up to 40rem     below the print        beside the print, near its top
+   a phone      any             below the caption      in the same row
+
+   The print is always in the room. Just one of the next two blocks applies to any window. */
+
+@media not ((max-width: 736px) or (max-height: 480px)) {
+  .verdict { position: absolute; display: grid }
+  .buttons { gap: 0.5rem }
+  .buttons button { height: var(--button-height) }
+  .buttons .save { aspect-ratio: 1 }
+  .hanging p { line-height: var(--button-height); white-space: nowrap }
+
+  @container not (max-width: 36rem) {
+    .verdict { --button-height: 2.6rem; --width-beside: 100% }
+    .verdict { top: 5%; left: 8%; gap: 0.6rem; width: 33% }
+    .verdict.on-right { left: 59% }
+  }
+
+  @container (max-width: 36rem) {
+    .verdict { --button-height: 2.1rem; --width-beside: 8.5rem }
+    .verdict { top: 3%; left: 5%; gap: 0.1em; width: 38% }
+    .verdict.on-right { left: 57% }
+    .buttons button { min-height: 0 }
+  }
+
+  /* This room has no height for a second row of buttons. */
+  @container (max-width: 40rem) {
+    .hanging { position: absolute; top: 0.2rem; width: var(--width-beside) }
+    .verdict:not(.on-right) .hanging { left: calc(100% + 0.8rem) }
+    .verdict.on-right .hanging { right: calc(100% + 0.8rem) }
+  }
+}
+
+/* On a phone, the cat may be asleep wherever the print isn't, so no button goes in the room. */
+@media (max-width: 736px) or (max-height: 480px) {
+  .stage > * { --caption-height: 1.9rem; --row-height: 2.8rem; --button-gap: 0.4rem }
+
+  /* The caption holds the row's place, so a slider doesn't move as it closes the card. */
+  .caption {
+    display: grid;
+    align-content: center;
+    min-height: calc(var(--caption-height) + var(--row-height));
+    padding-block: 0.2rem;
+  }
+  .caption:has(+ .verdict) { min-height: var(--caption-height) }
+
+  .print { position: absolute; top: 2.5cqw; width: max(38%, 6.6rem) }
+  .verdict:not(.on-right) .print { left: 4% }
+  .verdict.on-right .print { right: 4% }
+
+  /* In a very small room, the picture gives way to its label. */
+  .print .picture { max-width: calc(59cqw - 4rem); margin-inline: auto }
+
+  .verdict {
+    display: flex;
+    flex-wrap: wrap;
+    gap: var(--button-gap);
+    min-height: var(--row-height);
+    padding: 0.1rem 0.4rem 0.4rem;
+  }
+  .buttons { flex: 1 1 0; gap: var(--button-gap) }
+  .buttons button, .hanging p { height: auto; min-height: 2.3rem; line-height: 1.1 }
+  .buttons .save { width: 2.3rem }
+  .hanging :is(button, p) { padding-inline: 0.2rem; white-space: normal }
+  .hanging p { align-content: center }
+
+  @container (max-width: 18rem) {
+    .stage > * { --caption-height: 2.7rem; --button-gap: 0.25rem }
+    .print strong { font-size: 1em }
+  }
+
+  /* On its side, it has to leave height for the row. */
+  @media (max-height: 480px) and (orientation: landscape) {
+    .masthead p { display: none }
+    .stage { justify-self: center; width: min(100%, max(19rem, (100svh - 7.2rem) * 900 / 560)) }
+  }
+}
 
 /* The workshop */
 
@@ -314,10 +391,13 @@ button:hover .frame { rotate: -2deg }
 .plaque b { font: 700 1rem/1.25 var(--font-heading) }
 [aria-current="true"] .plaque { background: var(--paper); color: var(--ink) }
 
+/* The page on smaller screens */
+
 @media (max-width: 64rem) {
   .gallery ul { grid-template-columns: repeat(4, minmax(0, 1fr)) }
 }
 
+/* A narrow page has the controls below the room. */
 @media (max-width: 46rem) {
   main { padding-inline: 0.6rem }
   .masthead h1 { font-size: 1.6rem }
@@ -336,64 +416,16 @@ button:hover .frame { rotate: -2deg }
   .actions button { height: 3.1rem }
 }
 
-/* On its side, a phone keeps the fields beside the picture, so there's somewhere to scroll from. */
+/* On its side, it keeps the fields beside the picture, so there's somewhere to scroll from. */
 @media (max-width: 46rem) and (orientation: portrait) {
   .workshop { padding: 1rem }
   .workshop form { grid-template-columns: minmax(0, 1fr); gap: 0.7rem }
 }
 
-/* A phone on its side needs nearly all of its height for the room. */
+/* A short page needs nearly all of its height for the room. */
 @media (max-height: 30rem) {
   main { padding-top: 0.2rem }
   .masthead { margin-bottom: 0.2rem }
   .masthead h1 { font-size: 1.2rem }
   .make { height: 1.6rem; min-height: 0; padding-block: 0 }
-}
-
-/* On a phone, the cat may be asleep wherever the print isn't, so the card's buttons go below the
-   caption. These limits are in pixels, since large text doesn't make a desktop a phone. */
-@media (max-width: 736px), (max-height: 480px) {
-  .stage > * { --caption-height: 1.9rem; --buttons-height: 2.8rem }
-
-  /* The caption holds the buttons' place, so a slider doesn't move as it closes the card. */
-  .caption {
-    display: grid;
-    align-content: center;
-    min-height: calc(var(--caption-height) + var(--buttons-height));
-    padding-block: 0.2rem;
-  }
-  .caption:has(+ .verdict) { min-height: var(--caption-height) }
-
-  .verdict {
-    position: static;
-    display: flex;
-    flex-wrap: wrap;
-    gap: 0.4rem;
-    width: auto;
-    min-height: var(--buttons-height);
-    padding: 0.1rem 0.4rem 0.4rem;
-  }
-  .verdict .print { position: absolute; top: 2.5cqw; left: 4%; width: max(38%, 6.6rem) }
-  .on-right .print { left: auto; right: 4% }
-
-  /* In a very small room, the picture gives way to its label. */
-  .print .picture { max-width: calc(59cqw - 4rem); margin-inline: auto }
-
-  .verdict .buttons { position: static; flex: 1 1 0; gap: 0.4rem; width: auto }
-  .buttons button, .hanging p { height: auto; min-height: 2.3rem; line-height: 1.1 }
-  .buttons .save { width: 2.3rem; aspect-ratio: auto }
-  .hanging :is(button, p) { padding-inline: 0.2rem; white-space: normal }
-  .hanging p { align-content: center }
-
-  @container (max-width: 18rem) {
-    .stage > * { --caption-height: 2.7rem }
-    .print strong { font-size: 1em }
-    .verdict, .verdict .buttons { gap: 0.25rem }
-  }
-}
-
-/* On its side, it has to have the height for those buttons too. */
-@media (max-height: 480px) and (orientation: landscape) {
-  .masthead p { display: none }
-  .stage { justify-self: center; width: min(100%, max(19rem, (100svh - 7.2rem) * 900 / 560)) }
 }
