@@ -17,9 +17,9 @@ test "a tie that's hung takes the frame in its own pose and coat, and survives a
   tab = tie_as_soot()
   tab.click(hang_this_one)
   expect card_says(tab) == in_its_frame and shown_in(tab, parcel_frame) == "Soot 100% cat inside ★"
-  hung = colors_at(tab, parcel_frame, all_over)
+  painted = colors_at(tab, parcel_frame, all_over)
   tab.reload()
-  expect colors_at(tab, parcel_frame, all_over) == hung
+  expect colors_at(tab, parcel_frame, all_over) == painted
     and tab.is_visible("1 of 12 portraits · 1 gold")
 
   // With nothing saved, each of the two poses goes up by itself.
@@ -27,7 +27,7 @@ test "a tie that's hung takes the frame in its own pose and coat, and survives a
     erase_all(tab, is_heard: false)
     tab.reload()
     play_as(tab, :soot, angle, power)
-    expect (colors_at(tab, parcel_frame, all_over) == hung) == is_the_cards
+    expect (colors_at(tab, parcel_frame, all_over) == painted) == is_the_cards
   }
 }
 
@@ -212,15 +212,15 @@ test "a damaged hung portrait is put right or gives way to the best, and costs n
   places: List<Place> = [:house(:parcel), :house(:bowl), :own(cup)]
   for place in places { save_hung(tab, place, low_cat_for(place)) }
 
-  hung = filled_frames(tab)
-  expect tab.count(css(".damage")) == 0 and hung[2] != "Cup 60% cat inside"
+  before = filled_frames(tab)
+  expect tab.count(css(".damage")) == 0 and before[2] != "Cup 60% cat inside"
 
   var relabeled = low_cat_for(:house(:parcel))
   relabeled.portrait.fit = 97
   save_hung(tab, :house(:parcel), relabeled)
   tab.store(:local, key_of(:own(cup)), "hairball")
   tab.reload()
-  expect filled_frames(tab) == [hung[0], hung[1], "Cup 60% cat inside"]
+  expect filled_frames(tab) == [before[0], before[1], "Cup 60% cat inside"]
   expect tab.has_text(css(".damage"), "Not as you hung it: Delivery box, Cup.")
   fall_short_in_the_cup(tab)
   tab.click(hang_this_one)

@@ -1,7 +1,7 @@
 import test_tabs { BrowserTab, css, role }
 import ./other_tab { save_shelf, shelf_key }
 import ./player {
-  caption_of, fill_in, make, make_from, numbers_in, open_game, pick, play, playing, scores,
+  caption_of, fill_in, label, make, make_from, numbers_in, open_game, pick, play, playing, scores,
   shelf_of, shown_aim, waiting,
 }
 import ./samples { crate, cup, jar, numbers_of, shelf_with }
@@ -16,7 +16,7 @@ test "a new container is played at once, and hangs on the shelf after a reload" 
   make_from(tab, " Crate ", numbers_of(crate))
   expect playing(tab) == "Crate" and tab.is_focused(css("#room"))
   play(tab, 30, 25)
-  expect tab.texts(css(".print strong")) == ["100% cat inside"] and tab.count(css(".gold")) == 0
+  expect label(tab)[0] == "100% cat inside" and tab.count(css(".gold")) == 0
   expect tab.texts(css(".buttons button")) == ["", "Again"]
   play(tab, 90, 0)
   expect caption_of(tab) == "None of the cat is inside. It meant to do that."
